@@ -1,0 +1,12 @@
+// Dates as people write them, and the day numbers that the forecast counts with.
+import time
+
+// The range catches a mistyped year, and leaves room to look a year either side of any date.
+pub type Date = time.Date where 1900 <= it.year <= 2999, "the year must be from 1900 to 2999"
+
+// A count of days from 1 January 1970.
+pub type Day = time.DayNumber
+
+pub fn date_text(day: Day) -> Text { time.Date.from_day_number(day).text() }
+
+expect date_text(31) == "1970-02-01"

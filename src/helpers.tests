@@ -1,0 +1,12 @@
+import ./calendar { Day }
+import ./warmth { Climate, Degrees, Reading }
+
+// A greenhouse with these days and mean temperatures.
+pub fn climate_of(means: [(Int, Int)]) -> Climate {
+  Climate.new(Map.of(means, ((day, mean)) => {
+    (Day(day), Reading { min: Degrees(mean - 5), max: Degrees(mean + 5) })
+  }))
+}
+
+// A greenhouse that measures 10 degree-days on each of the days from 0 to 999.
+pub fn steady_climate() -> Climate { climate_of(List.filled_by(1000, day => (Int(day), 15))) }
