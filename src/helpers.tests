@@ -1,3 +1,4 @@
+import ./batch { Batch, BatchId }
 import ./calendar { Day }
 import ./warmth { Climate, Degrees, Reading }
 
@@ -10,3 +11,7 @@ pub fn climate_of(means: [(Int, Int)]) -> Climate {
 
 // A greenhouse that measures 10 degree-days on each of the days from 0 to 999.
 pub fn steady_climate() -> Climate { climate_of(List.filled_by(1000, day => (Int(day), 15))) }
+
+pub fn new_batch(started: Day, shoots: Size) -> Batch {
+  Batch.new(BatchId { greenhouse: "GH1", variety: "Athena", started }, shoots)
+}

@@ -1,0 +1,27 @@
+import ./helpers { new_batch }
+
+fn Batch.tally(self) -> (Int, Int, Int) { (@growing, @harvested, @lost) }
+
+test "counts and harvests move shoots until the batch is finished" {
+  var batch = new_batch(0, 100)
+  expect batch.count_buds(30, 90) and batch.tally() == (90, 0, 10)
+  expect batch.harvest(50, 85) and batch.tally() == (5, 85, 10)
+  expect not batch.is_finished()
+  expect batch.count_buds(60, 0) and batch.tally() == (0, 85, 15)
+  expect batch.is_finished()
+}
+
+test "a count that was too low is put right by a later count or harvest" {
+  var batch = new_batch(0, 100)
+  expect batch.count_buds(20, 70)
+  expect batch.count_buds(30, 80) and batch.tally() == (80, 0, 20)
+  expect batch.harvest(50, 95) and batch.tally() == (0, 95, 5)
+}
+
+test "a batch can't give more shoots than it started with" {
+  var batch = new_batch(0, 100)
+  expect batch.harvest(50, 60)
+  expect not batch.harvest(51, 41)
+  expect not batch.count_buds(51, 41)
+  expect batch.tally() == (40, 60, 0)
+}
