@@ -1,5 +1,6 @@
+import time
 import ./batch { Batch, BatchId }
-import ./calendar { Day }
+import ./calendar { Date, Day }
 import ./warmth { Climate, Degrees, Reading }
 
 // A greenhouse with these days and mean temperatures.
@@ -15,3 +16,5 @@ pub fn steady_climate() -> Climate { climate_of(List.filled_by(1000, day => (Int
 pub fn new_batch(started: Day, shoots: Size) -> Batch {
   Batch.new(BatchId { greenhouse: "GH1", variety: "Athena", started }, shoots)
 }
+
+pub fn date(text: Str) -> Date { time.Date.parse(text) else panic("that's a date") }

@@ -2,6 +2,7 @@
 //
 // Nothing here is ever added to a saved total. A Climate is worked out afresh from at most one
 // reading a day, so a late reading replaces its estimate and a repeated one changes nothing.
+import json { Json }
 import ./calendar { Day }
 
 pub type Degrees = Decimal(2)
@@ -25,6 +26,13 @@ const readings_per_estimate = 14
 pub const horizon = 365
 
 pub data Reading { min: Celsius, max: Celsius } where min <= max, "min is above max"
+pub Reading is Json
+
+pub Reading is Shown {
+  fn text(self) -> Text {
+    "{@min.text().without_trailing_zeros()} to {@max.text().without_trailing_zeros()} °C"
+  }
+}
 
 pub fn Reading.warmth(self) -> DayWarmth {
   claim result == max((@min.units + @max.units).floor_div(2) - 500, 0)

@@ -1,0 +1,78 @@
+// What the farm has written down. Each record has a key, so entering it again can't count twice.
+import json { Json }
+import ./calendar { Date }
+import ./warmth { Reading }
+
+pub type Stems = Int where 0 <= it <= 1_000_000_000
+
+// No greenhouse gathers more than this within the year that the forecast looks ahead.
+pub type DegreeDays = Int where 1 <= it <= 25_000
+
+pub data ReadingKey { date: Date, greenhouse: Text }
+
+// `batch` is the day that the harvested batch started, or none if plants were cut back.
+pub data CutKey { date: Date, greenhouse: Text, variety: Text, batch: Date? }
+pub data CountKey { date: Date, greenhouse: Text, variety: Text, batch: Date }
+
+pub data Records {
+  varieties: Map<Text, DegreeDays> = Map(),  // A first guess at the warmth from cut to harvest.
+  readings: Map<ReadingKey, Reading> = Map(),
+  cuts: Map<CutKey, Stems> = Map(),
+  bud_counts: Map<CountKey, Stems> = Map(),
+}
+
+pub Records is Json
+
+// A key and its new value. With no value, it removes the record.
+pub type Entry =
+  | variety(Text, DegreeDays?)
+  | reading(ReadingKey, Reading?)
+  | cut(CutKey, Stems?)
+  | bud_count(CountKey, Stems?)
+
+// Two entries are about the same record if their removals are equal.
+pub fn Entry.removal(self) -> Entry {
+  match self {
+    :variety(name, _) => :variety(name, none)
+    :reading(key, _) => :reading(key, none)
+    :cut(key, _) => :cut(key, none)
+    :bud_count(key, _) => :bud_count(key, none)
+  }
+}
+
+pub type Change = added | unchanged | corrected(was: Text, now: Text) | removed(was: Text)
+
+pub fn Records.enter(edit self, entry: Entry) -> Change {
+  match entry {
+    :variety(name, warmth) => set(edit @varieties, name, warmth)
+    :reading(key, reading) => set(edit @readings, key, reading)
+    :cut(key, stems) => set(edit @cuts, key, stems)
+    :bud_count(key, buds) => set(edit @bud_counts, key, buds)
+  }
+}
+
+fn set<K: Key + Copy + Owned, V: Equal + Copy + Owned + Shown>(
+  edit map: Map<K, V>,
+  key: K,
+  value: V?,
+) -> Change {
+  claim map.get(key) == value
+
+  now = value else {
+    was = map.swap_remove(key) else return :unchanged
+    return :removed("{was}")
+  }
+
+  change: Change = match map.get(key) {
+    none => :added
+    some(was) => if was == now { :unchanged } else { :corrected("{was}", "{now}") }
+  }
+
+  map[key] = now
+  change
+}
+
+// Every name that the records introduce.
+pub fn Records.names(self) -> Set<Text> {
+  Set.of(@varieties.keys() + @readings.map((key, _) => key.greenhouse))
+}
