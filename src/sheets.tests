@@ -1,0 +1,62 @@
+import ./helpers { date }
+
+fn entries(text: Str) -> List<Entry> {
+  var spellings = Spellings.new(["GH1"])
+  parse(text, edit spellings).map(line => line.entry)
+}
+
+fn mistake(text: Str) -> Text {
+  _ = entries(text) catch e { return "{e.line}: {e.message}" }
+  "no mistake"
+}
+
+const temperatures = "date,greenhouse,min,max\n"
+const cuts = "date,greenhouse,variety,batch,stems\n"
+
+test "a sheet is read as a spreadsheet exports it, and a name keeps its first spelling" {
+  key = ReadingKey { date: date("2027-01-02"), greenhouse: "GH1" }
+  expect entries(
+    "\u{feff}Max; MIN ;Note;Date;Greenhouse\r\n26.5; 9 ;fog;2027-01-02;gh1\r\n;;;;\r\n"
+  ) == [:reading(key, Reading { min: 9, max: 26.5 })]
+  expect entries("variety,warmth\nጽጌረዳ,600") == [:variety("ጽጌረዳ", 600)]
+}
+
+test "a cut of no stems is a removal, but a count of no buds is a count" {
+  expect entries(cuts + "2027-01-02,GH1,Athena,,0") is [:cut(_, none)]
+  expect entries(temperatures + "2027-01-02,GH1,,") is [:reading(_, none)]
+  expect entries("date,greenhouse,variety,batch,buds\n2027-01-02,GH1,Athena,2026-12-01,0")
+    is [:bud_count(_, some(0))]
+}
+
+test "a mistake gives its line and what was expected" {
+  expect mistake("").starts_with("1: the header must fit just one kind of sheet: varieties (")
+  expect mistake("date,greenhouse,variety,batch,stems,buds").starts_with("1: the header must fit")
+  expect mistake("variety,warmth\nAthena,0") == `2: warmth must be from 1 to 25,000, not "0"`
+  expect mistake("variety,warmth\n\n ,5") == `3: variety must be a name on one line, not ""`
+  expect mistake("variety,warmth\n\"Athena,5") == "2: a quote isn't closed"
+  expect mistake(temperatures + "2027-02-30,GH1,9,20")
+    == `2: date must be a date such as 2027-02-14, not "2027-02-30"`
+  expect mistake(temperatures + "0227-01-02,GH1,9,20")
+    == `2: date must be in the years 1900 to 2999, not "0227-01-02"`
+  expect mistake(temperatures + "2027-01-02,GH1,-999,20")
+    == `2: min must be from -50 to 70 °C, not "-999"`
+  expect mistake(temperatures + "2027-01-02,GH1,21,20") == `2: min must be at most max, not "21"`
+  expect mistake(temperatures + "2027-01-02,GH1,9,")
+    == `2: max must be a number with at most two decimal places, not ""`
+  expect mistake(cuts + "2027-01-02,GH1,Athena,,2.5")
+    == `2: stems must be a whole number, not "2.5"`
+  expect mistake(cuts + "2027-01-02,GH1,Athena,,-1")
+    == `2: stems must be from 0 to a billion, not "-1"`
+}
+
+test "a damaged sheet is read or refused without a panic" (position: u8, byte: u8, is_cuts: Bool) {
+  sheet = if is_cuts {
+    cuts + "2027-01-02,GH1,\"Athena\",2026-11-10,250\n"
+  } else {
+    temperatures + "2027-01-02,GH1,-1.5,20\n"
+  }
+
+  var damaged = copy sheet.bytes
+  damaged[Int(position) % sheet.size] = byte
+  _ = mistake(damaged.utf8_lossy())
+}
