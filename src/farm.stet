@@ -1,0 +1,123 @@
+// The farm as it stands today. It's replayed from the records in date order on every run, so late
+// and corrected records give the same batches as if they had been right from the start.
+import ./batch { Batch, BatchId }
+import ./calendar { Date, Day }
+import ./records { Records, Stems }
+import ./warmth { Climate, Reading }
+
+pub type Farm {
+  pub readonly today: Day,
+  pub readonly batches: List<Batch>,  // In order of greenhouse, variety and start.
+  climates: Map<Text, Climate>,
+}
+
+// Records that can't all be true.
+pub data Conflict { message: Text }
+
+pub fn Farm.new(records: Records, today: Date) -> Farm {
+  climates = climates_of(records, today)
+  var batches = start_batches(records, climates, today)
+  for event in events_in_order(records) {
+    check_not_future(event.date, today, event.kind.title, event.batch.greenhouse)
+    edit batch = batches.get(event.batch) else fail event.conflict("no cuts started that batch")
+    event.apply(edit batch)
+  }
+
+  Farm {
+    today: today.day_number(),
+    batches: batches.values().sorted_by(batch => batch.id),
+    climates,
+  }
+}
+
+pub fn Farm.climate(self, greenhouse: Str) -> read Climate {
+  @climates.get(greenhouse) else panic("a greenhouse with batches has temperatures")
+}
+
+fn check_not_future(date: Date, today: Date, title: Str, greenhouse: Str) {
+  if date > today {
+    fail Conflict { message: "the {title} of {date} in {greenhouse} is dated after today, {today}" }
+  }
+}
+
+fn climates_of(records: Records, today: Date) -> Map<Text, Climate> {
+  var by_greenhouse = Map<Text, Map<Day, Reading>>()
+  for key, reading in records.readings {
+    check_not_future(key.date, today, "temperature", key.greenhouse)
+    by_greenhouse.get_or_insert(key.greenhouse, Map())[key.date.day_number()] = reading
+  }
+
+  Map.of_pairs(by_greenhouse.map((greenhouse, readings) => (greenhouse, Climate.new(readings))))
+}
+
+// Every cut stem starts one shoot, whether it was harvested or cut back.
+fn start_batches(
+  records: Records,
+  climates: Map<Text, Climate>,
+  today: Date,
+) -> Map<BatchId, Batch> {
+  var shoots = Map<BatchId, Int>()
+  for key, stems in records.cuts {
+    check_not_future(key.date, today, "cut", key.greenhouse)
+    id = batch_id(key.greenhouse, key.variety, key.date)
+    if not records.varieties.has(key.variety) {
+      fail Conflict { message: "{id}: {key.variety} isn't among the varieties" }
+    }
+
+    if not climates.has(key.greenhouse) {
+      fail Conflict { message: "{id}: {key.greenhouse} has no temperatures" }
+    }
+
+    shoots.get_or_insert(id, 0) += stems
+  }
+
+  Map.of_pairs(shoots.map((id, count) => (id, Batch.new(id, count))))
+}
+
+fn batch_id(greenhouse: Str, variety: Str, started: Date) -> BatchId {
+  BatchId { greenhouse, variety, started: started.day_number() }
+}
+
+// A day's events apply in this order, so a bud count is of what that day's harvest left.
+table EventKind | title: Str {
+  harvest       | "harvest"
+  bud_count     | "bud count"
+}
+
+type Event { date: Date, kind: EventKind, batch: BatchId, amount: Stems }
+
+fn events_in_order(records: Records) -> List<Event> {
+  var events = List<Event>()
+  for key, stems in records.cuts {
+    batch = batch_id(key.greenhouse, key.variety, key.batch else continue)
+    events.push(Event { date: key.date, kind: :harvest, batch, amount: stems })
+  }
+
+  for key, buds in records.bud_counts {
+    batch = batch_id(key.greenhouse, key.variety, key.batch)
+    events.push(Event { date: key.date, kind: :bud_count, batch, amount: buds })
+  }
+
+  events.sort_by(event => (event.date, Int(event.kind)))
+  events
+}
+
+fn Event.apply(self, edit batch: Batch) {
+  day = @date.day_number()
+  if day <= batch.id.started {
+    fail @conflict("it must come after the day that the batch started")
+  }
+
+  fits = match @kind {
+    :harvest => batch.harvest(day, @amount)
+    :bud_count => batch.count_buds(day, @amount)
+  }
+
+  if not fits {
+    fail @conflict("{@amount} is more than the {batch.unharvested().with_noun("shoot")} left")
+  }
+}
+
+fn Event.conflict(self, reason: Str) -> Conflict {
+  Conflict { message: "the {@kind.title} of {@date} for {@batch}: {reason}" }
+}

@@ -1,0 +1,74 @@
+import random
+import ./helpers { date }
+import ./records { CountKey, CutKey, Entry, ReadingKey }
+
+fn january(day: Int) -> Date { date("2027-01-{day.zero_pad(2)}") }
+
+fn cut(day: Int, stems: Stems, from: Int? = none) -> Entry {
+  batch = from.map(started => january(started))
+  :cut(CutKey { date: january(day), greenhouse: "GH1", variety: "Athena", batch }, stems)
+}
+
+fn count(day: Int, buds: Stems, from: Int) -> Entry {
+  batch = january(from)
+  :bud_count(CountKey { date: january(day), greenhouse: "GH1", variety: "Athena", batch }, buds)
+}
+
+fn temperature(day: Int) -> Entry {
+  :reading(ReadingKey { date: january(day), greenhouse: "GH1" }, Reading { min: 10, max: 20 })
+}
+
+fn farm_of(entries: [Entry]) -> Farm {
+  var all = Records {}
+  for entry in [Entry.variety("Athena", 100), temperature(1)] + entries { _ = all.enter(entry) }
+  Farm.new(all, january(20))
+}
+
+fn tallies(entries: [Entry]) -> List<(Int, Int, Int)> {
+  farm_of(entries).batches.map(batch => (Int(batch.growing), Int(batch.harvested), Int(batch.lost)))
+}
+
+fn conflict(entries: [Entry]) -> Text {
+  _ = farm_of(entries) catch e { return e.message }
+  "no conflict"
+}
+
+test "a harvest starts new shoots, in one batch with that day's cut-back" {
+  expect tallies([cut(1, 100), cut(11, 60, from: 1), cut(11, 5)]) == [(40, 60, 0), (65, 0, 0)]
+}
+
+test "records apply by date, with a day's count after its harvest, however they arrive" (
+  seed: u32,
+) {
+  var entries: List<Entry> = [
+    cut(1, 100),
+    count(5, 90, from: 1),
+    cut(11, 60, from: 1),
+    count(11, 25, from: 1),
+    cut(12, 20, from: 1),
+  ]
+
+  var rng = random.new(seed)
+  rng.shuffle(edit entries)
+  expect tallies(entries) == [(5, 80, 15), (60, 0, 0), (20, 0, 0)]
+}
+
+test "records that can't all be true are refused" {
+  first = "the Athena batch of 2027-01-01 in GH1"
+  expect conflict([cut(1, 10), cut(11, 6, from: 1), cut(12, 5, from: 1)])
+    == "the harvest of 2027-01-12 for {first}: 5 is more than the 4 shoots left"
+  expect conflict([cut(1, 10), count(2, 11, from: 1)])
+    == "the bud count of 2027-01-02 for {first}: 11 is more than the 10 shoots left"
+  expect conflict([cut(11, 6, from: 1)])
+    == "the harvest of 2027-01-11 for {first}: no cuts started that batch"
+  expect conflict([cut(1, 6, from: 1)]).ends_with("must come after the day that the batch started")
+  expect conflict([cut(1, 6), :variety("Athena", none)])
+    == "{first}: Athena isn't among the varieties"
+  expect conflict([cut(1, 6), temperature(1).removal()]) == "{first}: GH1 has no temperatures"
+}
+
+test "a record may be dated today, but no later" {
+  expect conflict([cut(1, 9), cut(20, 1), count(20, 9, from: 1), temperature(20)]) == "no conflict"
+  expect conflict([cut(1, 9), each(cut(21, 1), count(21, 9, from: 1), temperature(21))])
+    .ends_with("of 2027-01-21 in GH1 is dated after today, 2027-01-20")
+}
