@@ -1,0 +1,33 @@
+// The tables that show what the outlook is worked out from.
+import unicode
+import ./calendar { date_text }
+import ./farm { Farm }
+import ./warmth { Degrees, Warmth }
+
+fn degree_days(amount: Warmth) -> Text { Degrees.units(amount).text() }
+
+pub fn batches(state: Farm, with_finished: Bool) -> Text {
+  var rows: List<List<Text>> = [
+    ["Greenhouse", "Variety", "Batch", "Shoots", "Growing", "Harvested", "Lost", "Warmth"],
+  ]
+
+  for batch in state.batches {
+    if batch.is_finished() and not with_finished { continue }
+    var row: List<Text> = [batch.id.greenhouse, batch.id.variety, date_text(batch.id.started)]
+    for count in [batch.shoots, batch.growing, batch.harvested, batch.lost] {
+      row.push(count.with_commas())
+    }
+
+    if not batch.is_finished() {
+      climate = state.climate(batch.id.greenhouse)
+      through = max(climate.last_credited_day(state.today), batch.id.started)
+      estimated = climate.estimated_days(batch.id.started, through)
+      row.push(degree_days(climate.gathered(batch.id.started, through)))
+      if estimated > 0 { row.push("{estimated.with_noun("day")} estimated") }
+    }
+
+    rows.push(row)
+  }
+
+  unicode.format_table(rows, [:left, :left, :left, :right, :right, :right, :right, :right])
+}

@@ -1,0 +1,25 @@
+// The file that carries a farm from one run to the next.
+import io
+import json { Json }
+import ./records { Records }
+
+pub data Saved { records: Records }
+pub Saved is Json { is_saved = true }
+
+pub data Damaged { message: Text }
+
+// Returns none if nothing has been saved yet. A damaged file fails, so that it's never saved over.
+pub fn load(folder: Path) -> Saved? {
+  contents = io.read("{folder}/farm.json") catch io.Error { reason: :missing, .. } { return none }
+  json.decode_saved<Saved>(contents) catch e {
+    fail Damaged { message: "farm.json is damaged: {e}" }
+  }
+}
+
+pub fn save(folder: Path, saved: Saved) { io.save("{folder}/farm.json", json.encode(saved)) }
+
+// Keeps other updates waiting until the result is dropped.
+pub fn lock(folder: Path) -> io.Lock {
+  io.make_folders(folder)
+  io.lock("{folder}/")
+}
