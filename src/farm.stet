@@ -2,12 +2,14 @@
 // and corrected records give the same batches as if they had been right from the start.
 import ./batch { Batch, BatchId }
 import ./calendar { Date, Day }
+import ./learning { Lesson, Need }
 import ./records { Records, Stems }
-import ./warmth { Climate, Reading }
+import ./warmth { Climate, Reading, degree_day }
 
 pub type Farm {
   pub readonly today: Day,
-  pub readonly batches: List<Batch>,  // In order of greenhouse, variety and start.
+  pub readonly batches: List<Batch>,    // In order of greenhouse, variety and start.
+  pub readonly needs: Map<Text, Need>,  // By variety.
   climates: Map<Text, Climate>,
 }
 
@@ -23,11 +25,9 @@ pub fn Farm.new(records: Records, today: Date) -> Farm {
     event.apply(edit batch)
   }
 
-  Farm {
-    today: today.day_number(),
-    batches: batches.values().sorted_by(batch => batch.id),
-    climates,
-  }
+  in_order = batches.values().sorted_by(batch => batch.id)
+  needs = learn_needs(records, in_order, climates)
+  Farm { today: today.day_number(), batches: in_order, needs, climates }
 }
 
 pub fn Farm.climate(self, greenhouse: Str) -> read Climate {
@@ -72,6 +72,22 @@ fn start_batches(
   }
 
   Map.of_pairs(shoots.map((id, count) => (id, Batch.new(id, count))))
+}
+
+fn learn_needs(
+  records: Records,
+  batches: [Batch],
+  climates: Map<Text, Climate>,
+) -> Map<Text, Need> {
+  var lessons = Map.of(records.varieties.keys(), variety => (variety, List<Lesson>()))
+  for batch in batches {
+    lesson = learning.lesson_from(batch, climates[batch.id.greenhouse]) else continue
+    lessons[batch.id.variety].push(lesson)
+  }
+
+  Map.of_pairs(records.varieties.map((variety, guess) => {
+    (variety, learning.refine(guess * degree_day, lessons[variety]))
+  }))
 }
 
 fn batch_id(greenhouse: Str, variety: Str, started: Date) -> BatchId {

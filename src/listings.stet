@@ -31,3 +31,15 @@ pub fn batches(state: Farm, with_finished: Bool) -> Text {
 
   unicode.format_table(rows, [:left, :left, :left, :right, :right, :right, :right, :right])
 }
+
+pub fn varieties(state: Farm) -> Text {
+  var rows: List<List<Text>> = [["Variety", "Guess", "Needs", "Learned from"]]
+  for variety in state.needs.keys().sorted() {
+    need = state.needs[variety]
+    stems = need.lessons.sum(lesson => lesson.stems)
+    evidence = "{need.lessons.size.with_noun("batch", "batches")}, {stems.with_noun("stem")}"
+    rows.push([variety, degree_days(need.guess), degree_days(need.warmth), evidence])
+  }
+
+  unicode.format_table(rows, [:left, :right, :right])
+}

@@ -20,6 +20,7 @@ data Options {
 type Command =
   | update(sheets: List<cli.File>)  // add CSV sheets to the records
   | batches(BatchOptions)           // list the batches that are growing
+  | varieties                       // list the warmth that each variety needs
 
 data BatchOptions {
   all: Bool,  // list the finished batches too
@@ -59,6 +60,7 @@ fn run(options: Options) {
     :batches(batches) => {
       io.write_stdout(listings.batches(Farm.new(existing(folder).records, today), batches.all))
     }
+    :varieties => io.write_stdout(listings.varieties(Farm.new(existing(folder).records, today)))
   }
 }
 

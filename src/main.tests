@@ -105,3 +105,18 @@ test "two commands at once act as if one ran after the other" with scenarios {
     on(4, "batches"),
   ]))
 }
+
+test "a finished harvest refines only its own variety, and removing it undoes that" with scenarios {
+  with_farm(() => {
+    _ = enter(2, "variety,warmth\nRhodos,300")
+    for day in 3..=17 {
+      _ = enter(day, temperatures + "2027-01-{day.zero_pad(2)},GH1,10,20")
+    }
+
+    _ = enter(17, cuts + "2027-01-17,GH1,Athena,2027-01-01,100")
+    expect has_row(roses(17, "varieties"), "Athena 200.00 180.00 1 batch, 100 stems")
+    expect has_row(roses(17, "varieties"), "Rhodos 300.00 300.00 0 batches, 0 stems")
+    _ = enter(17, cuts + "2027-01-17,GH1,Athena,2027-01-01,")
+    expect has_row(roses(17, "varieties"), "Athena 200.00 200.00 0 batches, 0 stems")
+  })
+}

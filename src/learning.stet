@@ -1,0 +1,36 @@
+// Refines the warmth that a variety needs, from its finished batches.
+import ./batch { Batch }
+import ./calendar { Day }
+import ./warmth { Climate, Warmth }
+
+// The grower's guess weighs as much as this many stems, so a few odd stems can't overturn it.
+const guess_weight = 100
+
+// Only this many of the latest batches count, so that the figure follows the season.
+const lessons_kept = 20
+
+// What one finished batch showed: its stems had this much warmth at harvest, on average.
+pub data Lesson { last_harvest: Day, stems: Size, warmth: Warmth }
+
+pub data Need { guess: Warmth, warmth: Warmth, lessons: List<Lesson> }
+
+// An unfinished batch has given only its quickest stems, and one with more than a quarter of its
+// days estimated would teach us our own estimates. Neither has a lesson.
+pub fn lesson_from(batch: Batch, climate: Climate) -> Lesson? {
+  claim if batch.growing > 0 { result is none }
+
+  if not batch.is_finished() or batch.harvested == 0 { return none }
+  started = batch.id.started
+  last_harvest = batch.harvests.map(lot => lot.day).max() else panic("stems were harvested")
+  if climate.estimated_days(started, last_harvest) * 4 > last_harvest - started { return none }
+  total = batch.harvests.sum(lot => i128(lot.stems) * climate.gathered(started, lot.day))
+  Lesson { last_harvest, stems: batch.harvested, warmth: Int(total / batch.harvested) }
+}
+
+pub fn refine(guess: Warmth, all: [Lesson]) -> Need {
+  by_date = all.sorted_by(lesson => lesson.last_harvest)
+  lessons = by_date.last_items(lessons_kept)
+  total = i128(guess) * guess_weight + lessons.sum(lesson => i128(lesson.stems) * lesson.warmth)
+  weight = guess_weight + lessons.sum(lesson => lesson.stems)
+  Need { guess, warmth: Int(total / weight), lessons }
+}
