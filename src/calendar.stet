@@ -9,4 +9,8 @@ pub type Day = time.DayNumber
 
 pub fn date_text(day: Day) -> Text { time.Date.from_day_number(day).text() }
 
+pub fn span_text(first: Day, last: Day) -> Text {
+  if first == last { date_text(first) } else { "{date_text(first)} to {date_text(last)}" }
+}
+
 expect date_text(31) == "1970-02-01"

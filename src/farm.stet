@@ -2,6 +2,7 @@
 // and corrected records give the same batches as if they had been right from the start.
 import ./batch { Batch, BatchId }
 import ./calendar { Date, Day }
+import ./forecast { Prospect }
 import ./learning { Lesson, Need }
 import ./records { Records, Stems }
 import ./warmth { Climate, Reading, degree_day }
@@ -32,6 +33,10 @@ pub fn Farm.new(records: Records, today: Date) -> Farm {
 
 pub fn Farm.climate(self, greenhouse: Str) -> read Climate {
   @climates.get(greenhouse) else panic("a greenhouse with batches has temperatures")
+}
+
+pub fn Farm.prospect(self, batch: Batch) -> Prospect {
+  forecast.prospect(batch, @climate(batch.id.greenhouse), @needs[batch.id.variety].warmth, @today)
 }
 
 fn check_not_future(date: Date, today: Date, title: Str, greenhouse: Str) {

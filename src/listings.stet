@@ -1,14 +1,15 @@
 // The tables that show what the outlook is worked out from.
 import unicode
-import ./calendar { date_text }
+import ./calendar { date_text, span_text }
 import ./farm { Farm }
+import ./forecast { Prospect }
 import ./warmth { Degrees, Warmth }
 
 fn degree_days(amount: Warmth) -> Text { Degrees.units(amount).text() }
 
 pub fn batches(state: Farm, with_finished: Bool) -> Text {
   var rows: List<List<Text>> = [
-    ["Greenhouse", "Variety", "Batch", "Shoots", "Growing", "Harvested", "Lost", "Warmth"],
+    ["Greenhouse", "Variety", "Batch", "Shoots", "Growing", "Harvested", "Lost", "Ready", "Warmth"],
   ]
 
   for batch in state.batches {
@@ -22,6 +23,7 @@ pub fn batches(state: Farm, with_finished: Bool) -> Text {
       climate = state.climate(batch.id.greenhouse)
       through = max(climate.last_credited_day(state.today), batch.id.started)
       estimated = climate.estimated_days(batch.id.started, through)
+      row.push(prospect_text(state.prospect(batch)))
       row.push(degree_days(climate.gathered(batch.id.started, through)))
       if estimated > 0 { row.push("{estimated.with_noun("day")} estimated") }
     }
@@ -29,7 +31,15 @@ pub fn batches(state: Farm, with_finished: Bool) -> Text {
     rows.push(row)
   }
 
-  unicode.format_table(rows, [:left, :left, :left, :right, :right, :right, :right, :right])
+  unicode.format_table(rows, [:left, :left, :left, :right, :right, :right, :right, :left, :right])
+}
+
+fn prospect_text(prospect: Prospect) -> Text {
+  match prospect {
+    :ready(window) => span_text(window.first, window.last)
+    :overdue => "overdue"
+    :stalled => "too cold"
+  }
 }
 
 pub fn varieties(state: Farm) -> Text {

@@ -43,9 +43,9 @@ test "each run adds to the saved batches, and a repeat changes nothing" with sce
     expect roses(4, "update cuts.csv buds.csv").ends_with("2 new, 0 corrected, 0 unchanged.\n")
     expect roses(4, "update buds.csv cuts.csv").ends_with("0 new, 0 corrected, 2 unchanged.\n")
     expect roses(4, "batches").lines() == [
-      "Greenhouse  Variety  Batch       Shoots  Growing  Harvested  Lost  Warmth",
-      "GH1         Athena   2027-01-01     100       70          0    30   20.00  1 day estimated",
-      "GH1         Athena   2027-01-03      40       40          0     0    0.00",
+      "Greenhouse  Variety  Batch       Shoots  Growing  Harvested  Lost  Ready                     Warmth",
+      "GH1         Athena   2027-01-01     100       70          0    30  2027-01-19 to 2027-01-23   20.00  1 day estimated",
+      "GH1         Athena   2027-01-03      40       40          0     0  2027-01-21 to 2027-01-25    0.00",
     ]
   })
 }
@@ -54,7 +54,10 @@ test "a late reading takes the place of its estimate, however often it's entered
   with_farm(() => {
     for _ in 0..2 {
       _ = enter(4, temperatures + "2027-01-03,gh1,10,25")
-      expect has_row(roses(4, "batches"), "GH1 Athena 2027-01-01 100 100 0 0 22.50")
+      expect has_row(
+        roses(4, "batches"),
+        "GH1 Athena 2027-01-01 100 100 0 0 2027-01-17 to 2027-01-21 22.50",
+      )
     }
   })
 }

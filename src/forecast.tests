@@ -1,0 +1,35 @@
+import ./helpers { climate_of, new_batch, steady_climate }
+
+fn on(today: Day, batch: Batch) -> Prospect { prospect(batch, steady_climate(), 50_000, today) }
+fn ready(first: Day, last: Day) -> Prospect { :ready(Window { first, last }) }
+
+test "a batch is ready from 90% to 110% of its warmth, and then overdue" {
+  batch = new_batch(0, 100)
+  expect on(0, batch) == ready(45, 55)
+  expect on(55, batch) == ready(55, 55)
+  expect on(56, batch) == :overdue
+}
+
+test "a cooler greenhouse delays a batch, and a cold one stalls it" {
+  expect prospect(new_batch(0, 100), climate_of([(0, 10)]), 50_000, 0) == ready(90, 110)
+  expect prospect(new_batch(0, 100), climate_of([(0, 5)]), 50_000, 0) == :stalled
+}
+
+test "after today's harvest or count, the rest are expected from tomorrow" {
+  var batch = new_batch(0, 100)
+  expect if each(true, false) { batch.harvest(47, 10) } else { batch.count_buds(47, 90) }
+  expect on(47, batch) == ready(48, 55)
+  expect on(48, batch) == ready(48, 55)
+}
+
+test "a bud count brings an overdue batch back for three days" {
+  var batch = new_batch(0, 100)
+  expect batch.count_buds(60, 30)
+  expect on(60, batch) == ready(61, 63)
+  expect on(64, batch) == :overdue
+}
+
+test "odd stems are expected late" {
+  lots = expected_lots(new_batch(0, 11), Window { first: 4, last: 6 })
+  expect lots == [Lot { day: 4, stems: 3 }, Lot { day: 5, stems: 4 }, Lot { day: 6, stems: 4 }]
+}
