@@ -1,5 +1,6 @@
 // Dates as people write them, and the day numbers that the forecast counts with.
 import time
+import zone
 
 // The range catches a mistyped year, and leaves room to look a year either side of any date.
 pub type Date = time.Date where 1900 <= it.year <= 2999, "the year must be from 1900 to 2999"
@@ -8,6 +9,10 @@ pub type Date = time.Date where 1900 <= it.year <= 2999, "the year must be from 
 pub type Day = time.DayNumber
 
 pub fn date_text(day: Day) -> Text { time.Date.from_day_number(day).text() }
+
+pub fn short_text(day: Day) -> Text {
+  zone.format("%b %d", time.Date.from_day_number(day).start_of_day())
+}
 
 pub fn span_text(first: Day, last: Day) -> Text {
   if first == last { date_text(first) } else { "{date_text(first)} to {date_text(last)}" }

@@ -7,7 +7,9 @@ import ./calendar { Date }
 import ./farm { Farm }
 import ./intake { Sheet }
 import ./listings
+import ./outlook { Outlook }
 import ./records { Records }
+import ./report
 import ./store { Saved }
 
 // Forecasts rose harvests from greenhouse warmth.
@@ -18,9 +20,16 @@ data Options {
 }
 
 type Command =
-  | update(sheets: List<cli.File>)  // add CSV sheets to the records
-  | batches(BatchOptions)           // list the batches that are growing
-  | varieties                       // list the warmth that each variety needs
+  | update(sheets: List<cli.File>, OutlookOptions)  // save CSV sheets, and print the outlook
+  | outlook(OutlookOptions)                         // print the outlook, and save nothing
+  | batches(BatchOptions)                           // list the batches that are growing
+  | varieties                                       // list the warmth that each variety needs
+
+type Weeks = Int where 1 <= it <= 52  // The forecast looks a year ahead.
+
+data OutlookOptions {
+  weeks: Weeks = 2,  // how many weeks of expected stems to print
+}
 
 data BatchOptions {
   all: Bool,  // list the finished batches too
@@ -30,6 +39,7 @@ Options is cli.Cli {
   farm as "--farm FOLDER", today as "--today DATE", command as "COMMAND"
 }
 
+OutlookOptions is cli.Cli
 BatchOptions is cli.Cli
 
 type Problem { message: Text }
@@ -56,7 +66,11 @@ fn run(options: Options) {
   folder: Path = options.farm?.path() else "farm"
   today = options.today else local_date()
   match options.command {
-    :update(files) => update(folder, files.map(file => read_sheet(file)), today)
+    :update(files, view) => update(folder, files.map(file => read_sheet(file)), today, view.weeks)
+    :outlook(view) => {
+      state = Farm.new(existing(folder).records, today)
+      io.write_stdout(report.text(state, Outlook.new(state), view.weeks))
+    }
     :batches(batches) => {
       io.write_stdout(listings.batches(Farm.new(existing(folder).records, today), batches.all))
     }
@@ -64,13 +78,14 @@ fn run(options: Options) {
   }
 }
 
-fn update(folder: Path, given: [Sheet], today: Date) {
+fn update(folder: Path, given: [Sheet], today: Date, weeks: Weeks) {
   _lock = store.lock(folder)
   var saved = store.load(folder) else Saved { records: Records {} }
   receipt = intake.enter_sheets(edit saved.records, given)
-  _ = Farm.new(saved.records, today)  // This refuses records that conflict.
+  state = Farm.new(saved.records, today)
+  io.write_stdout(report.text(state, Outlook.new(state), weeks))
   store.save(folder, saved)
-  io.write_stdout("{receipt}\n")
+  io.write_stdout("\n{receipt}\n")
 }
 
 fn existing(folder: Path) -> Saved {

@@ -123,3 +123,37 @@ test "a finished harvest refines only its own variety, and removing it undoes th
     expect has_row(roses(17, "varieties"), "Athena 200.00 200.00 0 batches, 0 stems")
   })
 }
+
+test "the outlook gives stems per day, and marks the estimated days" with scenarios {
+  with_farm(() => {
+    _ = enter(18, temperatures + "2027-01-04,GH1,10,20")
+    _ = roses(18, "update cuts.csv")
+    expect roses(18, "outlook --weeks 1").lines() == [
+      "Rose harvest outlook for 2027-01-18",
+      "",
+      "Expected stems per day",
+      "  Variety  Jan 18  Jan 19  Jan 20  Jan 21  Jan 22  Jan 23  Jan 24  Total",
+      "  Athena        0      20      20      28      28      28       8    132",
+      "",
+      "Days with no temperatures, whose warmth is estimated",
+      "  GH1  2027-01-03, 2027-01-05 to 2027-01-17",
+    ]
+  })
+}
+
+test "today's harvest takes the place of today's estimate" with scenarios {
+  with_farm(() => {
+    printed = enter(19, cuts + "2027-01-19,GH1,Athena,2027-01-01,60")
+    expect has_row(printed, "Athena 60 10 10 10 10 0 0 100")
+  })
+}
+
+test "overdue and stalled shoots are named, and not expected" with scenarios {
+  with_farm(() => {
+    _ = enter(24, temperatures + "2027-01-02,Shed,2,8")
+    printed = enter(24, cuts + "2027-01-01,Shed,Athena,,7")
+    expect printed.contains("buds are counted\n  GH1  Athena  100 shoots in 1 batch\n")
+    expect printed.contains("a year, and left out\n  Shed  Athena  7 shoots in 1 batch\n")
+    expect has_row(roses(24, "outlook --weeks 1"), "Athena 0 0 0 0 0 0 0 0")
+  })
+}

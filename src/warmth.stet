@@ -137,6 +137,21 @@ pub fn Climate.estimated_days(self, cut: Day, through: Day) -> Int {
   count
 }
 
+// The first and last day of each run of estimated days in `from..until`.
+pub fn Climate.gaps(self, from: Day, until: Day) -> List<(Day, Day)> {
+  var gaps = List<(Day, Day)>()
+  for day in from..until {
+    if not @on(day).is_estimated { continue }
+    if edit gaps.last() is some(gap) and gap.1 == day - 1 {
+      gap.1 = day
+    } else {
+      gaps.push((day, day))
+    }
+  }
+
+  gaps
+}
+
 // Today's temperatures aren't missing until the day is over, so they count only if they're in.
 pub fn Climate.last_credited_day(self, today: Day) -> Day {
   if @on(today).is_estimated { today - 1 } else { today }

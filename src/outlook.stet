@@ -1,0 +1,45 @@
+// What the farm can look forward to, as numbers. The report module puts it into words.
+import ./batch { Batch, Lot }
+import ./calendar { Day }
+import ./farm { Farm }
+import ./forecast { Prospect }
+
+// One variety's stems on each day: those that were harvested, and those that are expected.
+pub type Supply = Map<Day, Size>
+
+pub data Outlook { supplies: Map<Text, Supply> }
+
+pub fn Outlook.new(state: Farm) -> Outlook {
+  supplies = Map.of(state.needs.keys().sorted(), variety => (variety, supply_of(state, variety)))
+  Outlook { supplies }
+}
+
+fn supply_of(state: Farm, variety: Str) -> Supply {
+  // The supply never has more stems than the variety's shoots that weren't lost.
+  claim result.values().sum() <= state.batches.sum(batch => if batch.id.variety == variety {
+    batch.shoots - batch.lost
+  } else {
+    0
+  })
+
+  var supply: Supply = Map()
+  for batch in state.batches {
+    if batch.id.variety == variety { add_batch(edit supply, batch, state.prospect(batch)) }
+  }
+
+  supply
+}
+
+fn add_batch(edit supply: Supply, batch: Batch, prospect: Prospect) {
+  claim supply.values().sum() - (old supply).values().sum()
+    == batch.harvested + if prospect is :ready(_) { batch.growing } else { 0 }
+
+  add_lots(edit supply, batch.harvests)
+  if prospect is :ready(window) { add_lots(edit supply, forecast.expected_lots(batch, window)) }
+}
+
+fn add_lots(edit supply: Supply, lots: [Lot]) {
+  claim supply.values().sum() == (old supply).values().sum() + lots.sum(lot => lot.stems)
+
+  for lot in lots { supply.get_or_insert(lot.day, 0) += lot.stems }
+}

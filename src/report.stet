@@ -1,0 +1,79 @@
+// Puts the outlook into words and tables.
+import unicode
+import ./calendar { Day, date_text, short_text, span_text }
+import ./farm { Farm }
+import ./forecast { Prospect }
+import ./outlook { Outlook }
+
+pub fn text(state: Farm, ahead: Outlook, weeks: Int) -> Text {
+  sections: List<Text> = [
+    "Rose harvest outlook for {date_text(state.today)}\n",
+    expected_stems(ahead, state.today, weeks),
+    left_out(state, :overdue, "Overdue, and left out until their buds are counted"),
+    left_out(state, :stalled, "Too cold to ripen within a year, and left out"),
+    estimated_days(state),
+  ]
+
+  sections.filter(section => not section.is_empty()).join("\n")
+}
+
+// A section with no rows is left out.
+fn section(title: Str, rows: [List<Text>], alignments: [unicode.Align] = []) -> Text {
+  if rows.is_empty() { "" } else { "{title}\n{indented(rows, alignments)}" }
+}
+
+fn indented(rows: [List<Text>], alignments: [unicode.Align]) -> Text {
+  table = unicode.format_table(rows, alignments)
+  table.lines().map(line => "  {line}\n").join("")
+}
+
+// Each week is a table of its own, so the width doesn't grow with the farm.
+fn expected_stems(ahead: Outlook, today: Day, weeks: Int) -> Text {
+  tables = List.filled_by(weeks, week => {
+    days = List.filled_by(7, weekday => Day(today + week * 7 + weekday))
+    var rows: List<List<Text>> = [["Variety"] + days.map(day => short_text(day)) + ["Total"]]
+    for variety, supply in ahead.supplies {
+      stems = days.map(day => Int(supply.get(day) else 0))
+      rows.push([variety] + (stems + [stems.sum()]).map(count => count.with_commas()))
+    }
+
+    indented(rows, [unicode.Align.left] + List.filled(8, unicode.Align.right))
+  })
+
+  "Expected stems per day\n" + tables.join("\n")
+}
+
+fn left_out(state: Farm, prospect: Prospect, title: Str) -> Text {
+  var shoots = Map<(Text, Text), List<Int>>()
+  for batch in state.batches {
+    if batch.is_finished() or state.prospect(batch) != prospect { continue }
+    shoots.get_or_insert((batch.id.greenhouse, batch.id.variety), []).push(batch.growing)
+  }
+
+  var rows = List<List<Text>>()
+  for (greenhouse, variety), counts in shoots {
+    batches = counts.size.with_noun("batch", "batches")
+    rows.push([greenhouse, variety, "{counts.sum().with_noun("shoot")} in {batches}"])
+  }
+
+  section(title, rows)
+}
+
+// Lists the missing days that a growing batch has been credited with.
+fn estimated_days(state: Farm) -> Text {
+  var oldest = Map<Text, Day>()
+  for batch in state.batches {
+    if batch.is_finished() { continue }
+    edit started = oldest.get_or_insert(batch.id.greenhouse, batch.id.started)
+    started = min(started, batch.id.started)
+  }
+
+  var rows = List<List<Text>>()
+  for greenhouse, started in oldest {
+    gaps = state.climate(greenhouse).gaps(started + 1, state.today)
+    if gaps.is_empty() { continue }
+    rows.push([greenhouse, gaps.map(((first, last)) => span_text(first, last)).join(", ")])
+  }
+
+  section("Days with no temperatures, whose warmth is estimated", rows)
+}
