@@ -1,0 +1,86 @@
+// Shares one variety's stems among its orders.
+import ./batch { Lot }
+import ./calendar { Day }
+
+// A stem can be shipped on the day that it's cut, or this many days later.
+const shelf_days = 3
+
+pub data Order { name: Text, variety: Text, ships: Day, stems: Size }
+
+// The stems that are counted toward an order, and how many more it needs.
+pub data Cover { order: Order, lots: List<Lot>, short: Size }
+
+pub spec fn stems_of_day(lots: [Lot], day: Int) -> Int {
+  lots.sum(lot => if lot.day == day { lot.stems } else { 0 })
+}
+
+pub spec fn counted(covers: [Cover], day: Int) -> Int {
+  covers.sum(cover => stems_of_day(cover.lots, day))
+}
+
+// Serves the orders by shipping date, and then by name.
+pub fn allocate(supply: Map<Day, Size>, orders: [Order]) -> List<Cover> {
+  // No stem is counted twice: all the orders together get no more from a day than it has.
+  claim every day: Day { counted(result, day) <= (supply.get(day) else 0) }
+
+  // No order is left out, and each is short by just what its fresh stems don't cover.
+  claim is_permutation(result.map(cover => cover.order), orders)
+  claim every cover in result { adds_up(cover) }
+
+  // An order is short only if every stem that it could ship is spoken for.
+  claim every cover in result {
+    every day: Day {
+      if cover.short > 0 and is_fresh(day, cover.order) {
+        counted(result, day) == (supply.get(day) else 0)
+      }
+    }
+  }
+
+  queue = orders.sorted_by(order => (order.ships, order.name[..]))
+  var left = copy supply, covers = List<Cover>()
+  for order in queue {
+    invariant every day: Day {
+      counted(covers, day) + (left.get(day) else 0) == (supply.get(day) else 0)
+    }
+
+    invariant every cover in covers {
+      every day: Day {
+        if cover.short > 0 and is_fresh(day, cover.order) { (left.get(day) else 0) == 0 }
+      }
+    }
+
+    covers.push(serve(edit left, order))
+  }
+
+  covers
+}
+
+spec fn is_fresh(day: Int, order: Order) -> Bool { 0 <= order.ships - day <= 3 }
+
+spec fn adds_up(cover: Cover) -> Bool {
+  cover.lots.sum(lot => lot.stems) + cover.short == cover.order.stems
+    and every lot in cover.lots { is_fresh(lot.day, cover.order) }
+}
+
+// Takes the oldest stems first, which leaves the most for the orders that ship later.
+fn serve(edit left: Map<Day, Size>, order: Order) -> Cover {
+  claim result.order == order and adds_up(result)
+  claim every day: Day {
+    stems_of_day(result.lots, day) + (left.get(day) else 0) == ((old left).get(day) else 0)
+  }
+
+  claim every day: Day {
+    if result.short > 0 and is_fresh(day, order) { (left.get(day) else 0) == 0 }
+  }
+
+  var lots = List<Lot>(), short = order.stems
+  for cut in order.ships - shelf_days..order.ships + 1 {
+    edit available = left.get(cut) else continue
+    stems = min(short, available)
+    available -= stems
+    short -= stems
+    lots.push(Lot { day: cut, stems })
+  }
+
+  Cover { order, lots, short }
+}
