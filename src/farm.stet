@@ -1,5 +1,6 @@
 // The farm as it stands today. It's replayed from the records in date order on every run, so late
 // and corrected records give the same batches as if they had been right from the start.
+import ./allocation { Order }
 import ./batch { Batch, BatchId }
 import ./calendar { Date, Day }
 import ./forecast { Prospect }
@@ -11,6 +12,7 @@ pub type Farm {
   pub readonly today: Day,
   pub readonly batches: List<Batch>,    // In order of greenhouse, variety and start.
   pub readonly needs: Map<Text, Need>,  // By variety.
+  pub readonly orders: List<Order>,
   climates: Map<Text, Climate>,
 }
 
@@ -28,7 +30,7 @@ pub fn Farm.new(records: Records, today: Date) -> Farm {
 
   in_order = batches.values().sorted_by(batch => batch.id)
   needs = learn_needs(records, in_order, climates)
-  Farm { today: today.day_number(), batches: in_order, needs, climates }
+  Farm { today: today.day_number(), batches: in_order, needs, orders: orders_of(records), climates }
 }
 
 pub fn Farm.climate(self, greenhouse: Str) -> read Climate {
@@ -93,6 +95,21 @@ fn learn_needs(
   Map.of_pairs(records.varieties.map((variety, guess) => {
     (variety, learning.refine(guess * degree_day, lessons[variety]))
   }))
+}
+
+fn orders_of(records: Records) -> List<Order> {
+  records.orders.map((key, promise) => {
+    if not records.varieties.has(key.variety) {
+      fail Conflict { message: "order {key.name}: {key.variety} isn't among the varieties" }
+    }
+
+    Order {
+      name: key.name,
+      variety: key.variety,
+      ships: promise.ships.day_number(),
+      stems: promise.stems,
+    }
+  })
 }
 
 fn batch_id(greenhouse: Str, variety: Str, started: Date) -> BatchId {

@@ -11,6 +11,7 @@ import ./outlook { Outlook }
 import ./records { Records }
 import ./report
 import ./store { Saved }
+import ./warnings
 
 // Forecasts rose harvests from greenhouse warmth.
 data Options {
@@ -68,8 +69,9 @@ fn run(options: Options) {
   match options.command {
     :update(files, view) => update(folder, files.map(file => read_sheet(file)), today, view.weeks)
     :outlook(view) => {
-      state = Farm.new(existing(folder).records, today)
-      io.write_stdout(report.text(state, Outlook.new(state), view.weeks))
+      saved = existing(folder)
+      state = Farm.new(saved.records, today)
+      io.write_stdout(report.text(state, Outlook.new(state), saved.warned, view.weeks))
     }
     :batches(batches) => {
       io.write_stdout(listings.batches(Farm.new(existing(folder).records, today), batches.all))
@@ -79,11 +81,19 @@ fn run(options: Options) {
 }
 
 fn update(folder: Path, given: [Sheet], today: Date, weeks: Weeks) {
+  // Saving marks the warnings as given, so they have to be printed first.
+  claim before store.save(_, _) { io.write_stdout returned _ }
+
+  // Records that conflict are never saved.
+  claim before store.save(_, kept) { Farm.new(records: kept.records) returned _ }
+
   _lock = store.lock(folder)
   var saved = store.load(folder) else Saved { records: Records {} }
   receipt = intake.enter_sheets(edit saved.records, given)
   state = Farm.new(saved.records, today)
-  io.write_stdout(report.text(state, Outlook.new(state), weeks))
+  ahead = Outlook.new(state)
+  io.write_stdout(report.text(state, ahead, saved.warned, weeks))
+  saved.warned = warnings.to_remember(ahead.covers)
   store.save(folder, saved)
   io.write_stdout("\n{receipt}\n")
 }

@@ -1,10 +1,12 @@
 // These tests run the real main on a simulated machine.
 import server/scenarios {
-  CommandResult, check_all_or_nothing, check_concurrent, read_file, run_command, write_file,
+  CommandResult, check_all_or_nothing, check_concurrent, read_file, run_command, start_command,
+  write_file,
 }
 
 const temperatures = "date,greenhouse,min,max\n"
 const cuts = "date,greenhouse,variety,batch,stems\n"
+const orders = "order,variety,ships,stems\n"
 const buds = "date,greenhouse,variety,batch,buds\n"
 
 fn on(day: Int, command: Str) -> Text { "--today 2027-01-{day.zero_pad(2)} {command}" }
@@ -135,6 +137,8 @@ test "the outlook gives stems per day, and marks the estimated days" with scenar
       "  Variety  Jan 18  Jan 19  Jan 20  Jan 21  Jan 22  Jan 23  Jan 24  Total",
       "  Athena        0      20      20      28      28      28       8    132",
       "",
+      "Threatened orders: none",
+      "",
       "Days with no temperatures, whose warmth is estimated",
       "  GH1  2027-01-03, 2027-01-05 to 2027-01-17",
     ]
@@ -155,5 +159,71 @@ test "overdue and stalled shoots are named, and not expected" with scenarios {
     expect printed.contains("buds are counted\n  GH1  Athena  100 shoots in 1 batch\n")
     expect printed.contains("a year, and left out\n  Shed  Athena  7 shoots in 1 batch\n")
     expect has_row(roses(24, "outlook --weeks 1"), "Athena 0 0 0 0 0 0 0 0")
+  })
+}
+
+test "a cold spell threatens an order, which is news once, and again after it recovers"
+    with scenarios {
+  with_farm(() => {
+    cold = temperatures + "2027-01-03,GH1,8,18"
+    expect has_row(enter(2, orders + "AMS-1,Athena,2027-01-22,70"), "Threatened orders: none")
+    expect has_row(enter(3, cold), "NEW 2027-01-22 AMS-1 Athena 70 32 38")
+    expect has_row(roses(3, "update"), "known 2027-01-22 AMS-1 Athena 70 32 38")
+    expect has_row(
+      enter(3, temperatures + "2027-01-03,GH1,5,15"),
+      "WORSE 2027-01-22 AMS-1 Athena 70 0 70",
+    )
+    expect has_row(enter(3, temperatures + "2027-01-03,GH1,10,20"), "Threatened orders: none")
+    expect has_row(enter(3, cold), "NEW 2027-01-22 AMS-1 Athena 70 32 38")
+  })
+}
+
+test "orders share a variety's stems, and a canceled one frees its own" with scenarios {
+  with_farm(() => {
+    _ = enter(2, "variety,warmth\nRhodos,200")
+    printed =
+      enter(2, orders + "B,Athena,2027-01-23,60\nA,Athena,2027-01-22,60\nA,Rhodos,2027-01-20,5")
+    expect has_row(printed, "NEW 2027-01-23 B Athena 60 40 20")
+    expect has_row(printed, "NEW 2027-01-20 A Rhodos 5 0 5")
+    expect has_row(printed, "Threatened orders: 2 (2 new)")
+    expect has_row(enter(2, orders + "a,Athena,,0"), "Threatened orders: 1 (0 new)")
+  })
+}
+
+test "stems that have shipped aren't offered to the next order" with scenarios {
+  with_farm(() => {
+    _ = enter(2, orders + "A,Athena,2027-01-20,70\nB,Athena,2027-01-22,50")
+    _ = enter(21, cuts + "2027-01-20,GH1,Athena,2027-01-01,100")
+    expect has_row(roses(21, "outlook"), "known 2027-01-22 B Athena 50 30 20")
+  })
+}
+
+test "an order that went short between runs is reported, and looking doesn't use that up"
+    with scenarios {
+  with_farm(() => {
+    _ = enter(2, orders + "A,Athena,2027-01-20,30")
+    row = "2027-01-20 A Athena 30 0 30 missed, or harvests not entered"
+    expect has_row(roses(28, "outlook"), "NEW {row}")
+    expect has_row(roses(28, "update"), "NEW {row}")
+    expect has_row(roses(27, "outlook"), "known {row}")
+    expect has_row(roses(28, "update"), "Threatened orders: none")
+  })
+}
+
+test "a warning that couldn't be printed is still news next time" with scenarios {
+  with_farm(() => {
+    write_file("orders.csv", orders + "A,Athena,2027-01-10,30")
+    process = start_command(on(2, "update orders.csv"))
+    process.close_output()
+    expect process.wait_for_exit(1m) == 1
+    expect has_row(roses(2, "update orders.csv"), "NEW 2027-01-10 A Athena 30 0 30")
+  })
+}
+
+test "an order for an unknown variety is refused" with scenarios {
+  with_farm(() => {
+    write_file("orders.csv", orders + "A,Atena,2027-01-10,30")
+    expect run_command(on(2, "update orders.csv"))
+      == CommandResult { exit_code: 1, stderr: "roses: order A: Atena isn't among the varieties\n" }
   })
 }

@@ -1,4 +1,5 @@
 // What the farm can look forward to, as numbers. The report module puts it into words.
+import ./allocation { Cover }
 import ./batch { Batch, Lot }
 import ./calendar { Day }
 import ./farm { Farm }
@@ -7,11 +8,23 @@ import ./forecast { Prospect }
 // One variety's stems on each day: those that were harvested, and those that are expected.
 pub type Supply = Map<Day, Size>
 
-pub data Outlook { supplies: Map<Text, Supply> }
+pub data Outlook {
+  supplies: Map<Text, Supply>,  // By variety.
+  covers: List<Cover>,          // In shipping order.
+}
 
 pub fn Outlook.new(state: Farm) -> Outlook {
   supplies = Map.of(state.needs.keys().sorted(), variety => (variety, supply_of(state, variety)))
-  Outlook { supplies }
+
+  // Past orders take their share too, or stems that have shipped would be offered again.
+  var covers = List<Cover>()
+  for variety, supply in supplies {
+    orders = state.orders.filter(order => order.variety == variety)
+    covers.append(allocation.allocate(supply, orders))
+  }
+
+  covers.sort_by(cover => (cover.order.ships, cover.order.name[..]))
+  Outlook { supplies, covers }
 }
 
 fn supply_of(state: Farm, variety: Str) -> Supply {

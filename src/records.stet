@@ -14,11 +14,21 @@ pub data ReadingKey { date: Date, greenhouse: Text }
 pub data CutKey { date: Date, greenhouse: Text, variety: Text, batch: Date? }
 pub data CountKey { date: Date, greenhouse: Text, variety: Text, batch: Date }
 
+// An order for several varieties has a record for each.
+pub data OrderKey { name: Text, variety: Text }
+pub data Promise { ships: Date, stems: Stems }
+pub Promise is Json
+
+pub Promise is Shown {
+  fn text(self) -> Text { "{@stems} on {@ships}" }
+}
+
 pub data Records {
   varieties: Map<Text, DegreeDays> = Map(),  // A first guess at the warmth from cut to harvest.
   readings: Map<ReadingKey, Reading> = Map(),
   cuts: Map<CutKey, Stems> = Map(),
   bud_counts: Map<CountKey, Stems> = Map(),
+  orders: Map<OrderKey, Promise> = Map(),
 }
 
 pub Records is Json
@@ -29,6 +39,7 @@ pub type Entry =
   | reading(ReadingKey, Reading?)
   | cut(CutKey, Stems?)
   | bud_count(CountKey, Stems?)
+  | order(OrderKey, Promise?)
 
 // Two entries are about the same record if their removals are equal.
 pub fn Entry.removal(self) -> Entry {
@@ -37,6 +48,7 @@ pub fn Entry.removal(self) -> Entry {
     :reading(key, _) => :reading(key, none)
     :cut(key, _) => :cut(key, none)
     :bud_count(key, _) => :bud_count(key, none)
+    :order(key, _) => :order(key, none)
   }
 }
 
@@ -48,6 +60,7 @@ pub fn Records.enter(edit self, entry: Entry) -> Change {
     :reading(key, reading) => set(edit @readings, key, reading)
     :cut(key, stems) => set(edit @cuts, key, stems)
     :bud_count(key, buds) => set(edit @bud_counts, key, buds)
+    :order(key, promise) => set(edit @orders, key, promise)
   }
 }
 
@@ -74,5 +87,6 @@ fn set<K: Key + Copy + Owned, V: Equal + Copy + Owned + Shown>(
 
 // Every name that the records introduce.
 pub fn Records.names(self) -> Set<Text> {
-  Set.of(@varieties.keys() + @readings.map((key, _) => key.greenhouse))
+  greenhouses = @readings.map((key, _) => key.greenhouse)
+  Set.of(@varieties.keys() + greenhouses + @orders.map((key, _) => key.name))
 }

@@ -4,11 +4,13 @@ import ./calendar { Day, date_text, short_text, span_text }
 import ./farm { Farm }
 import ./forecast { Prospect }
 import ./outlook { Outlook }
+import ./warnings { Status, Warned, Warning }
 
-pub fn text(state: Farm, ahead: Outlook, weeks: Int) -> Text {
+pub fn text(state: Farm, ahead: Outlook, warned: Warned, weeks: Int) -> Text {
   sections: List<Text> = [
     "Rose harvest outlook for {date_text(state.today)}\n",
     expected_stems(ahead, state.today, weeks),
+    threatened_orders(warnings.to_give(ahead.covers, warned, state.today), state.today),
     left_out(state, :overdue, "Overdue, and left out until their buds are counted"),
     left_out(state, :stalled, "Too cold to ripen within a year, and left out"),
     estimated_days(state),
@@ -41,6 +43,34 @@ fn expected_stems(ahead: Outlook, today: Day, weeks: Int) -> Text {
   })
 
   "Expected stems per day\n" + tables.join("\n")
+}
+
+table status_text(status: Status) -> Str {
+  :new   => "NEW"
+  :worse => "WORSE"
+  :known => "known"
+}
+
+fn threatened_orders(listed: [Warning], today: Day) -> Text {
+  if listed.is_empty() { return "Threatened orders: none\n" }
+  var rows: List<List<Text>> = [["", "Ships", "Order", "Variety", "Promised", "Covered", "Short"]]
+  for warning in listed {
+    order = warning.cover.order
+    short = warning.cover.short
+    rows.push([
+      status_text(warning.status),
+      date_text(order.ships),
+      order.name,
+      order.variety,
+      order.stems.with_commas(),
+      (order.stems - short).with_commas(),
+      short.with_commas(),
+      if order.ships < today { "missed, or harvests not entered" } else { "" },
+    ])
+  }
+
+  title = "Threatened orders: {listed.size} ({listed.count(warning => warning.status is :new)} new)"
+  section(title, rows, [:left, :left, :left, :left, :right, :right, :right])
 }
 
 fn left_out(state: Farm, prospect: Prospect, title: Str) -> Text {

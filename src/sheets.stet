@@ -3,7 +3,7 @@ import csv
 import time
 import unicode
 import ./calendar { Date }
-import ./records { CountKey, CutKey, DegreeDays, Entry, ReadingKey, Stems }
+import ./records { CountKey, CutKey, DegreeDays, Entry, OrderKey, Promise, ReadingKey, Stems }
 import ./warmth { Celsius, Degrees, Reading }
 
 table Kind     | columns: Str {
@@ -11,6 +11,7 @@ table Kind     | columns: Str {
   temperatures | "date,greenhouse,min,max"
   cuts         | "date,greenhouse,variety,batch,stems"
   buds         | "date,greenhouse,variety,batch,buds"
+  orders       | "order,variety,ships,stems"
 }
 
 pub data Line { number: Int, entry: Entry }
@@ -85,6 +86,10 @@ fn Row.entry(self, kind: Kind, edit spellings: Spellings) -> Entry {
 
       :bud_count(key, @count("buds"))
     }
+    :orders => {
+      name = spellings.usual(@name("order"))
+      :order(OrderKey { name, variety: spellings.usual(@name("variety")) }, @promise())
+    }
   }
 }
 
@@ -132,6 +137,11 @@ fn Row.count(self, column: Str) -> Stems? {
 fn Row.stems(self) -> Stems? {
   stems = try @count("stems")
   if stems == 0 { none } else { stems }
+}
+
+fn Row.promise(self) -> Promise? {
+  stems = try @stems()
+  Promise { ships: @date("ships"), stems }
 }
 
 fn Row.celsius(self, column: Str) -> Celsius {

@@ -2,8 +2,9 @@
 import io
 import json { Json }
 import ./records { Records }
+import ./warnings { Warned }
 
-pub data Saved { records: Records }
+pub data Saved { records: Records, warned: Warned = Map() }
 pub Saved is Json { is_saved = true }
 
 pub data Damaged { message: Text }
