@@ -6,15 +6,18 @@ import ./calendar { Date, Day }
 import ./forecast { Prospect }
 import ./learning { Lesson, Need }
 import ./records { Records, Stems }
-import ./warmth { Climate, Reading, degree_day }
+import ./warmth { Climate, Reading, degree_day, horizon }
 
 pub type Farm {
   pub readonly today: Day,
   pub readonly batches: List<Batch>,    // In order of greenhouse, variety and start.
   pub readonly needs: Map<Text, Need>,  // By variety.
   pub readonly orders: List<Order>,
+  pub readonly holidays: List<Holiday>,  // Those still to come, in date order.
   climates: Map<Text, Climate>,
 }
+
+pub data Holiday { name: Text, peak: Day }
 
 // Records that can't all be true.
 pub data Conflict { message: Text }
@@ -30,7 +33,14 @@ pub fn Farm.new(records: Records, today: Date) -> Farm {
 
   in_order = batches.values().sorted_by(batch => batch.id)
   needs = learn_needs(records, in_order, climates)
-  Farm { today: today.day_number(), batches: in_order, needs, orders: orders_of(records), climates }
+  Farm {
+    today: today.day_number(),
+    batches: in_order,
+    needs,
+    orders: orders_of(records),
+    holidays: coming_holidays(records, today),
+    climates,
+  }
 }
 
 pub fn Farm.climate(self, greenhouse: Str) -> read Climate {
@@ -39,6 +49,18 @@ pub fn Farm.climate(self, greenhouse: Str) -> read Climate {
 
 pub fn Farm.prospect(self, batch: Batch) -> Prospect {
   forecast.prospect(batch, @climate(batch.id.greenhouse), @needs[batch.id.variety].warmth, @today)
+}
+
+// The greenhouses and varieties that have been cut in the past year.
+pub fn Farm.plantings(self) -> Set<(Text, Text)> {
+  var plantings = Set<(Text, Text)>()
+  for batch in @batches {
+    if @today - batch.id.started <= horizon {
+      plantings.add((batch.id.greenhouse, batch.id.variety))
+    }
+  }
+
+  plantings
 }
 
 fn check_not_future(date: Date, today: Date, title: Str, greenhouse: Str) {
@@ -110,6 +132,11 @@ fn orders_of(records: Records) -> List<Order> {
       stems: promise.stems,
     }
   })
+}
+
+fn coming_holidays(records: Records, today: Date) -> List<Holiday> {
+  all = records.holidays.map((name, peak) => Holiday { name, peak: peak.day_number() })
+  all.filter(holiday => holiday.peak >= today.day_number()).sorted_by(holiday => holiday.peak)
 }
 
 fn batch_id(greenhouse: Str, variety: Str, started: Date) -> BatchId {

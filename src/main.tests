@@ -227,3 +227,20 @@ test "an order for an unknown variety is refused" with scenarios {
       == CommandResult { exit_code: 1, stderr: "roses: order A: Atena isn't among the varieties\n" }
   })
 }
+
+test "each greenhouse gets its own cut-back day, until the holiday is over" with scenarios {
+  with_farm(() => {
+    _ = enter(2, temperatures + "2027-01-02,GH2,20,30")
+    _ = enter(2, cuts + "2027-01-01,GH2,Athena,,5")
+    _ = enter(2, "holiday,peak\nValentine's Day,2027-02-08\nGenna,2027-01-07")
+    expect roses(20, "outlook").contains(
+      [
+        "When to cut back for Valentine's Day, to peak on 2027-02-08",
+        "  GH1  Athena  2027-01-19  passed; a cut today peaks on 2027-02-09",
+        "  GH2  Athena  2027-01-29  in 9 days\n",
+      ].join("\n")
+    )
+    expect has_row(roses(19, "outlook"), "GH1 Athena 2027-01-19 TODAY")
+    expect roses(7, "outlook").contains("Genna") and not roses(8, "outlook").contains("Genna")
+  })
+}

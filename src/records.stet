@@ -29,6 +29,7 @@ pub data Records {
   cuts: Map<CutKey, Stems> = Map(),
   bud_counts: Map<CountKey, Stems> = Map(),
   orders: Map<OrderKey, Promise> = Map(),
+  holidays: Map<Text, Date> = Map(),  // The day on which the harvest should peak.
 }
 
 pub Records is Json
@@ -40,6 +41,7 @@ pub type Entry =
   | cut(CutKey, Stems?)
   | bud_count(CountKey, Stems?)
   | order(OrderKey, Promise?)
+  | holiday(Text, Date?)
 
 // Two entries are about the same record if their removals are equal.
 pub fn Entry.removal(self) -> Entry {
@@ -49,6 +51,7 @@ pub fn Entry.removal(self) -> Entry {
     :cut(key, _) => :cut(key, none)
     :bud_count(key, _) => :bud_count(key, none)
     :order(key, _) => :order(key, none)
+    :holiday(name, _) => :holiday(name, none)
   }
 }
 
@@ -61,6 +64,7 @@ pub fn Records.enter(edit self, entry: Entry) -> Change {
     :cut(key, stems) => set(edit @cuts, key, stems)
     :bud_count(key, buds) => set(edit @bud_counts, key, buds)
     :order(key, promise) => set(edit @orders, key, promise)
+    :holiday(name, peak) => set(edit @holidays, name, peak)
   }
 }
 
@@ -88,5 +92,5 @@ fn set<K: Key + Copy + Owned, V: Equal + Copy + Owned + Shown>(
 // Every name that the records introduce.
 pub fn Records.names(self) -> Set<Text> {
   greenhouses = @readings.map((key, _) => key.greenhouse)
-  Set.of(@varieties.keys() + greenhouses + @orders.map((key, _) => key.name))
+  Set.of(@varieties.keys() + @holidays.keys() + greenhouses + @orders.map((key, _) => key.name))
 }

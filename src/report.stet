@@ -1,7 +1,8 @@
 // Puts the outlook into words and tables.
 import unicode
 import ./calendar { Day, date_text, short_text, span_text }
-import ./farm { Farm }
+import ./cutback { Advice }
+import ./farm { Farm, Holiday }
 import ./forecast { Prospect }
 import ./outlook { Outlook }
 import ./warnings { Status, Warned, Warning }
@@ -11,6 +12,7 @@ pub fn text(state: Farm, ahead: Outlook, warned: Warned, weeks: Int) -> Text {
     "Rose harvest outlook for {date_text(state.today)}\n",
     expected_stems(ahead, state.today, weeks),
     threatened_orders(warnings.to_give(ahead.covers, warned, state.today), state.today),
+    state.holidays.map(holiday => cutbacks(state, holiday)).join("\n"),
     left_out(state, :overdue, "Overdue, and left out until their buds are counted"),
     left_out(state, :stalled, "Too cold to ripen within a year, and left out"),
     estimated_days(state),
@@ -71,6 +73,30 @@ fn threatened_orders(listed: [Warning], today: Day) -> Text {
 
   title = "Threatened orders: {listed.size} ({listed.count(warning => warning.status is :new)} new)"
   section(title, rows, [:left, :left, :left, :left, :right, :right, :right])
+}
+
+fn cutbacks(state: Farm, holiday: Holiday) -> Text {
+  var rows = List<List<Text>>()
+  for (greenhouse, variety) in state.plantings() {
+    need = state.needs[variety].warmth
+    advice = cutback.advise(state.climate(greenhouse), need, holiday.peak, state.today)
+    rows.push([greenhouse, variety] + advice_cells(advice, state.today))
+  }
+
+  if rows.is_empty() {
+    rows.push(["No cuts in the past year show what is planted where."])
+  }
+
+  section("When to cut back for {holiday.name}, to peak on {date_text(holiday.peak)}", rows)
+}
+
+fn advice_cells(advice: Advice, today: Day) -> List<Text> {
+  match advice {
+    :cut_on(day) if day == today => [date_text(day), "TODAY"]
+    :cut_on(day) => [date_text(day), "in {(day - today).with_noun("day")}"]
+    :passed(day, peak) => [date_text(day), "passed; a cut today peaks on {date_text(peak)}"]
+    :too_cold => ["none", "too cold to ripen within a year"]
+  }
 }
 
 fn left_out(state: Farm, prospect: Prospect, title: Str) -> Text {

@@ -12,6 +12,7 @@ table Kind     | columns: Str {
   cuts         | "date,greenhouse,variety,batch,stems"
   buds         | "date,greenhouse,variety,batch,buds"
   orders       | "order,variety,ships,stems"
+  holidays     | "holiday,peak"
 }
 
 pub data Line { number: Int, entry: Entry }
@@ -90,6 +91,7 @@ fn Row.entry(self, kind: Kind, edit spellings: Spellings) -> Entry {
       name = spellings.usual(@name("order"))
       :order(OrderKey { name, variety: spellings.usual(@name("variety")) }, @promise())
     }
+    :holidays => :holiday(spellings.usual(@name("holiday")), @optional_date("peak"))
   }
 }
 
