@@ -1,0 +1,45 @@
+#!/bin/sh
+# Runs every command on five years of a large farm: 40 greenhouses, each harvested every day.
+set -e
+
+# Every day gives 13 degree-days, and every batch is harvested over days 49 to 51.
+awk 'BEGIN {
+  split("31 28 31 30 31 30 31 31 30 31 30 31", lengths)
+  for (year = 2022; year <= 2026; year++)
+    for (month = 1; month <= 12; month++)
+      for (day = 1; day <= lengths[month] + (month == 2 && year == 2024); day++)
+        dates[count++] = sprintf("%d-%02d-%02d", year, month, day)
+
+  print "variety,warmth" > "varieties.csv"
+  print "date,greenhouse,min,max" > "temperatures.csv"
+  print "date,greenhouse,variety,batch,stems" > "cuts.csv"
+  print "order,variety,ships,stems" > "orders.csv"
+  print "holiday,peak\nValentine,2027-02-07\nFar off,2999-12-31" > "holidays.csv"
+  for (house = 1; house <= 40; house++) {
+    print "V" house ",600" > "varieties.csv"
+    for (at = 0; at < count; at++) {
+      cut = dates[at] ",GH" house ",V" house ","
+      print dates[at] ",GH" house ",9,27" > "temperatures.csv"
+      if (at <= 50) print cut ",900" > "cuts.csv"
+      else {
+        for (age = 49; age <= 51; age++) print cut dates[at - age] ",300" > "cuts.csv"
+        print "O" at ",V" house "," dates[at] ",900" > "orders.csv"
+      }
+    }
+  }
+
+  print "Huge,V1,2027-01-10,1000000000" > "orders.csv"
+}'
+
+roses() { "$PROGRAM" --today 2026-12-31 "$@" > out; }
+
+roses update ./*.csv
+grep -q '^Threatened orders: 1 (1 new)' out
+roses update ./*.csv
+grep -q '^Records saved: 0 new, 0 corrected' out
+roses outlook --weeks 52
+grep -q '^Threatened orders: 1 (0 new)' out
+roses batches --all
+test "$(wc -l < out)" -eq $((40 * 1826 + 1))
+roses varieties
+test "$(grep -c '600.00  649.72  20 batches' out)" -eq 40
