@@ -87,6 +87,9 @@ fn update(folder: Path, given: [Sheet], today: Date, weeks: Weeks) {
   // Records that conflict are never saved.
   claim before store.save(_, kept) { Farm.new(records: kept.records) returned _ }
 
+  // Run in the wrong folder, this would otherwise start an empty farm and report no threats.
+  if given.is_empty() and not store.exists(folder) { fail no_farm() }
+
   _lock = store.lock(folder)
   var saved = store.load(folder) else Saved { records: Records {} }
   receipt = intake.enter_sheets(edit saved.records, given)
@@ -98,9 +101,10 @@ fn update(folder: Path, given: [Sheet], today: Date, weeks: Weeks) {
   io.write_stdout("\n{receipt}\n")
 }
 
-fn existing(folder: Path) -> Saved {
-  store.load(folder)
-    else fail Problem { message: "no farm is saved here; start one with: roses update SHEET..." }
+fn existing(folder: Path) -> Saved { store.load(folder) else fail no_farm() }
+
+fn no_farm() -> Problem {
+  Problem { message: "no farm is saved here; start one with: roses update SHEET..." }
 }
 
 fn read_sheet(file: cli.File) -> Sheet {

@@ -94,7 +94,10 @@ test "a damaged farm isn't saved over, and a missing one isn't shown as empty" w
     write_file("farm/farm.json", `{"records":`)
     expect run_command(on(4, "update cuts.csv")).stderr.starts_with("roses: farm.json is damaged")
     expect read_file("farm/farm.json") == `{"records":`
-    expect run_command("--farm other batches").stderr.starts_with("roses: no farm is saved here")
+    for command in ["batches", "varieties", "outlook", "update"] {
+      expect run_command("--farm other {command}").stderr
+        .starts_with("roses: no farm is saved here")
+    }
   })
 }
 
