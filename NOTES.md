@@ -13,3 +13,21 @@
 4. I'm never told to expect more stems than I have growing.
 5. When an order falls out of reach, I'm told.
 6. A run saves all of my records or none, and running it again counts nothing twice.
+
+## Other rules
+- A day's mean is halfway between its min and max. The day of the cut gives a shoot no warmth.
+- A missing or future day gets the average warmth of the greenhouse's last 14 readings before it, or of its first 14 if none is earlier. Seasons aren't foreseen. Today doesn't count as missing.
+- A batch's growing shoots are spread evenly over what's left of its ready days, from tomorrow if it was harvested or counted today. Today's column includes today's harvest.
+- Shoots past their ready days are overdue, and cover no order. A bud count keeps them expected for 3 more days.
+- A batch that won't ripen within a year of its cut is too cold, and covers no order.
+- A later count or harvest can bring back shoots that were counted as lost, but never more than the batch started with.
+- A cut-back gives no stems to ship, and takes none from other batches. Shoots that it destroys need a bud count.
+- A variety's warmth is the average at harvest of the stems in its last 20 finished batches, with the guess counted as 100 stems. A batch with over a quarter of its days estimated is left out.
+- Orders take the oldest fresh stems first, and those that ship on the same day go by name. A short order keeps the stems that it has, and past orders keep theirs.
+- An order is NEW if it wasn't short at the last update, and WORSE if it's shorter now. A short one stays listed for 7 days after its date, or until it has been reported.
+- Cut-back days are given for each greenhouse and variety that was cut in the past year.
+- A cut needs a known variety and a greenhouse with at least one reading. Temperatures, cuts and counts can't be dated after today, so `--today` can't go back before the latest of them.
+- One run can't give a record two values, or list the same cut twice. A cut or an order of 0 stems removes it.
+- Names match whatever their case, and keep their first spelling.
+- Years run from 1900 to 2999, temperatures from -50 to 70 °C with up to two decimal places, a guess from 1 to 25,000, and a row's stems to a billion.
+- An update whose outlook can't be printed saves nothing. One with no sheets needs a saved farm.

@@ -1,0 +1,2 @@
+holiday,peak
+Valentine's Day,2027-02-07

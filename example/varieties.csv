@@ -1,0 +1,3 @@
+variety,warmth
+Athena,620
+Red Naomi,740
