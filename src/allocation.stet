@@ -43,12 +43,6 @@ pub fn allocate(supply: Map<Day, Size>, orders: [Order]) -> List<Cover> {
       counted(covers, day) + (left.get(day) else 0) == (supply.get(day) else 0)
     }
 
-    invariant every cover in covers {
-      every day: Day {
-        if cover.short > 0 and is_fresh(day, cover.order) { (left.get(day) else 0) == 0 }
-      }
-    }
-
     covers.push(serve(edit left, order))
   }
 

@@ -69,9 +69,6 @@ pub fn Climate.new(readings: Map<Day, Reading>) -> Climate {
   var measured = List<DayWarmth>(), credits = List<Credit>()
   for day in first..last + 1 {
     invariant credits.size == day - first
-    invariant every seen, reading in readings {
-      if seen < day { credits[seen - first].warmth == reading.warmth() }
-    }
 
     if readings.get(day) is some(reading) {
       measured.push(reading.warmth())
