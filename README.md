@@ -59,7 +59,7 @@ The bold columns identify a record. Entering it again changes nothing, entering 
 ## What's proved, and what's tested
 
 Proved for all inputs:
-- Every shoot in a batch is growing, harvested or lost, and a harvest or a count is refused exactly when the batch hasn't that many shoots left.
+- Every shoot in a batch is growing, harvested or lost, and a batch turns down a harvest or a count exactly when it hasn't that many shoots left.
 - Each day adds its warmth to a shoot exactly once. A day with temperatures gives their warmth, and just the days without are flagged as estimated.
 - A batch that is expected has exactly its growing shoots spread over its days, and none before 90% of its warmth. A variety's harvested and expected stems never exceed its shoots that weren't lost.
 - When a variety's stems are shared out, its orders together get no more of a day's stems than there are. An order gets only fresh stems, and is short only if all of those are taken.
