@@ -1,8 +1,10 @@
 // These tests run the real main on a simulated machine.
+import random { Rng }
 import server/scenarios {
   CommandResult, check_all_or_nothing, check_concurrent, read_file, run_command, start_command,
   write_file,
 }
+import ./ledger { Ledger, Rows, date_of }
 
 const temperatures = "date,greenhouse,min,max\n"
 const cuts = "date,greenhouse,variety,batch,stems\n"
@@ -23,10 +25,12 @@ fn enter(day: Int, sheet: Str) -> Text {
   roses(day, "update new.csv")
 }
 
-// Whether a line has just these words, however its columns are padded.
-fn has_row(output: Str, row: Str) -> Bool {
-  output.lines().any(line => line.words().list().join(" ") == row)
+// The lines that aren't blank, without the padding between their columns.
+fn rows_of(output: Str) -> List<Text> {
+  output.lines().map(line => line.words().list().join(" ")).filter(row => not row.is_empty())
 }
+
+fn has_row(output: Str, row: Str) -> Bool { rows_of(output).has(row) }
 
 // 100 shoots start on 1 January. They need 200 degree-days, and get 10 a day.
 fn with_farm(scene: fn()) {
@@ -245,5 +249,82 @@ test "each greenhouse gets its own cut-back day, until the holiday is over" with
     )
     expect has_row(roses(19, "outlook"), "GH1 Athena 2027-01-19 TODAY")
     expect roses(7, "outlook").contains("Genna") and not roses(8, "outlook").contains("Genna")
+  })
+}
+
+// Runs a command on the ledger's day.
+fn run_on(book: Ledger, command: Str) -> CommandResult {
+  run_command("--today {date_of(book.today)} {command}")
+}
+
+// Writes a sheet for each row, and returns the command that enters them in a drawn order.
+fn update_with(rows: Rows, edit rng: Rng) -> Text {
+  var sheets = rows.map((subject, value) => ledger.sheet_of(subject, value))
+  rng.shuffle(edit sheets)
+  var command = "update --weeks 4"
+  for at, sheet in sheets {
+    write_file("{at}.csv", sheet)
+    command.add(" {at}.csv")
+  }
+
+  command
+}
+
+// Every cut stem is one shoot of its day's batch, which is growing, harvested or lost.
+fn check_shoots(book: Ledger) {
+  listed = rows_of(run_on(book, "batches --all").stdout)
+  expect listed[1..].map(row => row.words().list()[..7].join(" ")) == book.batches().map(id => {
+    (shoots, growing) = (book.shoots(id), book.growing(id))
+    harvested = book.harvested(id, book.today)
+    counts = "{shoots} {growing} {harvested} {shoots - growing - harvested}"
+    "{id.greenhouse} {id.variety} {date_of(id.started)} {counts}"
+  })
+}
+
+// The weeks' totals never come to more than is growing, or was harvested today.
+fn check_expected_stems(book: Ledger, printed: Str) {
+  for variety in ledger.varieties {
+    weeks = rows_of(printed).filter(row => row.starts_with("{variety} "))
+    promised = weeks.sum(row => row.words().last()?.to_int() else panic("it ends with a total"))
+    own = book.batches().filter(id => id.variety == variety)
+    expect promised
+      <= own.sum(id => book.growing(id) + (book.amount(:harvest(id, book.today)) else 0))
+  }
+}
+
+test "a drawn farm keeps the rules through late, corrected and removed records" (seed: u32)
+    with scenarios {
+  set_time_limit(120s)
+  scenarios.run(main, autostart: false, () => {
+    var rng = random.new(seed), book = Ledger {}
+    for turn in 0..20 {
+      book.today += rng.below(7)
+      rows = if turn == 0 {
+        ledger.draw_first_rows(edit rng)
+      } else {
+        ledger.draw_rows(book, edit rng)
+      }
+
+      command = update_with(rows, edit rng)
+      before = read_file("farm/farm.json")
+      result = run_on(book, command)
+      if not book.after(rows).can_be_true() {
+        expect (result.exit_code, result.stdout) == (1, "")
+        expect read_file("farm/farm.json") == before
+        continue
+      }
+
+      expect (result.exit_code, result.stderr) == (0, "")
+      book = book.after(rows)
+      check_expected_stems(book, result.stdout)
+      if rng.below(4) == 0 {
+        saved = read_file("farm/farm.json")
+        expect run_on(book, command).stdout
+          .ends_with("0 new, 0 corrected, {rows.size} unchanged.\n")
+        expect read_file("farm/farm.json") == saved
+      }
+
+      check_shoots(book)
+    }
   })
 }
