@@ -5,6 +5,7 @@ import server/scenarios {
   write_file,
 }
 import ./ledger { Ledger, Rows, date_of }
+import ./model { Model, Shortfalls }
 
 const temperatures = "date,greenhouse,min,max\n"
 const cuts = "date,greenhouse,variety,batch,stems\n"
@@ -271,13 +272,12 @@ fn update_with(rows: Rows, edit rng: Rng) -> Text {
 }
 
 // Every cut stem is one shoot of its day's batch, which is growing, harvested or lost.
-fn check_shoots(book: Ledger) {
-  listed = rows_of(run_on(book, "batches --all").stdout)
-  expect listed[1..].map(row => row.words().list()[..7].join(" ")) == book.batches().map(id => {
+fn check_batches(book: Ledger, plain: Model) {
+  expect rows_of(run_on(book, "batches --all").stdout)[1..] == book.batches().map(id => {
     (shoots, growing) = (book.shoots(id), book.growing(id))
     harvested = book.harvested(id, book.today)
     counts = "{shoots} {growing} {harvested} {shoots - growing - harvested}"
-    "{id.greenhouse} {id.variety} {date_of(id.started)} {counts}"
+    "{id.greenhouse} {id.variety} {date_of(id.started)} {counts}{plain.progress(id)}"
   })
 }
 
@@ -292,39 +292,69 @@ fn check_expected_stems(book: Ledger, printed: Str) {
   }
 }
 
+// The rows of an update's outlook, without the dates above each week.
+fn outlook_rows(printed: Str) -> List<Text> {
+  rows_of(printed.cut_text("Records saved").0).filter(row => not row.starts_with("Variety "))
+}
+
+// Checks each of twenty drawn updates, and returns all that they printed.
+fn check_season(seed: u32) -> Text {
+  var rng = random.new(seed), book = Ledger {}, warned: Shortfalls = Map(), printed = ""
+  farm_file = "farm/farm.json"
+  for turn in 0..20 {
+    book.today += rng.below(7)
+    rows = if turn == 0 {
+      ledger.draw_first_rows(edit rng)
+    } else {
+      ledger.draw_rows(book, edit rng)
+    }
+
+    command = update_with(rows, edit rng)
+    before = read_file(farm_file)
+    result = run_on(book, command)
+    printed.add(result.stdout + result.stderr)
+    if not book.after(rows).can_be_true() {
+      expect (result.exit_code, result.stdout) == (1, "")
+      expect read_file(farm_file) == before
+      continue
+    }
+
+    expect (result.exit_code, result.stderr) == (0, "")
+    book = book.after(rows)
+    plain = Model.new(book)
+    check_expected_stems(book, result.stdout)
+    expect outlook_rows(result.stdout) == plain.outlook(warned)
+    warned = plain.shortfalls()
+    if rng.below(4) == 0 {
+      saved = read_file(farm_file)
+      expect run_on(book, command).stdout.ends_with("0 new, 0 corrected, {rows.size} unchanged.\n")
+      expect read_file(farm_file) == saved
+    }
+
+    check_batches(book, plain)
+  }
+
+  printed
+}
+
 test "a drawn farm keeps the rules through late, corrected and removed records" (seed: u32)
     with scenarios {
   set_time_limit(120s)
-  scenarios.run(main, autostart: false, () => {
-    var rng = random.new(seed), book = Ledger {}
-    for turn in 0..20 {
-      book.today += rng.below(7)
-      rows = if turn == 0 {
-        ledger.draw_first_rows(edit rng)
-      } else {
-        ledger.draw_rows(book, edit rng)
-      }
+  scenarios.run(main, autostart: false, () => { _ = check_season(seed) })
+}
 
-      command = update_with(rows, edit rng)
-      before = read_file("farm/farm.json")
-      result = run_on(book, command)
-      if not book.after(rows).can_be_true() {
-        expect (result.exit_code, result.stdout) == (1, "")
-        expect read_file("farm/farm.json") == before
-        continue
-      }
+// Without this, a change to the draws could leave the test above passing on empty farms.
+test "the drawn farms reach each kind of warning, advice, correction and refusal" with scenarios {
+  set_time_limit(120s)
+  var printed = ""
+  for seed in 0..8 {
+    scenarios.run(main, autostart: false, () => printed.add(check_season(u32(seed))))
+  }
 
-      expect (result.exit_code, result.stderr) == (0, "")
-      book = book.after(rows)
-      check_expected_stems(book, result.stdout)
-      if rng.below(4) == 0 {
-        saved = read_file("farm/farm.json")
-        expect run_on(book, command).stdout
-          .ends_with("0 new, 0 corrected, {rows.size} unchanged.\n")
-        expect read_file("farm/farm.json") == saved
-      }
+  wanted: List<Text> = [
+    "NEW", "WORSE", "known", "missed", "TODAY", "passed", "too cold", "Overdue", "Too cold",
+    "is estimated", ": replaced", ": removed", "shoots left", "no cuts started", "after today",
+  ]
 
-      check_shoots(book)
-    }
-  })
+  expect wanted.filter(words => not printed.contains(words)) == []
 }
