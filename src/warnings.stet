@@ -18,6 +18,23 @@ fn key_of(cover: Cover) -> OrderKey {
   OrderKey { name: cover.order.name, variety: cover.order.variety }
 }
 
+pub spec fn is_for(key: OrderKey, cover: Cover) -> Bool {
+  key.name == cover.order.name and key.variety == cover.order.variety
+}
+
+pub spec fn has_each_order_once(covers: [Cover]) -> Bool {
+  covers.all_distinct(cover => (cover.order.name, cover.order.variety))
+}
+
+spec fn short_before(warned: Warned, cover: Cover) -> Size? {
+  warned.get(OrderKey { name: cover.order.name, variety: cover.order.variety })
+}
+
+spec fn is_due(cover: Cover, warned: Warned, today: Day) -> Bool {
+  cover.short > 0
+    and (today <= cover.order.ships + 7 or cover.short > (short_before(warned, cover) else 0))
+}
+
 pub fn to_give(covers: [Cover], warned: Warned, today: Day) -> List<Warning> {
   // Every short order is listed, unless its date has passed and it was reported before.
   claim every cover in covers {
@@ -30,6 +47,15 @@ pub fn to_give(covers: [Cover], warned: Warned, today: Day) -> List<Warning> {
   claim every warning in result {
     warning.cover.short > 0 and (warning.status is :new) == not warned.has(key_of(warning.cover))
   }
+
+  // An order is worse just when it's short by more than it was.
+  claim every warning in result {
+    (warning.status is :worse)
+      == (short_before(warned, warning.cover) is some(was) and warning.cover.short > was)
+  }
+
+  // Each is listed once, until a week after its date, and after that only if it's news.
+  claim result.map(warning => warning.cover) == covers.filter(cover => is_due(cover, warned, today))
 
   var listed = List<Warning>()
   for cover in covers {
@@ -48,5 +74,32 @@ pub fn to_give(covers: [Cover], warned: Warned, today: Day) -> List<Warning> {
 
 // An order that has recovered is forgotten, so it's news if it falls short again.
 pub fn to_remember(covers: [Cover]) -> Warned {
+  // It keeps the orders that are short, by how much each is, and nothing else.
+  claim every cover in covers {
+    if cover.short > 0 { short_before(result, cover) is not none }
+  }
+
+  claim every key, short in result {
+    short > 0 and any cover in covers { is_for(key, cover) and cover.short == short }
+  }
+
   Map.of(covers.filter(cover => cover.short > 0), cover => (key_of(cover), cover.short))
+}
+
+// From one update to the next, an order that has lost ground is always news, and no other is.
+pub proof fn lost_ground_is_news(
+  earlier: [Cover],
+  later: [Cover],
+  was: Cover,
+  now: Cover,
+  today: Day,
+) {
+  require has_each_order_once(earlier), earlier.has(was), later.has(now)
+  require was.order.name == now.order.name and was.order.variety == now.order.variety
+  claim if to_remember(earlier) returns warned {
+    if to_give(later, warned, today) returns listed {
+      (now.short > was.short)
+        == any warning in listed { warning.cover == now and warning.status is not :known }
+    }
+  }
 }
