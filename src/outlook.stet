@@ -4,6 +4,7 @@ import ./batch { Batch, Lot }
 import ./calendar { Day }
 import ./farm { Farm }
 import ./forecast { Prospect }
+import ./warmth { is_in_gap }
 
 // One variety's stems on each day: those that were harvested, and those that are expected.
 pub type Supply = Map<Day, Size>
@@ -55,4 +56,53 @@ fn add_lots(edit supply: Supply, lots: [Lot]) {
   claim supply.values().sum() == (old supply).values().sum() + lots.sum(lot => lot.stems)
 
   for lot in lots { supply.get_or_insert(lot.day, 0) += lot.stems }
+}
+
+spec fn is_growing_on(batch: Batch, greenhouse: Str, day: Int) -> Bool {
+  batch.growing > 0 and batch.id.greenhouse == greenhouse and batch.id.started < day
+}
+
+// The runs of days with no temperatures that a growing batch has been credited with, by greenhouse.
+pub fn missing_days(state: Farm) -> Map<Text, List<(Day, Day)>> {
+  claim every batch in state.batches {
+    if batch.growing > 0 { result.has(batch.id.greenhouse) }
+  }
+
+  claim every greenhouse, gaps in result {
+    every day: Day {
+      is_in_gap(gaps, day)
+        == (day < state.today
+          and state.climate(greenhouse).on(day).is_estimated
+          and any batch in state.batches { is_growing_on(batch, greenhouse, day) })
+    }
+  }
+
+  var missing = Map<Text, List<(Day, Day)>>()
+  for greenhouse, started in oldest_growing(state.batches) {
+    missing[greenhouse] = state.climate(greenhouse).gaps(started + 1, state.today)
+  }
+
+  missing
+}
+
+// The day on which each greenhouse's oldest growing batch started.
+fn oldest_growing(batches: [Batch]) -> Map<Text, Day> {
+  claim every batch in batches {
+    if batch.growing > 0 {
+      result.get(batch.id.greenhouse) is some(day) and day <= batch.id.started
+    }
+  }
+
+  claim every greenhouse, day in result {
+    any batch in batches { is_growing_on(batch, greenhouse, day + 1) }
+  }
+
+  var oldest = Map<Text, Day>()
+  for batch in batches {
+    if batch.is_finished() { continue }
+    edit started = oldest.get_or_insert(batch.id.greenhouse, batch.id.started)
+    started = min(started, batch.id.started)
+  }
+
+  oldest
 }

@@ -115,18 +115,9 @@ fn left_out(state: Farm, prospect: Prospect, title: Str) -> Text {
   section(title, rows)
 }
 
-// Lists the missing days that a growing batch has been credited with.
 fn estimated_days(state: Farm) -> Text {
-  var oldest = Map<Text, Day>()
-  for batch in state.batches {
-    if batch.is_finished() { continue }
-    edit started = oldest.get_or_insert(batch.id.greenhouse, batch.id.started)
-    started = min(started, batch.id.started)
-  }
-
   var rows = List<List<Text>>()
-  for greenhouse, started in oldest {
-    gaps = state.climate(greenhouse).gaps(started + 1, state.today)
+  for greenhouse, gaps in outlook.missing_days(state) {
     if gaps.is_empty() { continue }
     rows.push([greenhouse, gaps.map(((first, last)) => span_text(first, last)).join(", ")])
   }

@@ -124,6 +124,7 @@ pub proof fn each_day_is_credited_once(climate: Climate, cut: Day, day: Day) {
 
 // How many of the days that `gathered` counts are estimated.
 pub fn Climate.estimated_days(self, cut: Day, through: Day) -> Int {
+  claim result == range_list(cut + 1, through + 1).count(day => @on(day).is_estimated)
   claim (result == 0) == every day in cut + 1..through + 1 { not @on(day).is_estimated }
 
   var count = 0
@@ -134,10 +135,28 @@ pub fn Climate.estimated_days(self, cut: Day, through: Day) -> Int {
   count
 }
 
+pub spec fn is_in_gap(gaps: [(Day, Day)], day: Int) -> Bool {
+  any gap in gaps { gap.0 <= day <= gap.1 }
+}
+
 // The first and last day of each run of estimated days in `from..until`.
 pub fn Climate.gaps(self, from: Day, until: Day) -> List<(Day, Day)> {
+  claim every day: Day {
+    is_in_gap(result, day) == (from <= day < until and @on(day).is_estimated)
+  }
+
+  // The runs are in order and apart, so no day is listed twice.
+  claim every gap in result { gap.0 <= gap.1 }
+  claim every i in 1..result.size { result[i - 1].1 + 1 < result[i].0 }
+
   var gaps = List<(Day, Day)>()
   for day in from..until {
+    invariant every gap in gaps { gap.0 <= gap.1 < day }
+    invariant every i in 1..gaps.size { gaps[i - 1].1 + 1 < gaps[i].0 }
+    invariant every other: Day {
+      is_in_gap(gaps, other) == (from <= other < day and @on(other).is_estimated)
+    }
+
     if not @on(day).is_estimated { continue }
     if edit gaps.last() is some(gap) and gap.1 == day - 1 {
       gap.1 = day
@@ -156,8 +175,8 @@ pub fn Climate.last_credited_day(self, today: Day) -> Day {
 
 // The first day by whose end a shoot has this much warmth, if that's within a year of its cut.
 pub fn Climate.day_reaching(self, cut: Day, warmth: Warmth) -> Day? {
-  claim if result is some(ready) { ready > cut and @gathered(cut, ready) >= warmth }
-  claim every day in cut + 1..(result else cut + horizon + 1) { @gathered(cut, day) < warmth }
+  claim if result is some(ready) { cut < ready <= cut + 365 and @gathered(cut, ready) >= warmth }
+  claim every day in cut + 1..(result else cut + 366) { @gathered(cut, day) < warmth }
 
   for day in cut + 1..cut + horizon + 1 {
     if @gathered(cut, day) >= warmth { return day }
