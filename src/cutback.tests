@@ -12,6 +12,12 @@ test "a peak far in the future has a day, and a cold greenhouse has none" {
   expect advise(climate_of([(0, 5)]), 50_000, 100, 0) == :too_cold
 }
 
+test "a day that has passed is too cold if a cut today would never ripen" {
+  climate = climate_of(List.filled_by(64, day => (Int(day), if day < 50 { 25 } else { 5 })))
+  expect advise(climate, 50_000, 70, 24) == :cut_on(24)
+  expect advise(climate, 50_000, 70, 64) == :too_cold
+}
+
 type Mean = Int where 10 <= it <= 30
 
 test "a batch that's cut as advised is ready across the peak" (means: List<Mean>) {

@@ -1,7 +1,7 @@
 // Estimates when a batch's growing shoots will be ready.
 import ./batch { Batch, Lot }
 import ./calendar { Day }
-import ./warmth { Climate, Warmth }
+import ./warmth { Climate, Warmth, ripens }
 
 // A batch's quickest and slowest shoots are this far from their variety's warmth.
 const spread_percent = 10
@@ -16,6 +16,25 @@ pub type Prospect =
   | overdue  // Its time has passed, so the shoots may be gone. Nothing is expected of it.
   | stalled  // It won't have its warmth within a year.
 
+// Today is over for a batch that has been harvested or counted today.
+spec fn is_to_come(batch: Batch, today: Day, day: Day) -> Bool {
+  day > today
+    or (day == today
+      and batch.last_counted != today
+      and every lot in batch.harvests { lot.day != today })
+}
+
+// A batch is ready from the day that it has 90% of its warmth, through the day that it has 110%, or
+// the third day after a bud count.
+spec fn is_ready_on(batch: Batch, climate: Climate, need: Warmth, day: Day) -> Bool {
+  cut = batch.id.started
+  day > cut
+    and climate.gathered(cut, day) * 10 >= need * 9
+    and (day == cut + 1
+      or climate.gathered(cut, day - 1) < need * 11 / 10
+      or (batch.last_counted is some(counted) and day <= counted + 3))
+}
+
 pub fn prospect(batch: Batch, climate: Climate, need: Warmth, today: Day) -> Prospect {
   claim if result is :ready(window) { window.first >= today }
 
@@ -26,9 +45,33 @@ pub fn prospect(batch: Batch, climate: Climate, need: Warmth, today: Day) -> Pro
     }
   }
 
+  claim if need >= 0 {
+    (result is :stalled) == not ripens(climate, batch.id.started, need * 11 / 10)
+  }
+
+  // The window has all of the ready days that are to come, so a batch is overdue only if none is.
+  claim if need >= 0 and result is not :stalled {
+    every day: Day {
+      (result is :ready(window) and window.first <= day <= window.last)
+        == (is_to_come(batch, today, day) and is_ready_on(batch, climate, need, day))
+    }
+  }
+
   margin = need * spread_percent / 100
   opens = climate.day_reaching(batch.id.started, need - margin) else return :stalled
   closes = climate.day_reaching(batch.id.started, need + margin) else return :stalled
+  prove every day: Day {
+    if day >= opens { climate.gathered(batch.id.started, day) >= need - margin }
+  } by {
+    warmth.warmth_never_falls(climate, batch.id.started, opens, day)
+  }
+
+  prove every day: Day {
+    if day > closes { climate.gathered(batch.id.started, day - 1) >= need + margin }
+  } by {
+    warmth.warmth_never_falls(climate, batch.id.started, closes, day - 1)
+  }
+
   is_done_today = batch.last_counted == today or batch.harvests.any(lot => lot.day == today)
   first = max(opens, if is_done_today { today + 1 } else { today })
   last = if batch.last_counted is some(counted) {
@@ -45,8 +88,19 @@ pub fn expected_lots(batch: Batch, window: Window) -> List<Lot> {
   claim result.sum(lot => lot.stems) == batch.growing
   claim every lot in result { window.first <= lot.day <= window.last }
 
+  // Each day has one lot, which is within a stem of an even share.
+  claim result.size == window.last - window.first + 1
+  claim every at, lot in result {
+    lot.day == window.first + at and 0 <= lot.stems - batch.growing / result.size <= 1
+  }
+
   var lots = List<Lot>(), left = batch.growing
+  spec share = batch.growing / (window.last - window.first + 1)
   for day in window.first..window.last {
+    invariant lots.size == day - window.first
+    invariant every at, lot in lots { lot.day == window.first + at and 0 <= lot.stems - share <= 1 }
+    invariant share * (window.last - day + 1) <= left <= (share + 1) * (window.last - day + 1)
+
     // Rounding down leaves the odd stems for the later days, so that none is promised early.
     stems = left / (window.last - day + 1)
     lots.push(Lot { day, stems })

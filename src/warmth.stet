@@ -51,6 +51,7 @@ pub type Climate {
 }
   claim @totals.size == @credits.size + 1 and @totals[0] == 0
   claim every i in 0..@credits.size { @totals[i + 1] == @totals[i] + @credits[i].warmth }
+  claim every i, total in @totals { 0 <= total <= i * 6500 }
 
 fn average(days: [DayWarmth]) -> DayWarmth {
   require not days.is_empty()
@@ -91,6 +92,7 @@ pub fn Climate.new(readings: Map<Day, Reading>) -> Climate {
 fn running_totals(credits: [Credit]) -> List<Warmth> {
   claim result.size == credits.size + 1 and result[0] == 0
   claim every i in 0..credits.size { result[i + 1] == result[i] + credits[i].warmth }
+  claim every i, total in result { 0 <= total <= i * 6500 }
 
   var totals: List<Warmth> = [0]
   for at, credit in credits { totals.push(totals[at] + credit.warmth) }
@@ -112,6 +114,8 @@ fn Climate.total_through(self, day: Day) -> Warmth {
 
 // The warmth that a shoot has by the end of `through`. The day of its cut doesn't count.
 pub fn Climate.gathered(self, cut: Day, through: Day) -> Warmth {
+  claim never panics
+
   @total_through(through) - @total_through(cut)
 }
 
@@ -120,6 +124,18 @@ pub proof fn each_day_is_credited_once(climate: Climate, cut: Day, day: Day) {
   require day > cut
   claim climate.gathered(cut, cut) == 0
   claim climate.gathered(cut, day) == climate.gathered(cut, day - 1) + climate.on(day).warmth
+}
+
+// A shoot never loses warmth, however cold a day is.
+pub proof fn warmth_never_falls(climate: Climate, cut: Day, earlier: Day, later: Day) {
+  require earlier <= later
+  claim climate.gathered(cut, earlier) <= climate.gathered(cut, later)
+  decreases later - earlier
+
+  if earlier < later {
+    warmth_never_falls(climate, cut, earlier, later - 1)
+    each_day_is_credited_once(climate, earlier, later)
+  }
 }
 
 // How many of the days that `gathered` counts are estimated.
@@ -171,6 +187,13 @@ pub fn Climate.gaps(self, from: Day, until: Day) -> List<(Day, Day)> {
 // Today's temperatures aren't missing until the day is over, so they count only if they're in.
 pub fn Climate.last_credited_day(self, today: Day) -> Day {
   if @on(today).is_estimated { today - 1 } else { today }
+}
+
+// Whether a shoot has this much warmth within a year of its cut.
+pub spec fn ripens(climate: Climate, cut: Day, warmth: Int) -> Bool {
+  any day: Day {
+    cut < day <= cut + 365 and climate.gathered(cut, day) >= warmth
+  }
 }
 
 // The first day by whose end a shoot has this much warmth, if that's within a year of its cut.
