@@ -6,7 +6,7 @@ import ./calendar { Date, Day }
 import ./forecast { Prospect }
 import ./learning { Lesson, Need }
 import ./records { Records, Stems }
-import ./warmth { Climate, Reading, degree_day, horizon }
+import ./warmth { Climate, Credit, Reading, degree_day, horizon }
 
 pub type Farm {
   pub readonly today: Day,
@@ -22,7 +22,29 @@ pub data Holiday { name: Text, peak: Day }
 // Records that can't all be true.
 pub data Conflict { message: Text }
 
+// Each saved reading is credited to its own greenhouse and day, and every other day is estimated.
+spec fn has_just_the_readings(climates: Map<Text, Climate>, records: Records) -> Bool {
+  (every key, reading in records.readings {
+    climates.get(key.greenhouse) is some(climate)
+      and climate.on(key.date.day_number())
+        == Credit { warmth: reading.warmth(), is_estimated: false }
+  })
+    and every greenhouse, climate in climates {
+      every day: Day {
+        climate.on(day).is_estimated or has_reading(records, greenhouse, day)
+      }
+    }
+}
+
+spec fn has_reading(records: Records, greenhouse: Str, day: Day) -> Bool {
+  any key, _ in records.readings {
+    key.greenhouse == greenhouse and key.date.day_number() == day
+  }
+}
+
 pub fn Farm.new(records: Records, today: Date) -> Farm {
+  claim if succeeds { has_just_the_readings(result.climates, records) }
+
   climates = climates_of(records, today)
   var batches = start_batches(records, climates, today)
   for event in events_in_order(records) {
@@ -70,13 +92,54 @@ fn check_not_future(date: Date, today: Date, title: Str, greenhouse: Str) {
 }
 
 fn climates_of(records: Records, today: Date) -> Map<Text, Climate> {
+  claim if succeeds { has_just_the_readings(result, records) }
+
+  by_greenhouse = readings_by_greenhouse(records, today)
+  var climates = Map<Text, Climate>()
+  for greenhouse, readings in by_greenhouse {
+    invariant every name, _ in by_greenhouse { _rest.has(name) or climates.has(name) }
+    invariant every name, climate in climates {
+      by_greenhouse.get(name) is some(own) and warmth.is_made_from(climate, own)
+    }
+
+    climates[greenhouse] = Climate.new(readings)
+  }
+
+  climates
+}
+
+fn readings_by_greenhouse(records: Records, today: Date) -> Map<Text, Map<Day, Reading>> {
+  claim if succeeds {
+    every key, reading in records.readings {
+      result.get(key.greenhouse) is some(days) and days.get(key.date.day_number()) == reading
+    }
+  }
+
+  claim if succeeds {
+    every greenhouse, days in result {
+      every day, _ in days { has_reading(records, greenhouse, day) }
+    }
+  }
+
   var by_greenhouse = Map<Text, Map<Day, Reading>>()
   for key, reading in records.readings {
+    invariant every other, entered in records.readings {
+      _rest.has(other)
+        or (by_greenhouse.get(other.greenhouse) is some(days)
+          and days.get(other.date.day_number()) == entered)
+    }
+
+    prove every other, _ in records.readings {
+      if other.date.day_number() == key.date.day_number() { other.date == key.date }
+    } by {
+      calendar.each_date_has_its_own_day(other.date, key.date)
+    }
+
     check_not_future(key.date, today, "temperature", key.greenhouse)
     by_greenhouse.get_or_insert(key.greenhouse, Map())[key.date.day_number()] = reading
   }
 
-  Map.of_pairs(by_greenhouse.map((greenhouse, readings) => (greenhouse, Climate.new(readings))))
+  by_greenhouse
 }
 
 // Every cut stem starts one shoot, whether it was harvested or cut back.

@@ -59,10 +59,14 @@ fn average(days: [DayWarmth]) -> DayWarmth {
   days.sum(warmth => Int(warmth)) / days.size
 }
 
+pub spec fn is_made_from(climate: Climate, readings: Map<Day, Reading>) -> Bool {
+  (every day: Day { climate.on(day).is_estimated == not readings.has(day) })
+    and every day, reading in readings { climate.on(day).warmth == reading.warmth() }
+}
+
 pub fn Climate.new(readings: Map<Day, Reading>) -> Climate {
   require not readings.is_empty()
-  claim every day: Day { result.on(day).is_estimated == not readings.has(day) }
-  claim every day, reading in readings { result.on(day).warmth == reading.warmth() }
+  claim is_made_from(result, readings)
 
   days = readings.keys()
   first = days.min() else panic("there is a reading")
