@@ -1,11 +1,11 @@
 // The farm as it stands today. It's replayed from the records in date order on every run, so late
 // and corrected records give the same batches as if they had been right from the start.
-import ./allocation { Order }
+import ./allocation { Order, stems_of_day }
 import ./batch { Batch, BatchId }
 import ./calendar { Date, Day }
 import ./forecast { Prospect }
 import ./learning { Lesson, Need }
-import ./records { Records, Stems }
+import ./records { CutKey, Records, Stems }
 import ./warmth { Climate, Credit, Reading, degree_day, horizon }
 
 pub type Farm {
@@ -42,17 +42,53 @@ spec fn has_reading(records: Records, greenhouse: Str, day: Day) -> Bool {
   }
 }
 
+spec fn is_batch(id: BatchId, greenhouse: Str, variety: Str, started: Date) -> Bool {
+  id.greenhouse == greenhouse and id.variety == variety and id.started == started.day_number()
+}
+
+spec fn starts(cut: CutKey, id: BatchId) -> Bool {
+  is_batch(id, cut.greenhouse, cut.variety, cut.date)
+}
+
+spec fn is_harvest_of(cut: CutKey, id: BatchId) -> Bool {
+  cut.batch is some(started) and is_batch(id, cut.greenhouse, cut.variety, started)
+}
+
+spec fn shoots_in(cuts: [MapEntry<CutKey, Stems>], id: BatchId) -> Int {
+  cuts.sum(cut => if starts(cut.key, id) { Int(cut.value) } else { 0 })
+}
+
+spec fn harvest_in(cuts: [MapEntry<CutKey, Stems>], id: BatchId, day: Day) -> Int {
+  cuts.sum(cut => {
+    if is_harvest_of(cut.key, id) and cut.key.date.day_number() == day { Int(cut.value) } else { 0 }
+  })
+}
+
+spec fn has_a_batch_for_each_cut(batches: [Batch], records: Records) -> Bool {
+  batches.all_distinct(batch => batch.id) and every cut, _ in records.cuts {
+    (any batch in batches { starts(cut, batch.id) })
+      and (cut.batch is none or any batch in batches { is_harvest_of(cut, batch.id) })
+  }
+}
+
+spec fn holds_its_cuts(batch: Batch, records: Records) -> Bool {
+  batch.shoots == shoots_in(records.cuts.entry_list(), batch.id) and every day: Day {
+    stems_of_day(batch.harvests, day) == harvest_in(records.cuts.entry_list(), batch.id, day)
+  }
+}
+
 pub fn Farm.new(records: Records, today: Date) -> Farm {
   claim if succeeds { has_just_the_readings(result.climates, records) }
 
-  climates = climates_of(records, today)
-  var batches = start_batches(records, climates, today)
-  for event in events_in_order(records) {
-    check_not_future(event.date, today, event.kind.title, event.batch.greenhouse)
-    edit batch = batches.get(event.batch) else fail event.conflict("no cuts started that batch")
-    event.apply(edit batch)
+  // Every saved cut starts shoots in one batch, and every saved harvest is taken from one, once.
+  claim if succeeds { has_a_batch_for_each_cut(result.batches, records) }
+  claim if succeeds {
+    every batch in result.batches { holds_its_cuts(batch, records) }
   }
 
+  climates = climates_of(records, today)
+  var batches = start_batches(records, climates, today)
+  replay(edit batches, events_in_order(records), today)
   in_order = batches.values().sorted_by(batch => batch.id)
   needs = learn_needs(records, in_order, climates)
   Farm {
@@ -142,14 +178,47 @@ fn readings_by_greenhouse(records: Records, today: Date) -> Map<Text, Map<Day, R
   by_greenhouse
 }
 
-// Every cut stem starts one shoot, whether it was harvested or cut back.
 fn start_batches(
   records: Records,
   climates: Map<Text, Climate>,
   today: Date,
 ) -> Map<BatchId, Batch> {
+  claim if succeeds {
+    every cut, _ in records.cuts { result.has(batch_id(cut.greenhouse, cut.variety, cut.date)) }
+  }
+
+  claim if succeeds {
+    every id, batch in result {
+      batch.id == id
+        and batch.shoots == shoots_in(records.cuts.entry_list(), id)
+        and batch.harvests.is_empty()
+    }
+  }
+
+  var batches = Map<BatchId, Batch>()
+  for id, shoots in count_shoots(records, climates, today) { batches[id] = Batch.new(id, shoots) }
+  batches
+}
+
+// Every cut stem starts one shoot, whether it was harvested or cut back.
+fn count_shoots(records: Records, climates: Map<Text, Climate>, today: Date) -> Map<BatchId, Int> {
+  claim if succeeds {
+    every cut, _ in records.cuts { result.has(batch_id(cut.greenhouse, cut.variety, cut.date)) }
+  }
+
+  claim if succeeds {
+    every id: BatchId {
+      (result.get(id) else 0) == shoots_in(records.cuts.entry_list(), id)
+    }
+  }
+
   var shoots = Map<BatchId, Int>()
   for key, stems in records.cuts {
+    invariant every id: BatchId {
+      (shoots.get(id) else 0) + shoots_in(_rest.entry_list(), id)
+        == shoots_in(records.cuts.entry_list(), id)
+    }
+
     check_not_future(key.date, today, "cut", key.greenhouse)
     id = batch_id(key.greenhouse, key.variety, key.date)
     if not records.varieties.has(key.variety) {
@@ -163,7 +232,7 @@ fn start_batches(
     shoots.get_or_insert(id, 0) += stems
   }
 
-  Map.of_pairs(shoots.map((id, count) => (id, Batch.new(id, count))))
+  shoots
 }
 
 fn learn_needs(
@@ -214,20 +283,85 @@ table EventKind | title: Str {
 
 type Event { date: Date, kind: EventKind, batch: BatchId, amount: Stems }
 
+spec fn harvest_among(events: [Event], id: BatchId, day: Day) -> Int {
+  events.sum(event => {
+    if event.kind is :harvest and event.batch == id and event.date.day_number() == day {
+      Int(event.amount)
+    } else {
+      0
+    }
+  })
+}
+
 fn events_in_order(records: Records) -> List<Event> {
+  claim every id: BatchId {
+    every day: Day {
+      harvest_among(result, id, day) == harvest_in(records.cuts.entry_list(), id, day)
+    }
+  }
+
+  claim every cut, _ in records.cuts {
+    cut.batch is none or any event in result { is_harvest_of(cut, event.batch) }
+  }
+
   var events = List<Event>()
   for key, stems in records.cuts {
+    invariant every id: BatchId {
+      every day: Day {
+        harvest_among(events, id, day) + harvest_in(_rest.entry_list(), id, day)
+          == harvest_in(records.cuts.entry_list(), id, day)
+      }
+    }
+
     batch = batch_id(key.greenhouse, key.variety, key.batch else continue)
     events.push(Event { date: key.date, kind: :harvest, batch, amount: stems })
   }
 
   for key, buds in records.bud_counts {
+    invariant every id: BatchId {
+      every day: Day {
+        harvest_among(events, id, day) == harvest_in(records.cuts.entry_list(), id, day)
+      }
+    }
+
     batch = batch_id(key.greenhouse, key.variety, key.batch)
     events.push(Event { date: key.date, kind: :bud_count, batch, amount: buds })
   }
 
   events.sort_by(event => (event.date, Int(event.kind)))
   events
+}
+
+fn replay(edit batches: Map<BatchId, Batch>, events: [Event], today: Date) {
+  proved require every id, batch in batches { batch.id == id and batch.harvests.is_empty() }
+  claim every id, _ in old batches { batches.has(id) }
+  claim every id, batch in batches {
+    batch.id == id and (old batches).get(id)?.shoots == batch.shoots
+  }
+
+  claim if succeeds {
+    every event in events { batches.has(event.batch) }
+  }
+
+  claim if succeeds {
+    every id, batch in batches {
+      every day: Day {
+        stems_of_day(batch.harvests, day) == harvest_among(events, id, day)
+      }
+    }
+  }
+
+  for at, event in events {
+    invariant every id, batch in batches {
+      every day: Day {
+        stems_of_day(batch.harvests, day) == harvest_among(events[..at], id, day)
+      }
+    }
+
+    check_not_future(event.date, today, event.kind.title, event.batch.greenhouse)
+    edit batch = batches.get(event.batch) else fail event.conflict("no cuts started that batch")
+    event.apply(edit batch)
+  }
 }
 
 fn Event.apply(self, edit batch: Batch) {
