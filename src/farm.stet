@@ -2,10 +2,10 @@
 // and corrected records give the same batches as if they had been right from the start.
 import ./allocation { Order, stems_of_day }
 import ./batch { Batch, BatchId }
-import ./calendar { Date, Day }
+import ./calendar { Date, Day, date_text }
 import ./forecast { Prospect }
 import ./learning { Lesson, Need }
-import ./records { CutKey, Records, Stems }
+import ./records { CountKey, CutKey, Records, Stems }
 import ./warmth { Climate, Credit, Reading, degree_day, horizon }
 
 pub type Farm {
@@ -77,6 +77,33 @@ spec fn holds_its_cuts(batch: Batch, records: Records) -> Bool {
   }
 }
 
+spec fn is_count_of(count: CountKey, id: BatchId) -> Bool {
+  is_batch(id, count.greenhouse, count.variety, count.batch)
+}
+
+spec fn is_left_from(batch: Batch, counted: Day, buds: Int) -> Bool {
+  batch.growing
+    == max(buds - batch.harvests.sum(lot => if lot.day > counted { lot.stems } else { 0 }), 0)
+}
+
+// What's growing is the latest bud count, less the later harvests. With no count, nothing is lost.
+spec fn follows_its_counts(batch: Batch, records: Records) -> Bool {
+  (every count, _ in records.bud_counts {
+    if is_count_of(count, batch.id) {
+      batch.last_counted is some(day) and count.date.day_number() <= day
+    }
+  })
+    and if batch.last_counted is some(day) {
+      any count, buds in records.bud_counts {
+        is_count_of(count, batch.id)
+          and count.date.day_number() == day
+          and is_left_from(batch, day, buds)
+      }
+    } else {
+      batch.lost == 0
+    }
+}
+
 pub fn Farm.new(records: Records, today: Date) -> Farm {
   claim if succeeds { has_just_the_readings(result.climates, records) }
 
@@ -86,14 +113,16 @@ pub fn Farm.new(records: Records, today: Date) -> Farm {
     every batch in result.batches { holds_its_cuts(batch, records) }
   }
 
+  claim if succeeds {
+    every batch in result.batches { follows_its_counts(batch, records) }
+  }
+
   climates = climates_of(records, today)
-  var batches = start_batches(records, climates, today)
-  replay(edit batches, events_in_order(records), today)
-  in_order = batches.values().sorted_by(batch => batch.id)
-  needs = learn_needs(records, in_order, climates)
+  batches = batches_of(records, climates, today)
+  needs = learn_needs(records, batches, climates)
   Farm {
     today: today.day_number(),
-    batches: in_order,
+    batches,
     needs,
     orders: orders_of(records),
     holidays: coming_holidays(records, today),
@@ -121,8 +150,9 @@ pub fn Farm.plantings(self) -> Set<(Text, Text)> {
   plantings
 }
 
-fn check_not_future(date: Date, today: Date, title: Str, greenhouse: Str) {
-  if date > today {
+fn check_not_future(day: Day, today: Date, title: Str, greenhouse: Str) {
+  if day > today.day_number() {
+    date = date_text(day)
     fail Conflict { message: "the {title} of {date} in {greenhouse} is dated after today, {today}" }
   }
 }
@@ -171,11 +201,28 @@ fn readings_by_greenhouse(records: Records, today: Date) -> Map<Text, Map<Day, R
       calendar.each_date_has_its_own_day(other.date, key.date)
     }
 
-    check_not_future(key.date, today, "temperature", key.greenhouse)
+    check_not_future(key.date.day_number(), today, "temperature", key.greenhouse)
     by_greenhouse.get_or_insert(key.greenhouse, Map())[key.date.day_number()] = reading
   }
 
   by_greenhouse
+}
+
+fn batches_of(records: Records, climates: Map<Text, Climate>, today: Date) -> List<Batch> {
+  claim if succeeds { has_a_batch_for_each_cut(result, records) }
+  claim if succeeds {
+    every batch in result { holds_its_cuts(batch, records) }
+  }
+
+  claim if succeeds {
+    every batch in result { follows_its_counts(batch, records) }
+  }
+
+  var batches = start_batches(records, climates, today)
+  replay(edit batches, events_in_order(records), today)
+  prove every _, batch in batches { holds_its_cuts(batch, records) }
+  prove every _, batch in batches { follows_its_counts(batch, records) }
+  batches.values().sorted_by(batch => batch.id)
 }
 
 fn start_batches(
@@ -191,7 +238,7 @@ fn start_batches(
     every id, batch in result {
       batch.id == id
         and batch.shoots == shoots_in(records.cuts.entry_list(), id)
-        and batch.harvests.is_empty()
+        and is_untouched(batch)
     }
   }
 
@@ -219,7 +266,7 @@ fn count_shoots(records: Records, climates: Map<Text, Climate>, today: Date) -> 
         == shoots_in(records.cuts.entry_list(), id)
     }
 
-    check_not_future(key.date, today, "cut", key.greenhouse)
+    check_not_future(key.date.day_number(), today, "cut", key.greenhouse)
     id = batch_id(key.greenhouse, key.variety, key.date)
     if not records.varieties.has(key.variety) {
       fail Conflict { message: "{id}: {key.variety} isn't among the varieties" }
@@ -281,11 +328,11 @@ table EventKind | title: Str {
   bud_count     | "bud count"
 }
 
-type Event { date: Date, kind: EventKind, batch: BatchId, amount: Stems }
+type Event { day: Day, kind: EventKind, batch: BatchId, amount: Stems }
 
 spec fn harvest_among(events: [Event], id: BatchId, day: Day) -> Int {
   events.sum(event => {
-    if event.kind is :harvest and event.batch == id and event.date.day_number() == day {
+    if event.kind is :harvest and event.batch == id and event.day == day {
       Int(event.amount)
     } else {
       0
@@ -293,7 +340,34 @@ spec fn harvest_among(events: [Event], id: BatchId, day: Day) -> Int {
   })
 }
 
+spec fn is_in_order(events: [Event]) -> Bool {
+  every later in 0..events.size {
+    every earlier in 0..later {
+      events[earlier].day < events[later].day
+        or (events[earlier].day == events[later].day
+          and (events[earlier].kind is :harvest or events[later].kind is :bud_count))
+    }
+  }
+}
+
+spec fn is_event_for(event: Event, count: CountKey, buds: Stems) -> Bool {
+  event.kind is :bud_count
+    and is_count_of(count, event.batch)
+    and event.day == count.date.day_number()
+    and event.amount == buds
+}
+
 fn events_in_order(records: Records) -> List<Event> {
+  claim is_in_order(result)
+  claim every count, buds in records.bud_counts {
+    any event in result { is_event_for(event, count, buds) }
+  }
+
+  claim every event in result {
+    event.kind is :harvest
+      or any count, buds in records.bud_counts { is_event_for(event, count, buds) }
+  }
+
   claim every id: BatchId {
     every day: Day {
       harvest_among(result, id, day) == harvest_in(records.cuts.entry_list(), id, day)
@@ -314,7 +388,7 @@ fn events_in_order(records: Records) -> List<Event> {
     }
 
     batch = batch_id(key.greenhouse, key.variety, key.batch else continue)
-    events.push(Event { date: key.date, kind: :harvest, batch, amount: stems })
+    events.push(Event { day: key.date.day_number(), kind: :harvest, batch, amount: stems })
   }
 
   for key, buds in records.bud_counts {
@@ -325,15 +399,44 @@ fn events_in_order(records: Records) -> List<Event> {
     }
 
     batch = batch_id(key.greenhouse, key.variety, key.batch)
-    events.push(Event { date: key.date, kind: :bud_count, batch, amount: buds })
+    events.push(Event { day: key.date.day_number(), kind: :bud_count, batch, amount: buds })
   }
 
-  events.sort_by(event => (event.date, Int(event.kind)))
+  events.sort_by(event => (event.day, Int(event.kind)))
   events
 }
 
+spec fn is_untouched(batch: Batch) -> Bool {
+  batch.harvests.is_empty() and batch.last_counted is none and batch.lost == 0
+}
+
+// The rule of follows_its_counts, for the first `done` events.
+spec fn follows_events(batch: Batch, events: [Event], done: Int) -> Bool {
+  (every at, event in events {
+    if at < done and event.kind is :bud_count and event.batch == batch.id {
+      batch.last_counted is some(day) and event.day <= day
+    }
+  })
+    and if batch.last_counted is some(day) {
+      any at, event in events {
+        at < done
+          and event.kind is :bud_count
+          and event.batch == batch.id
+          and event.day == day
+          and is_left_from(batch, day, event.amount)
+      }
+    } else {
+      batch.lost == 0
+    }
+}
+
 fn replay(edit batches: Map<BatchId, Batch>, events: [Event], today: Date) {
-  proved require every id, batch in batches { batch.id == id and batch.harvests.is_empty() }
+  proved require every id, batch in batches { batch.id == id and is_untouched(batch) }
+  proved require is_in_order(events)
+  claim if succeeds {
+    every _, batch in batches { follows_events(batch, events, events.size) }
+  }
+
   claim every id, _ in old batches { batches.has(id) }
   claim every id, batch in batches {
     batch.id == id and (old batches).get(id)?.shoots == batch.shoots
@@ -352,27 +455,31 @@ fn replay(edit batches: Map<BatchId, Batch>, events: [Event], today: Date) {
   }
 
   for at, event in events {
+    invariant every _, batch in batches { follows_events(batch, events, at) }
+    invariant every _, batch in batches {
+      every lot in batch.harvests { at > 0 and lot.day <= events[at - 1].day }
+    }
+
     invariant every id, batch in batches {
       every day: Day {
         stems_of_day(batch.harvests, day) == harvest_among(events[..at], id, day)
       }
     }
 
-    check_not_future(event.date, today, event.kind.title, event.batch.greenhouse)
+    check_not_future(event.day, today, event.kind.title, event.batch.greenhouse)
     edit batch = batches.get(event.batch) else fail event.conflict("no cuts started that batch")
     event.apply(edit batch)
   }
 }
 
 fn Event.apply(self, edit batch: Batch) {
-  day = @date.day_number()
-  if day <= batch.id.started {
+  if @day <= batch.id.started {
     fail @conflict("it must come after the day that the batch started")
   }
 
   fits = match @kind {
-    :harvest => batch.harvest(day, @amount)
-    :bud_count => batch.count_buds(day, @amount)
+    :harvest => batch.harvest(@day, @amount)
+    :bud_count => batch.count_buds(@day, @amount)
   }
 
   if not fits {
@@ -381,5 +488,5 @@ fn Event.apply(self, edit batch: Batch) {
 }
 
 fn Event.conflict(self, reason: Str) -> Conflict {
-  Conflict { message: "the {@kind.title} of {@date} for {@batch}: {reason}" }
+  Conflict { message: "the {@kind.title} of {date_text(@day)} for {@batch}: {reason}" }
 }
