@@ -16,6 +16,17 @@ pub type Farm {
   pub readonly holidays: List<Holiday>,  // Those still to come, in date order.
   climates: Map<Text, Climate>,
 }
+  // Nothing in it is dated after today, and every name in it is known.
+  claim every batch in @batches { is_up_to(batch, @today) }
+  claim every batch in @batches {
+    @climates.has(batch.id.greenhouse) and @needs.has(batch.id.variety)
+  }
+  claim every order in @orders { @needs.has(order.variety) }
+  claim @orders.all_distinct(order => (order.name, order.variety))
+
+spec fn is_up_to(batch: Batch, today: Day) -> Bool {
+  batch.id.started <= today and every lot in batch.harvests { batch.id.started < lot.day <= today }
+}
 
 pub data Holiday { name: Text, peak: Day }
 
@@ -64,11 +75,15 @@ spec fn harvest_in(cuts: [MapEntry<CutKey, Stems>], id: BatchId, day: Day) -> In
   })
 }
 
-spec fn has_a_batch_for_each_cut(batches: [Batch], records: Records) -> Bool {
-  batches.all_distinct(batch => batch.id) and every cut, _ in records.cuts {
-    (any batch in batches { starts(cut, batch.id) })
-      and (cut.batch is none or any batch in batches { is_harvest_of(cut, batch.id) })
-  }
+spec fn has_a_batch_for_each_record(batches: [Batch], records: Records) -> Bool {
+  batches.all_distinct(batch => batch.id)
+    and every cut, _ in records.cuts {
+      (any batch in batches { starts(cut, batch.id) })
+        and (cut.batch is none or any batch in batches { is_harvest_of(cut, batch.id) })
+    }
+    and every count, _ in records.bud_counts {
+      any batch in batches { is_count_of(count, batch.id) }
+    }
 }
 
 spec fn holds_its_cuts(batch: Batch, records: Records) -> Bool {
@@ -104,11 +119,24 @@ spec fn follows_its_counts(batch: Batch, records: Records) -> Bool {
     }
 }
 
+spec fn has_just_the_orders(orders: [Order], records: Records) -> Bool {
+  orders.size == records.orders.size and every at, saved in records.orders.entry_list() {
+    orders[at].name == saved.key.name
+      and orders[at].variety == saved.key.variety
+      and orders[at].ships == saved.value.ships.day_number()
+      and orders[at].stems == saved.value.stems
+  }
+}
+
 pub fn Farm.new(records: Records, today: Date) -> Farm {
+  claim if succeeds {
+    result.today == today.day_number() and has_just_the_orders(result.orders, records)
+  }
+
   claim if succeeds { has_just_the_readings(result.climates, records) }
 
   // Every saved cut starts shoots in one batch, and every saved harvest is taken from one, once.
-  claim if succeeds { has_a_batch_for_each_cut(result.batches, records) }
+  claim if succeeds { has_a_batch_for_each_record(result.batches, records) }
   claim if succeeds {
     every batch in result.batches { holds_its_cuts(batch, records) }
   }
@@ -208,8 +236,12 @@ fn readings_by_greenhouse(records: Records, today: Date) -> Map<Text, Map<Day, R
   by_greenhouse
 }
 
+spec fn is_known(id: BatchId, records: Records, climates: Map<Text, Climate>) -> Bool {
+  records.varieties.has(id.variety) and climates.has(id.greenhouse)
+}
+
 fn batches_of(records: Records, climates: Map<Text, Climate>, today: Date) -> List<Batch> {
-  claim if succeeds { has_a_batch_for_each_cut(result, records) }
+  claim if succeeds { has_a_batch_for_each_record(result, records) }
   claim if succeeds {
     every batch in result { holds_its_cuts(batch, records) }
   }
@@ -242,6 +274,12 @@ fn start_batches(
     }
   }
 
+  claim if succeeds {
+    every id, _ in result {
+      id.started <= today.day_number() and is_known(id, records, climates)
+    }
+  }
+
   var batches = Map<BatchId, Batch>()
   for id, shoots in count_shoots(records, climates, today) { batches[id] = Batch.new(id, shoots) }
   batches
@@ -256,6 +294,12 @@ fn count_shoots(records: Records, climates: Map<Text, Climate>, today: Date) -> 
   claim if succeeds {
     every id: BatchId {
       (result.get(id) else 0) == shoots_in(records.cuts.entry_list(), id)
+    }
+  }
+
+  claim if succeeds {
+    every id, _ in result {
+      id.started <= today.day_number() and is_known(id, records, climates)
     }
   }
 
@@ -287,6 +331,8 @@ fn learn_needs(
   batches: [Batch],
   climates: Map<Text, Climate>,
 ) -> Map<Text, Need> {
+  claim every variety, _ in records.varieties { result.has(variety) }
+
   var lessons = Map.of(records.varieties.keys(), variety => (variety, List<Lesson>()))
   for batch in batches {
     lesson = learning.lesson_from(batch, climates[batch.id.greenhouse]) else continue
@@ -299,6 +345,12 @@ fn learn_needs(
 }
 
 fn orders_of(records: Records) -> List<Order> {
+  claim if succeeds { has_just_the_orders(result, records) }
+  claim if succeeds { result.all_distinct(order => (order.name, order.variety)) }
+  claim if succeeds {
+    every order in result { records.varieties.has(order.variety) }
+  }
+
   records.orders.map((key, promise) => {
     if not records.varieties.has(key.variety) {
       fail Conflict { message: "order {key.name}: {key.variety} isn't among the varieties" }
@@ -433,6 +485,10 @@ spec fn follows_events(batch: Batch, events: [Event], done: Int) -> Bool {
 fn replay(edit batches: Map<BatchId, Batch>, events: [Event], today: Date) {
   proved require every id, batch in batches { batch.id == id and is_untouched(batch) }
   proved require is_in_order(events)
+  claim every id, batch in batches {
+    every lot in batch.harvests { id.started < lot.day <= today.day_number() }
+  }
+
   claim if succeeds {
     every _, batch in batches { follows_events(batch, events, events.size) }
   }
