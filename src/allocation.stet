@@ -49,9 +49,9 @@ pub fn allocate(supply: Map<Day, Size>, orders: [Order]) -> List<Cover> {
   covers
 }
 
-spec fn is_fresh(day: Int, order: Order) -> Bool { 0 <= order.ships - day <= 3 }
+pub spec fn is_fresh(day: Int, order: Order) -> Bool { 0 <= order.ships - day <= 3 }
 
-spec fn adds_up(cover: Cover) -> Bool {
+pub spec fn adds_up(cover: Cover) -> Bool {
   cover.lots.sum(lot => lot.stems) + cover.short == cover.order.stems
     and every lot in cover.lots { is_fresh(lot.day, cover.order) }
 }

@@ -1,5 +1,5 @@
 // What the farm can look forward to, as numbers. The report module puts it into words.
-import ./allocation { Cover }
+import ./allocation { Cover, Order, adds_up, counted, is_fresh }
 import ./batch { Batch, Lot }
 import ./calendar { Day }
 import ./farm { Farm }
@@ -14,18 +14,85 @@ pub data Outlook {
   covers: List<Cover>,          // In shipping order.
 }
 
+// The stems of one variety and day that are counted toward any order.
+spec fn promised(covers: [Cover], variety: Str, day: Day) -> Int {
+  covers.sum(cover => if cover.order.variety == variety {
+    allocation.stems_of_day(cover.lots, day)
+  } else {
+    0
+  })
+}
+
+spec fn stock(supplies: Map<Text, Supply>, variety: Str, day: Day) -> Int {
+  if supplies.get(variety) is some(supply) { supply.get(day) else 0 } else { 0 }
+}
+
+// No stem goes to two orders, or to an order for another variety.
+spec fn counts_no_stem_twice(covers: [Cover], supplies: Map<Text, Supply>) -> Bool {
+  every variety: Text {
+    every day: Day {
+      promised(covers, variety, day) <= stock(supplies, variety, day)
+    }
+  }
+}
+
+// An order is short only if every fresh stem of its variety is spoken for.
+spec fn leaves_no_stem_idle(covers: [Cover], supplies: Map<Text, Supply>) -> Bool {
+  every cover in covers {
+    every day: Day {
+      if cover.short > 0 and is_fresh(day, cover.order) {
+        promised(covers, cover.order.variety, day) == stock(supplies, cover.order.variety, day)
+      }
+    }
+  }
+}
+
 pub fn Outlook.new(state: Farm) -> Outlook {
+  // Each order is served once, and is short by just what its fresh stems don't cover.
+  claim is_permutation(result.covers.map(cover => cover.order), state.orders)
+  claim every cover in result.covers { adds_up(cover) }
+  claim counts_no_stem_twice(result.covers, result.supplies)
+  claim leaves_no_stem_idle(result.covers, result.supplies)
+
   supplies = Map.of(state.needs.keys().sorted(), variety => (variety, supply_of(state, variety)))
 
   // Past orders take their share too, or stems that have shipped would be offered again.
-  var covers = List<Cover>()
-  for variety, supply in supplies {
-    orders = state.orders.filter(order => order.variety == variety)
-    covers.append(allocation.allocate(supply, orders))
-  }
-
+  var covers = serve_each_variety(supplies, state.orders)
   covers.sort_by(cover => (cover.order.ships, cover.order.name[..]))
   Outlook { supplies, covers }
+}
+
+fn serve_each_variety(supplies: Map<Text, Supply>, orders: [Order]) -> List<Cover> {
+  proved require every order in orders { supplies.has(order.variety) }
+  claim is_permutation(result.map(cover => cover.order), orders)
+  claim every cover in result { adds_up(cover) }
+  claim counts_no_stem_twice(result, supplies)
+  claim leaves_no_stem_idle(result, supplies)
+
+  var covers = List<Cover>()
+  for variety, supply in supplies {
+    invariant every order: Order {
+      covers.map(cover => cover.order).count_of(order)
+        == if _rest.has(order.variety) { 0 } else { orders.count_of(order) }
+    }
+
+    invariant every cover in covers { adds_up(cover) and not _rest.has(cover.order.variety) }
+    invariant counts_no_stem_twice(covers, supplies)
+    invariant leaves_no_stem_idle(covers, supplies)
+
+    served = allocation.allocate(supply, orders.filter(order => order.variety == variety))
+    prove every cover in served { cover.order.variety == variety }
+    prove every day: Day { promised(covers, variety, day) == 0 }
+    prove every other: Text {
+      every day: Day {
+        promised(served, other, day) == if other == variety { counted(served, day) } else { 0 }
+      }
+    }
+
+    covers.append(served)
+  }
+
+  covers
 }
 
 fn supply_of(state: Farm, variety: Str) -> Supply {
