@@ -159,10 +159,17 @@ pub fn Farm.new(records: Records, today: Date) -> Farm {
 }
 
 pub fn Farm.climate(self, greenhouse: Str) -> read Climate {
+  claim @climates.get(greenhouse) == result
+
   @climates.get(greenhouse) else panic("a greenhouse with batches has temperatures")
 }
 
 pub fn Farm.prospect(self, batch: Batch) -> Prospect {
+  // A batch ripens by its own greenhouse's warmth and its own variety's need.
+  claim @climates.get(batch.id.greenhouse) is some(climate)
+    and @needs.get(batch.id.variety) is some(need)
+    and result == forecast.prospect(batch, climate, need.warmth, @today)
+
   forecast.prospect(batch, @climate(batch.id.greenhouse), @needs[batch.id.variety].warmth, @today)
 }
 

@@ -12,7 +12,8 @@ const lessons_kept = 20
 // What one finished batch showed: its stems had this much warmth at harvest, on average.
 pub data Lesson { last_harvest: Day, stems: Size, warmth: Warmth }
 
-pub data Need { guess: Warmth, warmth: Warmth, lessons: List<Lesson> }
+// The forecast's claims are about a warmth that isn't negative.
+pub data Need { guess: Warmth, warmth: Warmth, lessons: List<Lesson> } where warmth >= 0
 
 // An unfinished batch has given only its quickest stems, and one with more than a quarter of its
 // days estimated would teach us our own estimates. Neither has a lesson.

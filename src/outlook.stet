@@ -1,5 +1,5 @@
 // What the farm can look forward to, as numbers. The report module puts it into words.
-import ./allocation { Cover, Order, adds_up, counted, is_fresh }
+import ./allocation { Cover, Order, adds_up, counted, is_fresh, stems_of_day }
 import ./batch { Batch, Lot }
 import ./calendar { Day }
 import ./farm { Farm }
@@ -17,7 +17,7 @@ pub data Outlook {
 // The stems of one variety and day that are counted toward any order.
 spec fn promised(covers: [Cover], variety: Str, day: Day) -> Int {
   covers.sum(cover => if cover.order.variety == variety {
-    allocation.stems_of_day(cover.lots, day)
+    stems_of_day(cover.lots, day)
   } else {
     0
   })
@@ -47,12 +47,52 @@ spec fn leaves_no_stem_idle(covers: [Cover], supplies: Map<Text, Supply>) -> Boo
   }
 }
 
+spec fn supply_from(supply: Supply, first: Day) -> Int {
+  supply.entry_list().sum(entry => if entry.key >= first { Int(entry.value) } else { 0 })
+}
+
+spec fn stems_from(lots: [Lot], first: Day) -> Int {
+  lots.sum(lot => if lot.day >= first { Int(lot.stems) } else { 0 })
+}
+
+// From today on, there are no more stems than are growing or were harvested today.
+spec fn expects_no_more_than_grows(
+  supply: Supply,
+  batches: [Batch],
+  variety: Str,
+  today: Day,
+) -> Bool {
+  supply_from(supply, today) <= batches.sum(batch => if batch.id.variety == variety {
+    batch.growing + stems_of_day(batch.harvests, today)
+  } else {
+    0
+  })
+}
+
 pub fn Outlook.new(state: Farm) -> Outlook {
   // Each order is served once, and is short by just what its fresh stems don't cover.
   claim is_permutation(result.covers.map(cover => cover.order), state.orders)
   claim every cover in result.covers { adds_up(cover) }
   claim counts_no_stem_twice(result.covers, result.supplies)
   claim leaves_no_stem_idle(result.covers, result.supplies)
+
+  // Those stems are just the ones that the variety's batches have given, or are expected to.
+  claim every batch in state.batches { result.supplies.has(batch.id.variety) }
+  claim every variety, supply in result.supplies {
+    expects_no_more_than_grows(supply, state.batches, variety, state.today)
+  }
+
+  claim if every batch in state.batches { expected(state, batch) returns _ } {
+    every variety, supply in result.supplies {
+      every day: Day {
+        (supply.get(day) else 0) == state.batches.sum(batch => if batch.id.variety == variety {
+          stems_of_day(batch.harvests, day) + stems_of_day(expected(state, batch), day)
+        } else {
+          0
+        })
+      }
+    }
+  }
 
   supplies = Map.of(state.needs.keys().sorted(), variety => (variety, supply_of(state, variety)))
 
@@ -103,24 +143,52 @@ fn supply_of(state: Farm, variety: Str) -> Supply {
     0
   })
 
+  claim expects_no_more_than_grows(result, state.batches, variety, state.today)
+  claim if every batch in state.batches { expected(state, batch) returns _ } {
+    every day: Day {
+      (result.get(day) else 0) == state.batches.sum(batch => if batch.id.variety == variety {
+        stems_of_day(batch.harvests, day) + stems_of_day(expected(state, batch), day)
+      } else {
+        0
+      })
+    }
+  }
+
   var supply: Supply = Map()
-  for batch in state.batches {
-    if batch.id.variety == variety { add_batch(edit supply, batch, state.prospect(batch)) }
+  for at, batch in state.batches {
+    invariant expects_no_more_than_grows(supply, state.batches[..at], variety, state.today)
+
+    if batch.id.variety != variety { continue }
+    prove stems_from(batch.harvests, state.today) == stems_of_day(batch.harvests, state.today)
+    add_lots(edit supply, batch.harvests)
+    add_lots(edit supply, expected(state, batch))
   }
 
   supply
 }
 
-fn add_batch(edit supply: Supply, batch: Batch, prospect: Prospect) {
-  claim supply.values().sum() - (old supply).values().sum()
-    == batch.harvested + if prospect is :ready(_) { batch.growing } else { 0 }
+// A batch that's overdue or too cold covers no order.
+fn expected(state: Farm, batch: Batch) -> List<Lot> {
+  claim result.sum(lot => lot.stems) <= batch.growing
+  claim every lot in result { lot.day >= state.today }
+  claim if state.prospect(batch) is :ready(window) {
+    result == forecast.expected_lots(batch, window)
+  } else {
+    result.is_empty()
+  }
 
-  add_lots(edit supply, batch.harvests)
-  if prospect is :ready(window) { add_lots(edit supply, forecast.expected_lots(batch, window)) }
+  if state.prospect(batch) is :ready(window) { forecast.expected_lots(batch, window) } else { [] }
 }
 
 fn add_lots(edit supply: Supply, lots: [Lot]) {
   claim supply.values().sum() == (old supply).values().sum() + lots.sum(lot => lot.stems)
+  claim every day: Day {
+    (supply.get(day) else 0) == ((old supply).get(day) else 0) + stems_of_day(lots, day)
+  }
+
+  claim every day: Day {
+    supply_from(supply, day) == supply_from(old supply, day) + stems_from(lots, day)
+  }
 
   for lot in lots { supply.get_or_insert(lot.day, 0) += lot.stems }
 }
