@@ -87,6 +87,12 @@ fn update(folder: Path, given: [Sheet], today: Date, weeks: Weeks) {
   // Records that conflict are never saved.
   claim before store.save(_, kept) { Farm.new(records: kept.records) returned _ }
 
+  // What's remembered is the shortfalls of the records that are saved with it, in one write.
+  claim store.save.calls.size <= 1
+  claim before store.save(_, kept) {
+    kept.warned == warnings.to_remember(Outlook.new(Farm.new(kept.records, today)).covers)
+  }
+
   // Run in the wrong folder, this would otherwise start an empty farm and report no threats.
   if given.is_empty() and not store.exists(folder) { fail no_farm() }
 

@@ -5,6 +5,7 @@ import ./calendar { Day }
 import ./farm { Farm }
 import ./forecast { Prospect }
 import ./warmth { is_in_gap }
+import ./warnings
 
 // One variety's stems on each day: those that were harvested, and those that are expected.
 pub type Supply = Map<Day, Size>
@@ -72,6 +73,7 @@ spec fn expects_no_more_than_grows(
 pub fn Outlook.new(state: Farm) -> Outlook {
   // Each order is served once, and is short by just what its fresh stems don't cover.
   claim is_permutation(result.covers.map(cover => cover.order), state.orders)
+  claim warnings.has_each_order_once(result.covers)
   claim every cover in result.covers { adds_up(cover) }
   claim counts_no_stem_twice(result.covers, result.supplies)
   claim leaves_no_stem_idle(result.covers, result.supplies)

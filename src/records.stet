@@ -57,7 +57,28 @@ pub fn Entry.removal(self) -> Entry {
 
 pub type Change = added | unchanged | corrected(was: Text, now: Text) | removed(was: Text)
 
+spec fn holds(records: Records, entry: Entry) -> Bool {
+  match entry {
+    :variety(name, warmth) => records.varieties.get(name) == warmth
+    :reading(key, reading) => records.readings.get(key) == reading
+    :cut(key, stems) => records.cuts.get(key) == stems
+    :bud_count(key, buds) => records.bud_counts.get(key) == buds
+    :order(key, promise) => records.orders.get(key) == promise
+    :holiday(name, peak) => records.holidays.get(name) == peak
+  }
+}
+
 pub fn Records.enter(edit self, entry: Entry) -> Change {
+  // The record has the new value and not a sum, and every other record is left alone.
+  claim holds(self, entry)
+  claim every other: Entry {
+    other.removal() == entry.removal() or holds(self, other) == holds(old self, other)
+  }
+
+  // So a repeat changes nothing.
+  claim (result is :unchanged) == holds(old self, entry)
+  claim if result is :unchanged { self == old self }
+
   match entry {
     :variety(name, warmth) => set(edit @varieties, name, warmth)
     :reading(key, reading) => set(edit @readings, key, reading)
@@ -74,6 +95,9 @@ fn set<K: Key + Copy + Owned, V: Equal + Copy + Owned + Shown>(
   value: V?,
 ) -> Change {
   claim map.get(key) == value
+  claim every other: K { other == key or map.get(other) == (old map).get(other) }
+  claim (result is :unchanged) == ((old map).get(key) == value)
+  claim if result is :unchanged { map == old map }
 
   now = value else {
     was = map.swap_remove(key) else return :unchanged

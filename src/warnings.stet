@@ -74,6 +74,8 @@ pub fn to_give(covers: [Cover], warned: Warned, today: Day) -> List<Warning> {
 
 // An order that has recovered is forgotten, so it's news if it falls short again.
 pub fn to_remember(covers: [Cover]) -> Warned {
+  proved require has_each_order_once(covers)
+
   // It keeps the orders that are short, by how much each is, and nothing else.
   claim every cover in covers {
     if cover.short > 0 { short_before(result, cover) is not none }
