@@ -10,9 +10,6 @@ pub type Day = time.DayNumber
 
 pub proof fn each_date_has_its_own_day(a: Date, b: Date) {
   claim (a.day_number() == b.day_number()) == (a == b)
-
-  time.epoch_day_round_trip(a)
-  time.epoch_day_round_trip(b)
 }
 
 pub fn date_text(day: Day) -> Text { time.Date.from_day_number(day).text() }

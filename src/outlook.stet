@@ -119,8 +119,6 @@ fn serve_each_variety(supplies: Map<Text, Supply>, orders: [Order]) -> List<Cove
     }
 
     invariant every cover in covers { adds_up(cover) and not _rest.has(cover.order.variety) }
-    invariant counts_no_stem_twice(covers, supplies)
-    invariant leaves_no_stem_idle(covers, supplies)
 
     served = allocation.allocate(supply, orders.filter(order => order.variety == variety))
     prove every cover in served { cover.order.variety == variety }

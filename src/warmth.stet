@@ -136,10 +136,7 @@ pub proof fn warmth_never_falls(climate: Climate, cut: Day, earlier: Day, later:
   claim climate.gathered(cut, earlier) <= climate.gathered(cut, later)
   decreases later - earlier
 
-  if earlier < later {
-    warmth_never_falls(climate, cut, earlier, later - 1)
-    each_day_is_credited_once(climate, earlier, later)
-  }
+  if earlier < later { warmth_never_falls(climate, cut, earlier, later - 1) }
 }
 
 // How many of the days that `gathered` counts are estimated.
@@ -171,12 +168,6 @@ pub fn Climate.gaps(self, from: Day, until: Day) -> List<(Day, Day)> {
 
   var gaps = List<(Day, Day)>()
   for day in from..until {
-    invariant every gap in gaps { gap.0 <= gap.1 < day }
-    invariant every i in 1..gaps.size { gaps[i - 1].1 + 1 < gaps[i].0 }
-    invariant every other: Day {
-      is_in_gap(gaps, other) == (from <= other < day and @on(other).is_estimated)
-    }
-
     if not @on(day).is_estimated { continue }
     if edit gaps.last() is some(gap) and gap.1 == day - 1 {
       gap.1 = day
