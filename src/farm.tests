@@ -72,3 +72,16 @@ test "a record may be dated today, but no later" {
   expect conflict([cut(1, 9), each(cut(21, 1), count(21, 9, from: 1), temperature(21))])
     .ends_with("of 2027-01-21 in GH1 is dated after today, 2027-01-20")
 }
+
+test "a planting is known for a year after its last cut" {
+  var all = Records {}
+  for entry in [Entry.variety("Athena", 100), temperature(1), cut(1, 9)] { _ = all.enter(entry) }
+  expect Farm.new(all, date("2028-01-01")).plantings().keys() == [("GH1", "Athena")]
+  expect Farm.new(all, date("2028-01-02")).plantings().is_empty()
+}
+
+test "the holidays to come are in date order" {
+  state =
+    farm_of([:holiday("A", january(31)), :holiday("B", january(19)), :holiday("C", january(20))])
+  expect state.holidays.map(holiday => holiday.name) == ["C", "A"]
+}

@@ -27,3 +27,30 @@ test "two equal cuts in one run are refused" {
   text = "date,greenhouse,variety,batch,stems\n" + "2027-01-02,GH1,Athena,,50\n".repeat(2)
   expect enter_sheets(edit saved, [Sheet { name: "a", text }]) fails Refusal { place: "a:3", .. }
 }
+
+// Each kind of sheet, with a row, and another that gives its record a new value in another case.
+const corrections: List<(Text, Text, Text)> = [
+  ("variety,warmth", "Athena,600", "ATHENA,610"),
+  ("date,greenhouse,min,max", "2027-01-02,GH1,10,20", "2027-01-02,gh1,10,21"),
+  ("date,greenhouse,variety,batch,stems", "2027-01-02,GH1,Athena,,5", "2027-01-02,gh1,athena,,6"),
+  (
+    "date,greenhouse,variety,batch,buds",
+    "2027-01-03,GH1,Athena,2027-01-02,4",
+    "2027-01-03,gh1,athena,2027-01-02,3",
+  ),
+  ("order,variety,ships,stems", "Oslo,Athena,2027-02-01,5", "oslo,athena,2027-02-02,5"),
+  ("holiday,peak", "Genna,2027-01-07", "GENNA,2028-01-08"),
+]
+
+test "any kind of record is corrected by a later run, but not within one" {
+  (header, row, correction) = corrections[each(0..corrections.size)]
+  var saved = Records {}
+  both = Sheet { name: "a", text: "{header}\n{row}\n{correction}" }
+  expect enter_sheets(edit saved, [both]) fails Refusal { place: "a:3", .. }
+
+  saved = Records {}
+  firsts = corrections.map(((columns, first, _)) => Sheet { name: "b", text: "{columns}\n{first}" })
+  _ = enter_sheets(edit saved, firsts)
+  receipt = enter_sheets(edit saved, [Sheet { name: "c", text: "{header}\n{correction}" }])
+  expect (receipt.added, receipt.replacements.size) == (0, 1)
+}

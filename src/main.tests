@@ -253,6 +253,15 @@ test "each greenhouse gets its own cut-back day, until the holiday is over" with
   })
 }
 
+test "the outlook is for two weeks, and a wrong command line saves nothing" with scenarios {
+  with_farm(() => {
+    expect roses(4, "outlook") == roses(4, "outlook --weeks 2")
+    before = read_file("farm/farm.json")
+    expect run_command(on(4, "update cuts.csv --weeks {each(0, 53)}")).exit_code == 2
+    expect read_file("farm/farm.json") == before
+  })
+}
+
 // Runs a command on the ledger's day.
 fn run_on(book: Ledger, command: Str) -> CommandResult {
   run_command("--today {date_of(book.today)} {command}")
