@@ -19,7 +19,7 @@
 - A missing or future day gets the average warmth of the greenhouse's last 14 readings before it, or of its first 14 if none is earlier. Seasons aren't foreseen. Today doesn't count as missing.
 - A batch's growing shoots are spread evenly over what's left of its ready days, from tomorrow if it was harvested or counted today. Today's column includes today's harvest.
 - Shoots past their ready days are overdue, and cover no order. A bud count keeps them expected for 3 more days.
-- A batch that won't ripen within a year of its cut is too cold, and covers no order.
+- A batch that won't have 110% of its warmth within a year of its cut is too cold, and covers no order.
 - A later count or harvest can bring back shoots that were counted as lost, but never more than the batch started with.
 - A cut-back gives no stems to ship, and takes none from other batches. Shoots that it destroys need a bud count.
 - A variety's warmth is the average at harvest of the stems in its last 20 finished batches, with the guess counted as 100 stems. A batch with over a quarter of its days estimated is left out.

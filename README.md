@@ -58,14 +58,25 @@ The bold columns identify a record. Entering it again changes nothing, entering 
 
 ## What's proved, and what's tested
 
-Proved for all inputs:
-- Every shoot in a batch is growing, harvested or lost, and a batch turns down a harvest or a count exactly when it hasn't that many shoots left.
-- Each day adds its warmth to a shoot exactly once. A day with temperatures gives their warmth, and just the days without are flagged as estimated.
-- A batch that is expected has exactly its growing shoots spread over its days, and none before 90% of its warmth. A variety's harvested and expected stems never exceed its shoots that weren't lost.
-- When a variety's stems are shared out, its orders together get no more of a day's stems than there are. An order gets only fresh stems, and is short only if all of those are taken.
-- Every order that was found short is put among the warnings, unless it's past and was reported before. An update prints before it saves.
-- An advised cut-back day is the last one that gives a shoot its warmth by the peak.
+Proved for all inputs, of the runs that don't crash or refuse their records:
+- **Records.** Entering a record replaces its value and leaves the others alone, so a repeat changes nothing. An update saves at most once, only records from which a farm could be built, and only after it has printed.
+- **Shoots.** Every shoot in a batch is growing, harvested or lost. Each saved cut is in its own day's batch once, and each saved harvest is taken from the batch that it names, once. What's growing is the latest bud count less the later harvests, and with no count nothing is lost. A batch turns down a harvest or a count exactly when it hasn't that many shoots left.
+- **Warmth.** Each day adds its warmth to a shoot exactly once. A day with temperatures gives their warmth to their own greenhouse, and just the days without are marked as estimated. The outlook's list has just the marked days, before today, that a growing batch has been through. A count of estimated days is exact for the days that it's asked about.
+- **Ready days.** A batch is expected on just those days to come from 90% to 110% of its variety's warmth, or up to 3 days after a bud count if that's later. It's too cold just when it won't reach 110% within a year, and otherwise overdue just when no such day is left. Its growing shoots are spread evenly over those days.
+- **Stems.** A variety's stems on a day are those that its batches gave or are expected to give. From today on, they're never more than are growing or were harvested today.
+- **Orders.** Each saved order is served once, from fresh stems of its own variety, and the orders together get no more of a day's stems than there are. An order is short only if all the stems that it could ship are taken.
+- **Warnings.** An update saves how short each short order is, and no other. Given those figures, an order is NEW just when it has gone short, and WORSE just when it's short by more. Each short order is among the warnings once, until 7 days after its date, and after that only if it's news.
+- **Cut-backs.** The day that's given, whether or not it has passed, is the last one that gives a shoot its warmth by the peak. One is advised whenever one is left in the year before the peak. Otherwise the answer is the first day that a cut today would peak on, or "too cold" just when that's over a year away or no day of that year would have done.
 
-Checked on every run: records that conflict aren't saved, and numbers are in range.
+Checked on every run: records that conflict aren't saved, numbers are in range, and a learned warmth isn't negative.
 
-Only tested: reading the sheets, replaying them into batches, the size of an estimate, learning, matching each variety with its orders, which order goes first, remembering warnings between runs, the printed text, and saving under crashes, power cuts and simultaneous runs. The program isn't proved never to crash. The growth model hasn't been compared with a real farm's harvests; NOTES.md has its assumptions.
+The proofs start from the parsed rows and stop at the figures that the report is given. These are only tested:
+- Reading the sheets, matching names whatever their case, and refusing two values for a record in one run.
+- That records which can all be true are accepted.
+- The size of an estimate, learning, and which order goes first.
+- The printed text, including which figures go into it: the last update's shortfalls, the greenhouses and holidays that get cut-back days, and the days behind a batch's Warmth column.
+- Reading back the saved farm, and saving under crashes, power cuts and simultaneous runs.
+
+One test takes drawn farms through twenty updates each, with late, corrected, removed and impossible records. A slow model that shares no code with the program says which updates must be refused, and what the outlook and the list of batches must say after the others.
+
+The program isn't proved never to crash. The growth model hasn't been compared with a real farm's harvests; NOTES.md has its assumptions.
