@@ -236,6 +236,19 @@ test "an order for an unknown variety is refused" with scenarios {
   })
 }
 
+test "an order's row with its stems left out is refused, and cancels nothing" with scenarios {
+  with_farm(() => {
+    _ = enter(2, orders + "A,Athena,2027-01-10,30")
+    write_file(
+      "orders.csv",
+      orders + each("A,Athena,2027-01-12,", "A,Athena,30,", "B,Athena,2027-01-12,"),
+    )
+    result = run_command(on(2, "update orders.csv"))
+    expect result.exit_code == 1 and result.stderr.starts_with("roses: orders.csv:2: ")
+    expect has_row(roses(2, "outlook"), "known 2027-01-10 A Athena 30 0 30")
+  })
+}
+
 test "each greenhouse gets its own cut-back day, until the holiday is over" with scenarios {
   with_farm(() => {
     _ = enter(2, temperatures + "2027-01-02,GH2,20,30")
