@@ -60,3 +60,41 @@ test "a damaged sheet is read or refused without a panic" (position: u8, byte: u
   damaged[Int(position) % sheet.size] = byte
   _ = mistake(damaged.utf8_lossy())
 }
+
+// Each kind of sheet, with a good row, and how many of its last cells are the record's values.
+const samples: List<(Text, Text, Int)> = [
+  ("variety,warmth", "Athena,600", 1),
+  ("date,greenhouse,min,max", "2027-01-02,GH1,10,20", 2),
+  ("date,greenhouse,variety,batch,stems", "2027-01-02,GH1,Athena,2026-12-01,5", 1),
+  ("date,greenhouse,variety,batch,buds", "2027-01-02,GH1,Athena,2026-12-01,5", 1),
+  ("order,variety,ships,stems", "Oslo,Athena,2027-02-01,5", 2),
+  ("holiday,peak", "Genna,2027-01-07", 1),
+]
+
+test "a row removes its record only if all of its values are blank, or it has 0 stems" {
+  (header, row, value_count) = samples[each(0..samples.size)]
+  columns = header.split(',').list()
+  good = row.split(',').list()
+  var cells = List<Text>(), blanks = 0, is_unreadable = false, has_no_stems = false
+  for at, cell in good {
+    if at < good.size - value_count {
+      cells.push(cell)
+      continue
+    }
+
+    written = each(cell, "", "soon", if columns[at] == "stems" { "0" } else { cell })
+    if written == "" { blanks += 1 }
+    if written == "soon" { is_unreadable = true }
+    if written == "0" { has_no_stems = true }
+    cells.push(written)
+  }
+
+  sheet = "{header}\n{cells.join(",")}"
+  if is_unreadable or (0 < blanks < value_count and not has_no_stems) {
+    expect entries(sheet) fails Mistake { line: 2, .. }
+  } else {
+    whole = entries("{header}\n{row}")[0]
+    expect whole != whole.removal()
+    expect entries(sheet) == [if blanks > 0 or has_no_stems { whole.removal() } else { whole }]
+  }
+}
