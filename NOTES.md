@@ -27,7 +27,7 @@
 - An order is NEW if it wasn't short at the last update, and WORSE if it's shorter now. A short one stays listed for 7 days after its date, or until it has been reported.
 - Cut-back days are given for each greenhouse and variety that was cut in the past year.
 - A cut needs a known variety and a greenhouse with at least one reading. Temperatures, cuts and counts can't be dated after today, so `--today` can't go back before the latest of them.
-- One run can't give a record two values, or list the same cut twice. A cut or an order of 0 stems removes it.
+- One run can't give a record two values, or list the same cut twice. A cut or an order of 0 stems removes it. Any other row that has only some of its values is refused.
 - Names match whatever their case, and keep their first spelling.
 - Years run from 1900 to 2999, temperatures from -50 to 70 °C with up to two decimal places, a guess from 1 to 25,000, and a row's stems to a billion.
 - An update whose outlook can't be printed saves nothing. One with no sheets needs a saved farm.

@@ -54,7 +54,7 @@ A sheet is a CSV file in UTF-8, whose header says what it holds. Other columns a
 | **order,variety**,ships,stems | Stems that are promised for a shipping date. |
 | **holiday**,peak | The day on which the harvest should peak, so allow for shipping. |
 
-The bold columns identify a record. Entering it again changes nothing, entering it with other values **replaces** it, and entering it with blank values removes it. If any row is refused, nothing is saved.
+The bold columns identify a record. Entering it again changes nothing, entering it with other values **replaces** it, and entering it with all of its values blank removes it. If any row is refused, nothing is saved.
 
 ## What's proved, and what's tested
 

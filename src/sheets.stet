@@ -141,7 +141,12 @@ fn Row.stems(self) -> Stems? {
   if stems == 0 { none } else { stems }
 }
 
+// A row that's only half filled in mustn't cancel an order.
 fn Row.promise(self) -> Promise? {
+  if @optional_date("ships") is not none and @cell("stems").is_empty() {
+    fail @expected("stems", "a whole number, or 0 to cancel the order")
+  }
+
   stems = try @stems()
   Promise { ships: @date("ships"), stems }
 }
