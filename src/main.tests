@@ -106,6 +106,17 @@ test "a damaged farm isn't saved over, and a missing one isn't shown as empty" w
   })
 }
 
+test "the day's temperatures don't start a second farm in the wrong folder" with scenarios {
+  with_farm(() => {
+    _ = enter(2, orders + "A,Athena,2027-01-10,30")
+    write_file("today.csv", temperatures + "2027-01-03,GH1,10,20")
+    result = run_command(on(3, "--farm fram update today.csv"))
+    expect (result.exit_code, result.stdout) == (1, "")
+    expect result.stderr.starts_with("roses: no farm is saved here")
+    expect read_file("fram/farm.json") is none
+  })
+}
+
 test "whatever fails, an update saves all of its sheets or none" with scenarios {
   with_farm(() => check_all_or_nothing(on(4, "update cuts.csv buds.csv"), reads: [
     on(4, "batches"),
