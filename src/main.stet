@@ -93,6 +93,11 @@ fn update(folder: Path, given: [Sheet], today: Date, weeks: Weeks) {
     kept.warned == warnings.to_remember(Outlook.new(Farm.new(kept.records, today)).covers)
   }
 
+  // Nothing is printed or saved of a new farm that has no variety, and so can have no orders.
+  claim before Farm.new(entered, _) {
+    store.load returned some(_) or not entered.varieties.is_empty()
+  }
+
   // Run in the wrong folder, this would otherwise start an empty farm and report no threats.
   if given.is_empty() and not store.exists(folder) { fail no_farm() }
 
