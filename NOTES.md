@@ -30,4 +30,4 @@
 - One run can't give a record two values, or list the same cut twice. A cut or an order of 0 stems removes it. Any other row that has only some of its values is refused.
 - Names match whatever their case, and keep their first spelling.
 - Years run from 1900 to 2999, temperatures from -50 to 70 °C with up to two decimal places, a guess from 1 to 25,000, and a row's stems to a billion.
-- An update whose outlook can't be printed saves nothing. One with no sheets needs a saved farm.
+- An update whose outlook can't be printed saves nothing.

@@ -39,7 +39,7 @@ The second run adds three cold days, and prints:
 | `batches [--all]` | Lists the growing batches, or all of them. |
 | `varieties` | Lists the warmth that each variety needs, and what that was learned from. |
 
-The records are kept in the folder `farm`, or the one after `--farm`. `--today DATE` replaces the machine's date. The exit code is 0 even if orders are threatened, 1 for refused records or a failed read or write, and 2 for a wrong command line.
+The records are kept in the folder `farm`, or the one after `--farm`. A farm's first update has to include a variety. `--today DATE` replaces the machine's date. The exit code is 0 even if orders are threatened, 1 for refused records or a failed read or write, and 2 for a wrong command line.
 
 ## Sheets
 

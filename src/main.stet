@@ -98,12 +98,18 @@ fn update(folder: Path, given: [Sheet], today: Date, weeks: Weeks) {
     store.load returned some(_) or not entered.varieties.is_empty()
   }
 
-  // Run in the wrong folder, this would otherwise start an empty farm and report no threats.
+  // With nothing to start a farm from, don't make its folder.
   if given.is_empty() and not store.exists(folder) { fail no_farm() }
 
   _lock = store.lock(folder)
-  var saved = store.load(folder) else Saved { records: Records {} }
+  loaded = store.load(folder)
+  is_new = loaded is none
+  var saved = loaded else Saved { records: Records {} }
   receipt = intake.enter_sheets(edit saved.records, given)
+
+  // In the wrong folder, a day's temperatures would otherwise start a farm that has no threats.
+  if is_new and saved.records.varieties.is_empty() { fail no_farm() }
+
   state = Farm.new(saved.records, today)
   ahead = Outlook.new(state)
   io.write_stdout(report.text(state, ahead, saved.warned, weeks))
@@ -115,7 +121,7 @@ fn update(folder: Path, given: [Sheet], today: Date, weeks: Weeks) {
 fn existing(folder: Path) -> Saved { store.load(folder) else fail no_farm() }
 
 fn no_farm() -> Problem {
-  Problem { message: "no farm is saved here; start one with: roses update SHEET..." }
+  Problem { message: "no farm is saved here; start one by an update with a sheet of varieties" }
 }
 
 fn read_sheet(file: cli.File) -> Sheet {
