@@ -229,6 +229,16 @@ test "an order that went short between runs is reported, and looking doesn't use
   })
 }
 
+test "an order that's short for a new date is news, though it was short before" with scenarios {
+  with_farm(() => {
+    _ = enter(2, orders + "A,Athena,2027-01-05,50")
+    expect has_row(roses(15, "update"), "Threatened orders: none")
+    expect has_row(enter(16, orders + "A,Athena,2027-01-30,40"), "NEW 2027-01-30 A Athena 40 0 40")
+    expect has_row(roses(16, "update"), "known 2027-01-30 A Athena 40 0 40")
+    expect has_row(enter(16, orders + "A,Athena,2026-01-21,40"), "Threatened orders: 1 (1 new)")
+  })
+}
+
 test "a warning that couldn't be printed is still news next time" with scenarios {
   with_farm(() => {
     write_file("orders.csv", orders + "A,Athena,2027-01-10,30")
