@@ -105,3 +105,19 @@ pub proof fn lost_ground_is_news(
     }
   }
 }
+
+// A short shipment that the last update didn't have on that day is always listed as new.
+pub proof fn an_unseen_shipment_is_news(earlier: [Cover], later: [Cover], now: Cover, today: Day) {
+  require has_each_order_once(earlier), later.has(now), now.short > 0
+  require every was in earlier {
+    was.order.name != now.order.name
+      or was.order.variety != now.order.variety
+      or was.order.ships != now.order.ships
+  }
+
+  claim if to_remember(earlier) returns warned {
+    if to_give(later, warned, today) returns listed {
+      any warning in listed { warning.cover == now and warning.status is :new }
+    }
+  }
+}
