@@ -24,7 +24,7 @@
 - A cut-back gives no stems to ship, and takes none from other batches. Shoots that it destroys need a bud count.
 - A variety's warmth is the average at harvest of the stems in its last 20 finished batches, with the guess counted as 100 stems. A batch with over a quarter of its days estimated is left out.
 - Orders take the oldest fresh stems first, and those that ship on the same day go by name. A short order keeps the stems that it has, and past orders keep theirs.
-- An order is NEW if it wasn't short at the last update, and WORSE if it's shorter now. A short one stays listed for 7 days after its date, or until it has been reported.
+- An order is NEW if it wasn't short for that shipping date at the last update, and WORSE if it's shorter now. A short one stays listed for 7 days after its date, or until it has been reported.
 - Cut-back days are given for each greenhouse and variety that was cut in the past year.
 - A cut needs a known variety and a greenhouse with at least one reading. Temperatures, cuts and counts can't be dated after today, so `--today` can't go back before the latest of them.
 - One run can't give a record two values, or list the same cut twice. A cut or an order of 0 stems removes it. Any other row that has only some of its values is refused.

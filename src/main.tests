@@ -239,6 +239,18 @@ test "an order that's short for a new date is news, though it was short before" 
   })
 }
 
+test "a farm that was saved without its warnings' dates keeps those warnings" with scenarios {
+  scenarios.run(main, autostart: false, () => {
+    key = `{"name":"A","variety":"Athena"}`
+    records =
+      `{"varieties":{"Athena":200},"orders":[[` + key + `,{"ships":"2027-01-10","stems":30}]]}`
+    write_file("farm/farm.json", `{"records":` + records + `,"warned":[[` + key + `,30]]}`)
+    for command in ["outlook", "update", "update"] {
+      expect has_row(roses(2, command), "known 2027-01-10 A Athena 30 0 30")
+    }
+  })
+}
+
 test "a warning that couldn't be printed is still news next time" with scenarios {
   with_farm(() => {
     write_file("orders.csv", orders + "A,Athena,2027-01-10,30")

@@ -6,8 +6,8 @@ import ./ledger { Id, Ledger, date_of }
 const first_day = -400
 const last_day = 600
 
-// How short each order was, by its name and variety.
-pub type Shortfalls = Map<(Text, Text), Int>
+// How short each order was, by its day, name and variety.
+pub type Shortfalls = Map<(Int, Text, Text), Int>
 
 pub type Model {
   book: Ledger,
@@ -133,7 +133,7 @@ pub fn Model.shortfalls(self) -> Shortfalls {
       if left[variety].find_where(day => day <= ships <= day + 3) is some(oldest) {
         _ = left[variety].remove(oldest)
       } else {
-        short.increment((name, variety))
+        short.increment((ships, name, variety))
       }
     }
   }
@@ -173,8 +173,8 @@ fn Model.threats(self, warned: Shortfalls) -> List<Text> {
   shortfalls = @shortfalls()
   var rows = List<Text>()
   for (ships, name, variety, stems) in @orders() {
-    short = shortfalls.get((name, variety)) else continue
-    was = warned.get((name, variety)) else 0
+    short = shortfalls.get((ships, name, variety)) else continue
+    was = warned.get((ships, name, variety)) else 0
     if short <= was and @book.today > ships + 7 { continue }
     status = if was == 0 { "NEW" } else if short > was { "WORSE" } else { "known" }
     remark = if ships < @book.today { " missed, or harvests not entered" } else { "" }

@@ -1,11 +1,28 @@
 // The file that carries a farm from one run to the next.
 import io
 import json { Json }
-import ./records { Records }
-import ./warnings { Warned }
+import ./records { OrderKey, Records }
+import ./warnings { Shipment, Warned }
 
 pub data Saved { records: Records, warned: Warned = Map() }
-pub Saved is Json { is_saved = true }
+
+pub Saved is Json {
+  is_saved = true
+  version = 2
+
+  // Each shortfall was saved along with its order, which has the shipping date.
+  fn upgrade(take old: SavedV1) -> Saved {
+    shortfalls = old.warned.filter_map((key, short) => {
+      promise = try old.records.orders.get(key)
+      (Shipment { name: key.name, variety: key.variety, ships: promise.ships.day_number() }, short)
+    })
+
+    Saved { records: old.records, warned: Map.of_pairs(shortfalls) }
+  }
+}
+
+data SavedV1 { records: Records, warned: Map<OrderKey, Size> = Map() }
+pub SavedV1 is Json
 
 pub data Damaged { message: Text }
 

@@ -1,25 +1,29 @@
 // Decides which orders to warn about, and which warnings are news.
 import ./allocation { Cover }
 import ./calendar { Day }
-import ./records { OrderKey }
 
 // A short order stays listed this long after its date. If it did ship, its harvests haven't been
 // entered, and later orders are counting on stems that are gone.
 const days_listed_after_shipping = 7
 
-// How short each threatened order was at the last update.
-pub type Warned = Map<OrderKey, Size>
+// A warning is about one shipping day, so an order that's moved to another can be news again.
+pub data Shipment { name: Text, variety: Text, ships: Day }
+
+// How short each threatened shipment was at the last update.
+pub type Warned = Map<Shipment, Size>
 
 pub type Status = new | worse | known
 
 pub data Warning { cover: Cover, status: Status }
 
-fn key_of(cover: Cover) -> OrderKey {
-  OrderKey { name: cover.order.name, variety: cover.order.variety }
+fn key_of(cover: Cover) -> Shipment {
+  Shipment { name: cover.order.name, variety: cover.order.variety, ships: cover.order.ships }
 }
 
-pub spec fn is_for(key: OrderKey, cover: Cover) -> Bool {
-  key.name == cover.order.name and key.variety == cover.order.variety
+pub spec fn is_for(key: Shipment, cover: Cover) -> Bool {
+  key.name == cover.order.name
+    and key.variety == cover.order.variety
+    and key.ships == cover.order.ships
 }
 
 pub spec fn has_each_order_once(covers: [Cover]) -> Bool {
@@ -27,7 +31,8 @@ pub spec fn has_each_order_once(covers: [Cover]) -> Bool {
 }
 
 spec fn short_before(warned: Warned, cover: Cover) -> Size? {
-  warned.get(OrderKey { name: cover.order.name, variety: cover.order.variety })
+  order = cover.order
+  warned.get(Shipment { name: order.name, variety: order.variety, ships: order.ships })
 }
 
 spec fn is_due(cover: Cover, warned: Warned, today: Day) -> Bool {
@@ -88,7 +93,7 @@ pub fn to_remember(covers: [Cover]) -> Warned {
   Map.of(covers.filter(cover => cover.short > 0), cover => (key_of(cover), cover.short))
 }
 
-// From one update to the next, an order that has lost ground is always news, and no other is.
+// From one update to the next, a shipment that has lost ground is always news, and no other is.
 pub proof fn lost_ground_is_news(
   earlier: [Cover],
   later: [Cover],
@@ -98,6 +103,7 @@ pub proof fn lost_ground_is_news(
 ) {
   require has_each_order_once(earlier), earlier.has(was), later.has(now)
   require was.order.name == now.order.name and was.order.variety == now.order.variety
+  require was.order.ships == now.order.ships
   claim if to_remember(earlier) returns warned {
     if to_give(later, warned, today) returns listed {
       (now.short > was.short)
