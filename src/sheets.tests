@@ -21,6 +21,11 @@ test "a sheet is read as a spreadsheet exports it, and a name keeps its first sp
   expect entries("variety,warmth\nጽጌረዳ,600") == [:variety("ጽጌረዳ", 600)]
 }
 
+test "a logger's sheet may have a unit column after each temperature" {
+  expect entries("date,greenhouse,min,unit,max,unit\n2027-01-02,GH1,10,C,20,C")
+    == entries(temperatures + "2027-01-02,GH1,10,20")
+}
+
 test "a cut of no stems is a removal, but a count of no buds is a count" {
   expect entries(cuts + "2027-01-02,GH1,Athena,,0") is [:cut(_, none)]
   expect entries(temperatures + "2027-01-02,GH1,,") is [:reading(_, none)]
