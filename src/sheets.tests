@@ -103,3 +103,28 @@ test "a row removes its record only if all of its values are blank, or it has 0 
     expect entries(sheet) == [if blanks > 0 or has_no_stems { whole.removal() } else { whole }]
   }
 }
+
+test "other columns change nothing, whatever they're called" (extras: List<(u8, u8)>) {
+  (header, row, _) = samples[each(0..samples.size)]
+  names: List<Text> = ["note", "Note", " note", "unit", "", " "]
+  var columns = header.split(',').map(name => "{name}")
+  var cells = row.split(',').map(cell => "{cell}")
+  for (place, name) in extras {
+    at = Int(place) % (columns.size + 1)
+    columns.insert(at, names[Int(name) % names.size])
+    cells.insert(at, "7")
+  }
+
+  expect entries("{columns.join(",")}\n{cells.join(",")}") == entries("{header}\n{row}")
+}
+
+test "a sheet is refused if it's unclear which cell holds a value" {
+  (header, row, _) = samples[each(0..samples.size)]
+  columns = header.split(',').list()
+  again = columns[each(0..columns.size)].upper_ascii()
+  expect entries("{header},{again}\n{row},7") fails Mistake { line: 1, .. }
+
+  // A number such as 1,200 would be read as 1.
+  expect entries("{header}\n{row},200") fails Mistake { line: 2, .. }
+  expect entries("note,{header}\n{row}") fails Mistake { line: 2, .. }
+}
