@@ -36,29 +36,42 @@ pub fn parse(text: Str, edit spellings: Spellings) -> List<Line> {
 }
 
 fn parse_rows(text: Str, edit spellings: Spellings) -> List<Line> {
-  var row = Row { reader: csv.named_reader(text, csv.guess_separator(text)) }
-  row.reader.rename_columns(name => name.trim().lower_ascii())
-  kind = kind_of(row.reader.names)
+  var reader = csv.reader(text, csv.guess_separator(text))
+  _ = reader.next()
+  header = reader.row.map(name => name.trim().lower_ascii())
+  kind = kind_of(header, reader.line)
   var lines = List<Line>()
-  while row.reader.next() {
-    if row.reader.row.all(cell => cell.is_blank()) { continue }
-    lines.push(Line { number: row.reader.line, entry: row.entry(kind, edit spellings) })
+  while reader.next() {
+    if reader.row.size != header.size {
+      fail csv.ParseError { line: reader.line, kind: :wrong_cell_count }
+    }
+
+    if reader.row.all(cell => cell.is_blank()) { continue }
+    row = Row { line: reader.line, header, cells: reader.row }
+    lines.push(Line { number: row.line, entry: row.entry(kind, edit spellings) })
   }
 
   lines
 }
 
-fn kind_of(header: [Text]) -> Kind {
+// Only the kind's own columns are read, so the others may share a name.
+fn kind_of(header: [Text], line: Int) -> Kind {
   kinds = Kind.all.filter(kind => kind.columns.split(',').all(column => header.has(column)))
   [only] = kinds else {
     choices = Kind.all.map(kind => "{kind.name} ({kind.columns})").join(", ")
-    fail Mistake { line: 1, message: "the header must fit just one kind of sheet: {choices}" }
+    fail Mistake { line, message: "the header must fit just one kind of sheet: {choices}" }
+  }
+
+  for column in only.columns.split(',') {
+    if header.count(name => name == column) > 1 {
+      fail Mistake { line, message: "two columns are called {column}" }
+    }
   }
 
   only
 }
 
-type Row { reader: csv.Reader }
+type Row { line: Int, header: [Text], cells: [Text] }
 
 fn Row.entry(self, kind: Kind, edit spellings: Spellings) -> Entry {
   match kind {
@@ -96,11 +109,12 @@ fn Row.entry(self, kind: Kind, edit spellings: Spellings) -> Entry {
 }
 
 fn Row.cell(self, column: Str) -> Str {
-  unicode.trim(@reader.get(column) else panic("the header has its kind's columns"))
+  at = @header.find_where(name => name == column) else panic("the header has its kind's columns")
+  unicode.trim(@cells[at])
 }
 
 fn Row.expected(self, column: Str, wanted: Str) -> Mistake {
-  Mistake { line: @reader.line, message: "{column} must be {wanted}, not \"{@cell(column)}\"" }
+  Mistake { line: @line, message: "{column} must be {wanted}, not \"{@cell(column)}\"" }
 }
 
 fn Row.name(self, column: Str) -> Str {
