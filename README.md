@@ -64,18 +64,19 @@ Proved for all inputs, of the runs that don't crash or refuse their records:
 - **Warmth.** Each day adds its warmth to a shoot exactly once. A day with temperatures gives their warmth to their own greenhouse, and just the days without are marked as estimated. The outlook's list has just the marked days, before today, that a growing batch has been through. A count of estimated days is exact for the days that it's asked about.
 - **Ready days.** A batch is expected on just those days to come from 90% to 110% of its variety's warmth, or up to 3 days after a bud count if that's later. It's too cold just when it won't reach 110% within a year, and otherwise overdue just when no such day is left. Its growing shoots are spread evenly over those days.
 - **Stems.** A variety's stems on a day are those that its batches gave or are expected to give. From today on, they're never more than are growing or were harvested today.
-- **Orders.** Each saved order is served once, from fresh stems of its own variety, and the orders together get no more of a day's stems than there are. An order is short only if all the stems that it could ship are taken.
+- **Orders.** Each saved order is served once, from fresh stems of its own variety, and in any one outlook the orders together get no more of a day's stems than there are. An order is short only if all the stems that it could ship are taken.
 - **Warnings.** An update saves how short each short order is, and no other. Given those figures, an order is NEW just when it has gone short or is short for a new date, and WORSE just when it's short by more. Each short order is among the warnings once, until 7 days after its date, and after that only if it's news.
 - **Cut-backs.** The day that's given, whether or not it has passed, is the last one that gives a shoot its warmth by the peak. One is advised whenever one is left in the year before the peak. Otherwise the answer is the first day that a cut today would peak on, or "too cold" just when that's over a year away or no day of that year would have done.
 
 Checked on every run: records that conflict aren't saved, numbers are in range, and a learned warmth isn't negative.
 
-The proofs start from the parsed rows and stop at the figures that the report is given. These are only tested:
+The proofs start from the records and stop at the figures that the report is given. These are only tested:
 - Reading the sheets, matching names whatever their case, and refusing two values for a record in one run.
+- That an update enters every row, and keeps the records that were saved before.
 - That records which can all be true are accepted.
 - The size of an estimate, learning, and which order goes first.
-- The printed text, including which figures go into it: the last update's shortfalls, the greenhouses and holidays that get cut-back days, and the days behind a batch's Warmth column.
-- Reading back the saved farm, and saving under crashes, power cuts and simultaneous runs.
+- The printed text, including which figures go into it: the last update's shortfalls, the greenhouse, warmth and holiday behind each cut-back day, and the days behind a batch's Warmth column.
+- Reading back the saved farm, even from an earlier version, and saving under crashes, power cuts and simultaneous runs.
 
 One test takes drawn farms through twenty updates each, with late, corrected, removed and impossible records. A slow model that shares no code with the program says which updates must be refused, and what the outlook and the list of batches must say after the others.
 
