@@ -5,6 +5,11 @@
 - **Are the growing figures right for this farm?** The spec gives none. Assumed: shoots grow above 5 °C, a batch is ready between 90% and 110% of its variety's warmth, and a cut stem can be shipped for 3 more days.
 - **Should the outlook allow for losses that nobody has counted yet?** Assumed no: every growing shoot is expected until a bud count says otherwise, so an uncounted batch is a best case.
 - **Which order goes short when two want the same stems?** Assumed the one that ships later.
+- **Does each shipment have a name of its own?** Assumed yes, so a name entered with a new date moves its order. If a standing order reuses its name, the stems that it has just shipped are offered again. The alternative is to make the date part of what identifies an order.
+- **Should a missed order stay listed until it's settled?** Assumed no: it goes after 7 days. If it did ship and its harvest was never entered, later orders then count on those stems with no warning.
+- **Should an order that's more than a crop away count as threatened?** Assumed yes, since none of its shoots is growing yet. It's NEW when it's entered, and nothing marks the last day on which a cut could still cover it.
+- **Should a harvest that's far too early be refused, or left out of learning?** Assumed no. A harvest that names the wrong batch and finishes it can pull its variety's warmth far down, so that stems are expected too soon.
+- **Should the same harvest under another batch be queried?** Assumed no. To correct a wrong or blank `batch`, the first row has to be removed, or its shoots are counted twice.
 
 ## Rules that must always hold
 1. Every shoot in a batch is growing, harvested or lost, in whole numbers.
@@ -30,4 +35,4 @@
 - One run can't give a record two values, or list the same cut twice. A cut or an order of 0 stems removes it. Any other row that has only some of its values is refused.
 - Names match whatever their case, and keep their first spelling.
 - Years run from 1900 to 2999, temperatures from -50 to 70 °C with up to two decimal places, a guess from 1 to 25,000, and a row's stems to a billion.
-- An update whose outlook can't be printed saves nothing.
+- An update whose outlook can't be printed saves nothing. If only its closing "Records saved" lines can't be, it has saved, though it exits with 1.
