@@ -217,6 +217,63 @@ test "stems that have shipped aren't offered to the next order" with scenarios {
   })
 }
 
+// Starts a farm on 11 January from these cuts. They need 100 degree-days, and have had 10 a day.
+fn with_quick_farm(cut_rows: [Text], other_sheets: Str, scene: fn(Text)) {
+  scenarios.run(main, autostart: false, () => {
+    days = List.filled_by(11, at => "2027-01-{(at + 1).zero_pad(2)},GH1,10,20\n")
+    write_file("v.csv", "variety,warmth\nAthena,100\n")
+    write_file("t.csv", temperatures + days.join(""))
+    write_file("c.csv", cuts + cut_rows.join("\n"))
+    write_file("o.csv", orders + "Oslo,Athena,2027-01-11,100\n")
+    scene(roses(11, "update v.csv t.csv c.csv {other_sheets} --weeks 1"))
+  })
+}
+
+// The lines that an update prints for one week.
+fn week_after(day: Int, name: Str, sheet: Str) -> List<Text> {
+  write_file(name, sheet)
+  roses(day, "update {name} --weeks 1").lines().map(line => "{line}")
+}
+
+const shipped_harvest: List<Text> = [
+  "2027-01-01,GH1,Athena,,100",
+  "2027-01-11,GH1,Athena,2027-01-01,100",
+]
+
+const empty_week: List<Text> = [
+  "Rose harvest outlook for 2027-01-12",
+  "",
+  "Expected stems per day",
+  "  Variety  Jan 12  Jan 13  Jan 14  Jan 15  Jan 16  Jan 17  Jan 18  Total",
+  "  Athena        0       0       0       0       0       0       0      0",
+  "",
+]
+
+test "a standing order isn't promised the stems that it has just shipped" with scenarios {
+  with_quick_farm(shipped_harvest, "o.csv", printed => {
+    expect printed.lines() == [
+      "Rose harvest outlook for 2027-01-11",
+      "",
+      "Expected stems per day",
+      "  Variety  Jan 11  Jan 12  Jan 13  Jan 14  Jan 15  Jan 16  Jan 17  Total",
+      "  Athena      100       0       0       0       0       0       0    100",
+      "",
+      "Threatened orders: none",
+      "",
+      "Records saved: 15 new, 0 corrected, 0 unchanged.",
+    ]
+
+    expect week_after(12, "next.csv", orders + "Oslo,Athena,2027-01-14,100\n")
+      == empty_week + [
+        "Threatened orders: 1 (1 new)",
+        "       Ships       Order  Variety  Promised  Covered  Short",
+        "  NEW  2027-01-14  Oslo   Athena        100        0    100",
+        "",
+        "Records saved: 1 new, 0 corrected, 0 unchanged.",
+      ]
+  })
+}
+
 test "an order that went short between runs is reported, and looking doesn't use that up"
     with scenarios {
   with_farm(() => {
