@@ -20,10 +20,10 @@ pub type Subject =
   | cut_back(starts: Id)
   | harvest(from: Id, day: Int)
   | count(of: Id, day: Int)
-  | order(name: Text, variety: Text)
+  | shipment(name: Text, variety: Text, day: Int)
   | holiday(name: Text)
 
-// Only an order and a holiday use `due`.
+// Only a holiday uses `due`.
 pub data Value { amount: Int, due: Int = 0 }
 
 // One update's rows. A row with no value removes its record.
@@ -90,7 +90,7 @@ pub fn Ledger.can_be_true(self) -> Bool {
     :count(id, day) => id.started < day <= @today
       and batches.has(id)
       and @harvested(id, day) + value.amount <= @shoots(id)
-    :order(_, variety) => @records.has(:guess(variety))
+    :shipment(_, variety, _) => @records.has(:guess(variety))
   })
 }
 
@@ -108,7 +108,9 @@ pub fn sheet_of(subject: Subject, value: Value?) -> Text {
     :cut_back(id) => cuts + "{date_of(id.started)},{id.greenhouse},{id.variety},,{amount}"
     :harvest(id, day) => cuts + "{date_of(day)},{cells_of(id)},{amount}"
     :count(id, day) => "date,greenhouse,variety,batch,buds\n{date_of(day)},{cells_of(id)},{amount}"
-    :order(name, variety) => "order,variety,ships,stems\n{name},{variety},{due},{amount}"
+    :shipment(name, variety, day) => {
+      "order,variety,ships,stems\n{name},{variety},{date_of(day)},{value?.amount else 0}"
+    }
     :holiday(name) => "holiday,peak\n{name},{due}"
   }
 }
@@ -174,7 +176,7 @@ fn draw_row(ledger: Ledger, edit rng: Rng) -> (Subject, Value?)? {
     }
     8..=10 => {
       name = one_of(edit rng, ["Bern", "Kiel", "Lyon", "Oslo", "Riga"])
-      (:order(name, variety), Value { amount: stems, due: day + rng.below(14) })
+      (:shipment(name, variety, day + rng.below(14)), Value { amount: stems })
     }
     11 => (:holiday("Genna"), Value { amount: 0, due: day + rng.below(25) })
     else => draw_change(ledger, edit rng)

@@ -120,7 +120,7 @@ fn Model.stems(self, variety: Str) -> List<Int> {
 fn Model.orders(self) -> List<(Int, Text, Text, Int)> {
   var orders = List<(Int, Text, Text, Int)>()
   for subject, value in @book.records {
-    if subject is :order(name, variety) { orders.push((value.due, name, variety, value.amount)) }
+    if subject is :shipment(name, variety, day) { orders.push((day, name, variety, value.amount)) }
   }
 
   orders.sorted()

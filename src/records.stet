@@ -75,7 +75,16 @@ pub fn Records.enter(edit self, entry: Entry) -> Change {
     other.removal() == entry.removal() or holds(self, other) == holds(old self, other)
   }
 
-  // So a repeat changes nothing.
+  // Entering a shipment never replaces or removes one for another day, order or variety.
+  claim if entry is :order(key, some(promise)) {
+    every other, saved in (old self).orders {
+      if saved.ships != promise.ships or other.name != key.name or other.variety != key.variety {
+        @orders.get(other) == saved
+      }
+    }
+  }
+
+  // A repeat changes nothing.
   claim (result is :unchanged) == holds(old self, entry)
   claim if result is :unchanged { self == old self }
 
