@@ -5,7 +5,6 @@
 - **Are the growing figures right for this farm?** The spec gives none. Assumed: shoots grow above 5 °C, a batch is ready between 90% and 110% of its variety's warmth, and a cut stem can be shipped for 3 more days.
 - **Should the outlook allow for losses that nobody has counted yet?** Assumed no: every growing shoot is expected until a bud count says otherwise, so an uncounted batch is a best case.
 - **Which order goes short when two want the same stems?** Assumed the one that ships later.
-- **Does each shipment have a name of its own?** Assumed yes, so a name entered with a new date moves its order. If a standing order reuses its name, the stems that it has just shipped are offered again. The alternative is to make the date part of what identifies an order.
 - **Should a missed order stay listed until it's settled?** Assumed no: it goes after 7 days. If it did ship and its harvest was never entered, later orders then count on those stems with no warning.
 - **Should an order that's more than a crop away count as threatened?** Assumed yes, since none of its shoots is growing yet. It's NEW when it's entered, and nothing marks the last day on which a cut could still cover it.
 - **Should a harvest that's far too early be refused, or left out of learning?** Assumed no. A harvest that names the wrong batch and finishes it can pull its variety's warmth far down, so that stems are expected too soon.
@@ -14,7 +13,7 @@
 ## Rules that must always hold
 1. Every shoot in a batch is growing, harvested or lost, in whole numbers.
 2. Each day's warmth is credited once, and a day with no temperatures is marked as estimated.
-3. The same stem is never counted toward two orders.
+3. The same stem is never counted toward two shipments, and entering one shipment never replaces or removes another.
 4. I'm never told to expect more stems than I have growing.
 5. When an order falls out of reach, I'm told.
 6. A run saves all of my records or none, and running it again counts nothing twice.
@@ -28,11 +27,11 @@
 - A later count or harvest can bring back shoots that were counted as lost, but never more than the batch started with.
 - A cut-back gives no stems to ship, and takes none from other batches. Shoots that it destroys need a bud count.
 - A variety's warmth is the average at harvest of the stems in its last 20 finished batches, with the guess counted as 100 stems. A batch with over a quarter of its days estimated is left out.
-- Orders take the oldest fresh stems first, and those that ship on the same day go by name. A short order keeps the stems that it has, and past orders keep theirs.
-- An order is NEW if it wasn't short for that shipping date at the last update, and WORSE if it's shorter now. A short one stays listed for 7 days after its date, or until it has been reported.
+- Shipments take the oldest fresh stems first, and those on the same day go by name. A short shipment keeps the stems that it has, and past shipments keep theirs.
+- A shipment is NEW if it wasn't short at the last update, and WORSE if it's shorter now. A short one stays listed for 7 days after its date, or until it has been reported.
 - Cut-back days are given for each greenhouse and variety that was cut in the past year.
 - A cut needs a known variety and a greenhouse with at least one reading. Temperatures, cuts and counts can't be dated after today, so `--today` can't go back before the latest of them.
-- One run can't give a record two values, or list the same cut twice. A cut or an order of 0 stems removes it. Any other row that has only some of its values is refused.
+- One run can't give a record two values, or list the same cut twice. A cut of 0 stems removes it. Any other row that has only some of its values is refused.
 - Names match whatever their case, and keep their first spelling.
 - Years run from 1900 to 2999, temperatures from -50 to 70 °C with up to two decimal places, a guess from 1 to 25,000, and a row's stems to a billion.
 - An update whose outlook can't be printed saves nothing. If only its closing "Records saved" lines can't be, it has saved, though it exits with 1.

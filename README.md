@@ -51,21 +51,21 @@ A sheet is a CSV file in UTF-8, whose header says what it holds. Other columns a
 | **date,greenhouse**,min,max | A day's temperatures in °C. |
 | **date,greenhouse,variety,batch**,stems | A day's total of cut stems, each of which starts a new shoot. For a harvest, `batch` is the one they came from. For a cut-back, leave it blank. |
 | **date,greenhouse,variety,batch**,buds | The shoots still growing after that day's harvest. The rest are lost. A count of 0 finishes the batch, so that its variety can learn from it. |
-| **order,variety**,ships,stems | Stems that are promised for a shipping date. |
+| **order,variety,ships**,stems | A **shipment**: the stems that are promised for one date. An order may have many, and each is served and warned about on its own. Every row needs a date and stems, and 0 stems removes that shipment alone. |
 | **holiday**,peak | The day on which the harvest should peak, so allow for shipping. |
 
-The bold columns identify a record. Entering it again changes nothing, entering it with other values **replaces** it, and entering it with all of its values blank removes it. If any row is refused, nothing is saved.
+The bold columns identify a record. Entering it again changes nothing, entering it with other values **replaces** it, and entering it with all of its values blank removes it (a shipment takes 0 stems instead). If any row is refused, nothing is saved.
 
 ## What's proved, and what's tested
 
 Proved for all inputs, of the runs that don't crash or refuse their records:
-- **Records.** Entering a record replaces its value and leaves the others alone, so a repeat changes nothing. An update saves at most once, only records from which a farm could be built, and only after it has printed.
+- **Records.** Entering a record replaces its value and leaves the others alone, so a repeat changes nothing, and one shipment never replaces or removes another. An update saves at most once, only records from which a farm could be built, and only after it has printed.
 - **Shoots.** Every shoot in a batch is growing, harvested or lost. Each saved cut is in its own day's batch once, and each saved harvest is taken from the batch that it names, once. What's growing is the latest bud count less the later harvests, and with no count nothing is lost. A batch turns down a harvest or a count exactly when it hasn't that many shoots left.
 - **Warmth.** Each day adds its warmth to a shoot exactly once. A day with temperatures gives their warmth to their own greenhouse, and just the days without are marked as estimated. The outlook's list has just the marked days, before today, that a growing batch has been through. A count of estimated days is exact for the days that it's asked about.
 - **Ready days.** A batch is expected on just those days to come from 90% to 110% of its variety's warmth, or up to 3 days after a bud count if that's later. It's too cold just when it won't reach 110% within a year, and otherwise overdue just when no such day is left. Its growing shoots are spread evenly over those days.
 - **Stems.** A variety's stems on a day are those that its batches gave or are expected to give. From today on, they're never more than are growing or were harvested today.
-- **Orders.** Each saved order is served once, from fresh stems of its own variety, and in any one outlook the orders together get no more of a day's stems than there are. An order is short only if all the stems that it could ship are taken.
-- **Warnings.** An update saves how short each short order is, and no other. Given those figures, an order is NEW just when it has gone short or is short for a new date, and WORSE just when it's short by more. Each short order is among the warnings once, until 7 days after its date, and after that only if it's news.
+- **Orders.** Each saved shipment, past or to come, is served once, from fresh stems of its own variety, and in any one outlook the shipments together get no more of a day's stems than there are. A shipment is short only if all the stems that it could ship are taken.
+- **Warnings.** An update saves how short each short shipment is, and no other. Given those figures, a shipment is NEW just when it's short and wasn't, and WORSE just when it's short by more. Each short shipment is among the warnings once, until 7 days after its date, and after that only if it's news.
 - **Cut-backs.** The day that's given, whether or not it has passed, is the last one that gives a shoot its warmth by the peak. One is advised whenever one is left in the year before the peak. Otherwise the answer is the first day that a cut today would peak on, or "too cold" just when that's over a year away or no day of that year would have done.
 
 Checked on every run: records that conflict aren't saved, numbers are in range, and a learned warmth isn't negative.

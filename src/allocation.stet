@@ -5,6 +5,7 @@ import ./calendar { Day }
 // A stem can be shipped on the day that it's cut, or this many days later.
 const shelf_days = 3
 
+// One shipment of an order.
 pub data Order { name: Text, variety: Text, ships: Day, stems: Size }
 
 // The stems that are counted toward an order, and how many more it needs.

@@ -24,7 +24,7 @@ pub type Farm {
     @climates.has(batch.id.greenhouse) and @needs.has(batch.id.variety)
   }
   claim every order in @orders { @needs.has(order.variety) }
-  claim @orders.all_distinct(order => (order.name, order.variety))
+  claim @orders.all_distinct(order => (order.name, order.variety, order.ships))
 
 pub data Holiday { name: Text, peak: Day }
 
@@ -166,22 +166,20 @@ fn learn_needs(
 
 fn orders_of(records: Records) -> List<Order> {
   claim if succeeds { has_just_the_orders(result, records) }
-  claim if succeeds { result.all_distinct(order => (order.name, order.variety)) }
+  claim if succeeds {
+    result.all_distinct(order => (order.name, order.variety, order.ships))
+  }
+
   claim if succeeds {
     every order in result { records.varieties.has(order.variety) }
   }
 
-  records.orders.map((key, promise) => {
+  records.orders.map((key, stems) => {
     if not records.varieties.has(key.variety) {
       fail Conflict { message: "order {key.name}: {key.variety} isn't among the varieties" }
     }
 
-    Order {
-      name: key.name,
-      variety: key.variety,
-      ships: promise.ships.day_number(),
-      stems: promise.stems,
-    }
+    Order { name: key.name, variety: key.variety, ships: key.ships.day_number(), stems }
   })
 }
 

@@ -96,7 +96,7 @@ spec fn has_just_the_orders(orders: [Order], records: Records) -> Bool {
   orders.size == records.orders.size and every at, saved in records.orders.entry_list() {
     orders[at].name == saved.key.name
       and orders[at].variety == saved.key.variety
-      and orders[at].ships == saved.value.ships.day_number()
-      and orders[at].stems == saved.value.stems
+      and orders[at].ships == saved.key.ships.day_number()
+      and orders[at].stems == saved.value
   }
 }

@@ -28,6 +28,22 @@ test "two equal cuts in one run are refused" {
   expect enter_sheets(edit saved, [Sheet { name: "a", text }]) fails Refusal { place: "a:3", .. }
 }
 
+test "a shipment is replaced or removed alone" {
+  var saved = Records {}
+  header = "order,variety,ships,stems\n"
+  weekly = "Oslo,Athena,2027-01-14,100\nOslo,Athena,2027-01-21,100\nOslo,Athena,2027-01-28,100"
+  expect enter_sheets(edit saved, [Sheet { name: "a", text: header + weekly }]).added == 3
+  changes = "Oslo,Athena,2027-01-14,0\nOslo,Athena,2027-01-21,70"
+  expect enter_sheets(edit saved, [Sheet { name: "b", text: header + changes }]).text().lines() == [
+    "Records saved: 0 new, 2 corrected, 0 unchanged.",
+    "  b:2: removed 100",
+    "  b:3: replaced 100 with 70",
+  ]
+
+  expect saved.orders.map((key, stems) => "{key.ships} {stems}").sorted()
+    == ["2027-01-21 70", "2027-01-28 100"]
+}
+
 // Each kind of sheet, with a row, and another that gives its record a new value in another case.
 const corrections: List<(Text, Text, Text)> = [
   ("variety,warmth", "Athena,600", "ATHENA,610"),
@@ -38,7 +54,7 @@ const corrections: List<(Text, Text, Text)> = [
     "2027-01-03,GH1,Athena,2027-01-02,4",
     "2027-01-03,gh1,athena,2027-01-02,3",
   ),
-  ("order,variety,ships,stems", "Oslo,Athena,2027-02-01,5", "oslo,athena,2027-02-02,5"),
+  ("order,variety,ships,stems", "Oslo,Athena,2027-02-01,5", "oslo,athena,2027-02-01,6"),
   ("holiday,peak", "Genna,2027-01-07", "GENNA,2028-01-08"),
 ]
 

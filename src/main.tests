@@ -205,7 +205,7 @@ test "orders share a variety's stems, and a canceled one frees its own" with sce
     expect has_row(printed, "NEW 2027-01-23 B Athena 60 40 20")
     expect has_row(printed, "NEW 2027-01-20 A Rhodos 5 0 5")
     expect has_row(printed, "Threatened orders: 2 (2 new)")
-    expect has_row(enter(2, orders + "a,Athena,,0"), "Threatened orders: 1 (0 new)")
+    expect has_row(enter(2, orders + "a,Athena,2027-01-22,0"), "Threatened orders: 1 (0 new)")
   })
 }
 
@@ -292,7 +292,7 @@ test "an order that's short for a new date is news, though it was short before" 
     expect has_row(roses(15, "update"), "Threatened orders: none")
     expect has_row(enter(16, orders + "A,Athena,2027-01-30,40"), "NEW 2027-01-30 A Athena 40 0 40")
     expect has_row(roses(16, "update"), "known 2027-01-30 A Athena 40 0 40")
-    expect has_row(enter(16, orders + "A,Athena,2026-01-21,40"), "Threatened orders: 1 (1 new)")
+    expect has_row(enter(16, orders + "A,Athena,2026-01-21,40"), "Threatened orders: 2 (1 new)")
   })
 }
 
@@ -305,6 +305,32 @@ test "a farm that was saved without its warnings' dates keeps those warnings" wi
     for command in ["outlook", "update", "update"] {
       expect has_row(roses(2, command), "known 2027-01-10 A Athena 30 0 30")
     }
+  })
+}
+
+// As the last build with one date for each order saved it.
+const farm_of_version_2: List<Text> = [
+  `{"stet_version":2,"records":{"varieties":{"Athena":200},`,
+  `"readings":[[{"date":"2027-01-02","greenhouse":"GH1"},{"min":10.00,"max":20.00}]],`,
+  `"cuts":[[{"date":"2027-01-01","greenhouse":"GH1","variety":"Athena"},100]],`,
+  `"bud_counts":[[{"date":"2027-01-02","greenhouse":"GH1","variety":"Athena",`,
+  `"batch":"2027-01-01"},70]],`,
+  `"orders":[[{"name":"A","variety":"Athena"},{"ships":"2027-01-10","stems":30}],`,
+  `[{"name":"B","variety":"Athena"},{"ships":"2027-01-22","stems":10}]],`,
+  `"holidays":{"Genna":"2027-01-30"}},`,
+  `"warned":[[{"name":"A","variety":"Athena","ships":20828},30]]}`,
+]
+
+test "a farm that was saved with one date for each order keeps its records and warnings"
+    with scenarios {
+  with_farm(() => {
+    _ = enter(2, buds + "2027-01-02,GH1,Athena,2027-01-01,70")
+    _ = enter(2, orders + "A,Athena,2027-01-10,30\nB,Athena,2027-01-22,10")
+    _ = enter(2, "holiday,peak\nGenna,2027-01-30")
+    entered_afresh = read_file("farm/farm.json")
+    write_file("farm/farm.json", farm_of_version_2.join(""))
+    expect has_row(roses(2, "update"), "known 2027-01-10 A Athena 30 0 30")
+    expect read_file("farm/farm.json") == entered_afresh
   })
 }
 
@@ -326,12 +352,19 @@ test "an order for an unknown variety is refused" with scenarios {
   })
 }
 
-test "an order's row with its stems left out is refused, and cancels nothing" with scenarios {
+test "an order's row without its date or stems is refused, and cancels nothing" with scenarios {
   with_farm(() => {
     _ = enter(2, orders + "A,Athena,2027-01-10,30")
     write_file(
       "orders.csv",
-      orders + each("A,Athena,2027-01-12,", "A,Athena,30,", "B,Athena,2027-01-12,"),
+      orders + each(
+        "A,Athena,2027-01-10,",
+        "A,Athena,2027-01-12,",
+        "A,Athena,30,",
+        "B,Athena,2027-01-12,",
+        "A,Athena,,",
+        "A,Athena,,0",
+      ),
     )
     result = run_command(on(2, "update orders.csv"))
     expect result.exit_code == 1 and result.stderr.starts_with("roses: orders.csv:2: ")

@@ -14,21 +14,15 @@ pub data ReadingKey { date: Date, greenhouse: Text }
 pub data CutKey { date: Date, greenhouse: Text, variety: Text, batch: Date? }
 pub data CountKey { date: Date, greenhouse: Text, variety: Text, batch: Date }
 
-// An order for several varieties has a record for each.
-pub data OrderKey { name: Text, variety: Text }
-pub data Promise { ships: Date, stems: Stems }
-pub Promise is Json
-
-pub Promise is Shown {
-  fn text(self) -> Text { "{@stems} on {@ships}" }
-}
+// One shipment. An order has a record for each of its varieties and shipping dates.
+pub data OrderKey { name: Text, variety: Text, ships: Date }
 
 pub data Records {
   varieties: Map<Text, DegreeDays> = Map(),  // A first guess at the warmth from cut to harvest.
   readings: Map<ReadingKey, Reading> = Map(),
   cuts: Map<CutKey, Stems> = Map(),
   bud_counts: Map<CountKey, Stems> = Map(),
-  orders: Map<OrderKey, Promise> = Map(),
+  orders: Map<OrderKey, Stems> = Map(),
   holidays: Map<Text, Date> = Map(),  // The day on which the harvest should peak.
 }
 
@@ -40,7 +34,7 @@ pub type Entry =
   | reading(ReadingKey, Reading?)
   | cut(CutKey, Stems?)
   | bud_count(CountKey, Stems?)
-  | order(OrderKey, Promise?)
+  | order(OrderKey, Stems?)
   | holiday(Text, Date?)
 
 // Two entries are about the same record if their removals are equal.
@@ -63,7 +57,7 @@ spec fn holds(records: Records, entry: Entry) -> Bool {
     :reading(key, reading) => records.readings.get(key) == reading
     :cut(key, stems) => records.cuts.get(key) == stems
     :bud_count(key, buds) => records.bud_counts.get(key) == buds
-    :order(key, promise) => records.orders.get(key) == promise
+    :order(key, stems) => records.orders.get(key) == stems
     :holiday(name, peak) => records.holidays.get(name) == peak
   }
 }
@@ -76,10 +70,10 @@ pub fn Records.enter(edit self, entry: Entry) -> Change {
   }
 
   // Entering a shipment never replaces or removes one for another day, order or variety.
-  claim if entry is :order(key, some(promise)) {
-    every other, saved in (old self).orders {
-      if saved.ships != promise.ships or other.name != key.name or other.variety != key.variety {
-        @orders.get(other) == saved
+  claim if entry is :order(key, _) {
+    every other, stems in (old self).orders {
+      if other.ships != key.ships or other.name != key.name or other.variety != key.variety {
+        @orders.get(other) == stems
       }
     }
   }
@@ -93,7 +87,7 @@ pub fn Records.enter(edit self, entry: Entry) -> Change {
     :reading(key, reading) => set(edit @readings, key, reading)
     :cut(key, stems) => set(edit @cuts, key, stems)
     :bud_count(key, buds) => set(edit @bud_counts, key, buds)
-    :order(key, promise) => set(edit @orders, key, promise)
+    :order(key, stems) => set(edit @orders, key, stems)
     :holiday(name, peak) => set(edit @holidays, name, peak)
   }
 }

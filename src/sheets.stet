@@ -3,7 +3,7 @@ import csv
 import time
 import unicode
 import ./calendar { Date }
-import ./records { CountKey, CutKey, DegreeDays, Entry, OrderKey, Promise, ReadingKey, Stems }
+import ./records { CountKey, CutKey, DegreeDays, Entry, OrderKey, ReadingKey, Stems }
 import ./warmth { Celsius, Degrees, Reading }
 
 table Kind     | columns: Str {
@@ -101,8 +101,13 @@ fn Row.entry(self, kind: Kind, edit spellings: Spellings) -> Entry {
       :bud_count(key, @count("buds"))
     }
     :orders => {
-      name = spellings.usual(@name("order"))
-      :order(OrderKey { name, variety: spellings.usual(@name("variety")) }, @promise())
+      key = OrderKey {
+        name: spellings.usual(@name("order")),
+        variety: spellings.usual(@name("variety")),
+        ships: @date("ships"),
+      }
+
+      :order(key, @promised_stems())
     }
     :holidays => :holiday(spellings.usual(@name("holiday")), @optional_date("peak"))
   }
@@ -155,14 +160,13 @@ fn Row.stems(self) -> Stems? {
   if stems == 0 { none } else { stems }
 }
 
-// A row that's only half filled in mustn't cancel an order.
-fn Row.promise(self) -> Promise? {
-  if @optional_date("ships") is not none and @cell("stems").is_empty() {
-    fail @expected("stems", "a whole number, or 0 to cancel the order")
+// A row that's only half filled in mustn't cancel a shipment.
+fn Row.promised_stems(self) -> Stems? {
+  if @cell("stems").is_empty() {
+    fail @expected("stems", "a whole number, or 0 to cancel the shipment")
   }
 
-  stems = try @stems()
-  Promise { ships: @date("ships"), stems }
+  @stems()
 }
 
 fn Row.celsius(self, column: Str) -> Celsius {

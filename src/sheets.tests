@@ -66,7 +66,8 @@ test "a damaged sheet is read or refused without a panic" (position: u8, byte: u
   _ = mistake(damaged.utf8_lossy())
 }
 
-// Each kind of sheet, with a good row, and how many of its last cells are the record's values.
+// Each kind of sheet, with a good row, and how many of its last cells the next test garbles. Those
+// are the record's values, and an order's date.
 const samples: List<(Text, Text, Int)> = [
   ("variety,warmth", "Athena,600", 1),
   ("date,greenhouse,min,max", "2027-01-02,GH1,10,20", 2),
@@ -76,7 +77,7 @@ const samples: List<(Text, Text, Int)> = [
   ("holiday,peak", "Genna,2027-01-07", 1),
 ]
 
-test "a row removes its record only if all of its values are blank, or it has 0 stems" {
+test "a row removes its record only by 0 stems or, unless it's an order, by blank values" {
   (header, row, value_count) = samples[each(0..samples.size)]
   columns = header.split(',').list()
   good = row.split(',').list()
@@ -95,7 +96,8 @@ test "a row removes its record only if all of its values are blank, or it has 0 
   }
 
   sheet = "{header}\n{cells.join(",")}"
-  if is_unreadable or (0 < blanks < value_count and not has_no_stems) {
+  may_be_blank = columns[0] != "order" and blanks == value_count
+  if is_unreadable or (blanks > 0 and not may_be_blank) {
     expect entries(sheet) fails Mistake { line: 2, .. }
   } else {
     whole = entries("{header}\n{row}")[0]

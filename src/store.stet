@@ -1,28 +1,63 @@
 // The file that carries a farm from one run to the next.
 import io
 import json { Json }
-import ./records { OrderKey, Records }
+import ./calendar { Date }
+import ./records { CountKey, CutKey, DegreeDays, OrderKey, ReadingKey, Records, Stems }
+import ./warmth { Reading }
 import ./warnings { Shipment, Warned }
 
 pub data Saved { records: Records, warned: Warned = Map() }
 
 pub Saved is Json {
   is_saved = true
+  version = 3
+
+  // Each order becomes one shipment.
+  fn upgrade(take old: SavedV2) -> Saved {
+    RecordsV1 { varieties, readings, cuts, bud_counts, orders: promises, holidays } =
+      take old.records
+    orders = Map.of_pairs(promises.map((key, promise) => {
+      (OrderKey { name: key.name, variety: key.variety, ships: promise.ships }, promise.stems)
+    }))
+
+    Saved {
+      records: Records { varieties, readings, cuts, bud_counts, orders, holidays },
+      warned: old.warned,
+    }
+  }
+}
+
+data SavedV2 { records: RecordsV1, warned: Warned = Map() }
+
+pub SavedV2 is Json {
   version = 2
 
   // Each shortfall was saved along with its order, which has the shipping date.
-  fn upgrade(take old: SavedV1) -> Saved {
+  fn upgrade(take old: SavedV1) -> SavedV2 {
     shortfalls = old.warned.filter_map((key, short) => {
       promise = try old.records.orders.get(key)
       (Shipment { name: key.name, variety: key.variety, ships: promise.ships.day_number() }, short)
     })
 
-    Saved { records: old.records, warned: Map.of_pairs(shortfalls) }
+    SavedV2 { records: old.records, warned: Map.of_pairs(shortfalls) }
   }
 }
 
-data SavedV1 { records: Records, warned: Map<OrderKey, Size> = Map() }
+data SavedV1 { records: RecordsV1, warned: Map<OrderKeyV1, Size> = Map() }
 pub SavedV1 is Json
+
+// In versions 1 and 2, an order had just one shipping date for each variety.
+data OrderKeyV1 { name: Text, variety: Text }
+data PromiseV1 { ships: Date, stems: Stems }
+
+data RecordsV1 {
+  varieties: Map<Text, DegreeDays> = Map(),
+  readings: Map<ReadingKey, Reading> = Map(),
+  cuts: Map<CutKey, Stems> = Map(),
+  bud_counts: Map<CountKey, Stems> = Map(),
+  orders: Map<OrderKeyV1, PromiseV1> = Map(),
+  holidays: Map<Text, Date> = Map(),
+}
 
 pub data Damaged { message: Text }
 

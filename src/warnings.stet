@@ -6,7 +6,7 @@ import ./calendar { Day }
 // entered, and later orders are counting on stems that are gone.
 const days_listed_after_shipping = 7
 
-// A warning is about one shipping day, so an order that's moved to another can be news again.
+// Each of an order's shipping days is warned about on its own.
 pub data Shipment { name: Text, variety: Text, ships: Day }
 
 // How short each threatened shipment was at the last update.
@@ -27,7 +27,7 @@ pub spec fn is_for(key: Shipment, cover: Cover) -> Bool {
 }
 
 pub spec fn has_each_order_once(covers: [Cover]) -> Bool {
-  covers.all_distinct(cover => (cover.order.name, cover.order.variety))
+  covers.all_distinct(cover => (cover.order.name, cover.order.variety, cover.order.ships))
 }
 
 spec fn short_before(warned: Warned, cover: Cover) -> Size? {
