@@ -56,6 +56,8 @@ A sheet is a CSV file in UTF-8, whose header says what it holds. Other columns a
 
 The bold columns identify a record. Entering it again changes nothing, entering it with other values **replaces** it, and entering it with all of its values blank removes it (a shipment takes 0 stems instead). If any row is refused, nothing is saved.
 
+To move a shipment, enter 0 stems for the old date and the stems for the new one. In case you forget the 0, a row that adds a shipment gets the query `also ships on DATE` if its order and variety has a saved shipment, dated today or later, that no row of the run names. DATE is the nearest of those, and the earlier on a tie. A queried row is still saved, and isn't counted as corrected.
+
 ## What's proved, and what's tested
 
 Proved for all inputs, of the runs that don't crash or refuse their records:
@@ -74,6 +76,7 @@ The proofs start from the records and stop at the figures that the report is giv
 - Reading the sheets, matching names whatever their case, and refusing two values for a record in one run.
 - That an update enters every row, and keeps the records that were saved before.
 - That records which can all be true are accepted.
+- The receipt, and which rows it queries.
 - The size of an estimate, learning, and which order goes first.
 - The printed text, including which figures go into it: the last update's shortfalls, the greenhouse, warmth and holiday behind each cut-back day, and the days behind a batch's Warmth column.
 - Reading back the saved farm, even from an earlier version, and saving under crashes, power cuts and simultaneous runs.

@@ -1,17 +1,25 @@
 // Enters one run's sheets into the records.
+import ./calendar { Date }
+import ./queries { Queries }
 import ./records { Change, Entry, Records }
 import ./sheets { Spellings }
 
 pub data Sheet { name: Text, text: Text }
 pub data Refusal { place: Text, reason: Text }
 
-// What a run changed. Each saved value that it replaced gets a line, since that may be a slip.
-pub data Receipt { added: Int = 0, unchanged: Int = 0, replacements: List<Text> = [] }
+// What a run changed. Each row that may be a slip gets a remark, in row order: one that replaced a
+// saved value, or one that's queried.
+pub data Receipt {
+  added: Int = 0,
+  corrected: Int = 0,
+  unchanged: Int = 0,
+  remarks: List<Text> = [],
+}
 
 // If this fails, the records are partly changed and mustn't be saved.
-pub fn enter_sheets(edit saved: Records, given: [Sheet]) -> Receipt {
+pub fn enter_sheets(edit saved: Records, given: [Sheet], today: Date) -> Receipt {
   var spellings = Spellings.new(saved.names().keys())
-  var seen = Map<Entry, (Entry, Text)>(), receipt = Receipt {}
+  var seen = Map<Entry, (Entry, Text)>(), rows = List<(Text, Entry, Change)>()
   for sheet in given {
     lines = sheets.parse(sheet.text, edit spellings) catch mistake {
       fail Refusal { place: "{sheet.name}:{mistake.line}", reason: mistake.message }
@@ -24,9 +32,24 @@ pub fn enter_sheets(edit saved: Records, given: [Sheet]) -> Receipt {
         fail Refusal { place, reason: "{earlier_place} has this record too; make them one row" }
       }
 
-      receipt.note(saved.enter(line.entry), place)
+      rows.push((place, line.entry, saved.enter(line.entry)))
       seen[subject] = (line.entry, place)
     }
+  }
+
+  // A later row can answer a query, so none is made until all have been entered.
+  doubts = Queries.new(saved, today, subject => seen.has(subject))
+  var receipt = Receipt {}
+  for (place, entry, change) in rows {
+    receipt.count(change)
+    remark: Text = match change {
+      :added => doubts.about(entry) else continue
+      :unchanged => continue
+      :corrected(was, now) => "replaced {was} with {now}"
+      :removed(was) => "removed {was}"
+    }
+
+    receipt.remarks.push("{place}: {remark}")
   }
 
   receipt
@@ -35,18 +58,17 @@ pub fn enter_sheets(edit saved: Records, given: [Sheet]) -> Receipt {
 // Two equal cuts may be a morning's and an afternoon's, so keeping just one could lose stems.
 fn clashes(earlier: Entry, later: Entry) -> Bool { earlier != later or later is :cut(_, some(_)) }
 
-fn Receipt.note(edit self, change: Change, place: Str) {
+fn Receipt.count(edit self, change: Change) {
   match change {
     :added => @added += 1
     :unchanged => @unchanged += 1
-    :corrected(was, now) => @replacements.push("{place}: replaced {was} with {now}")
-    :removed(was) => @replacements.push("{place}: removed {was}")
+    :corrected(_, _) | :removed(_) => @corrected += 1
   }
 }
 
 pub Receipt is Shown {
   fn text(self) -> Text {
-    counts = "{@added} new, {@replacements.size} corrected, {@unchanged} unchanged"
-    (["Records saved: {counts}."] + @replacements).join("\n  ")
+    counts = "{@added} new, {@corrected} corrected, {@unchanged} unchanged"
+    (["Records saved: {counts}."] + @remarks).join("\n  ")
   }
 }

@@ -1,10 +1,15 @@
+import ./helpers { date }
+
+fn enter(edit saved: Records, given: [Sheet]) -> Receipt {
+  enter_sheets(edit saved, given, date("2027-01-12"))
+}
+
 fn varieties(name: Str, rows: Str) -> Sheet { Sheet { name, text: "variety,warmth\n{rows}" } }
 
 test "the receipt shows each value that was replaced, whatever the name's case" {
   var saved = Records {}
-  _ = enter_sheets(edit saved, [varieties("a", "Athena,600\nRhodos,700\nUpper Class,650")])
-  receipt =
-    enter_sheets(edit saved, [varieties("b", "ATHENA,610\nRhodos,\nUpper Class,650\nAqua,5")])
+  _ = enter(edit saved, [varieties("a", "Athena,600\nRhodos,700\nUpper Class,650")])
+  receipt = enter(edit saved, [varieties("b", "ATHENA,610\nRhodos,\nUpper Class,650\nAqua,5")])
   expect receipt.text().lines() == [
     "Records saved: 1 new, 2 corrected, 1 unchanged.",
     "  b:2: replaced 600 with 610",
@@ -14,9 +19,9 @@ test "the receipt shows each value that was replaced, whatever the name's case" 
 
 test "one run may repeat a record, but not give it two values" {
   var saved = Records {}
-  expect enter_sheets(edit saved, [varieties("a", "Athena,600\nAthena,600")])
+  expect enter(edit saved, [varieties("a", "Athena,600\nAthena,600")])
     == Receipt { added: 1, unchanged: 1 }
-  expect enter_sheets(edit saved, [
+  expect enter(edit saved, [
     varieties("a", "Athena,600"),
     varieties("b", "Athena,610"),
   ]) fails Refusal { place: "b:2", reason: "a:2 has this record too; make them one row" }
@@ -25,16 +30,16 @@ test "one run may repeat a record, but not give it two values" {
 test "two equal cuts in one run are refused" {
   var saved = Records {}
   text = "date,greenhouse,variety,batch,stems\n" + "2027-01-02,GH1,Athena,,50\n".repeat(2)
-  expect enter_sheets(edit saved, [Sheet { name: "a", text }]) fails Refusal { place: "a:3", .. }
+  expect enter(edit saved, [Sheet { name: "a", text }]) fails Refusal { place: "a:3", .. }
 }
 
 test "a shipment is replaced or removed alone" {
   var saved = Records {}
   header = "order,variety,ships,stems\n"
   weekly = "Oslo,Athena,2027-01-14,100\nOslo,Athena,2027-01-21,100\nOslo,Athena,2027-01-28,100"
-  expect enter_sheets(edit saved, [Sheet { name: "a", text: header + weekly }]).added == 3
+  expect enter(edit saved, [Sheet { name: "a", text: header + weekly }]).added == 3
   changes = "Oslo,Athena,2027-01-14,0\nOslo,Athena,2027-01-21,70"
-  expect enter_sheets(edit saved, [Sheet { name: "b", text: header + changes }]).text().lines() == [
+  expect enter(edit saved, [Sheet { name: "b", text: header + changes }]).text().lines() == [
     "Records saved: 0 new, 2 corrected, 0 unchanged.",
     "  b:2: removed 100",
     "  b:3: replaced 100 with 70",
@@ -62,11 +67,23 @@ test "any kind of record is corrected by a later run, but not within one" {
   (header, row, correction) = corrections[each(0..corrections.size)]
   var saved = Records {}
   both = Sheet { name: "a", text: "{header}\n{row}\n{correction}" }
-  expect enter_sheets(edit saved, [both]) fails Refusal { place: "a:3", .. }
+  expect enter(edit saved, [both]) fails Refusal { place: "a:3", .. }
 
   saved = Records {}
   firsts = corrections.map(((columns, first, _)) => Sheet { name: "b", text: "{columns}\n{first}" })
-  _ = enter_sheets(edit saved, firsts)
-  receipt = enter_sheets(edit saved, [Sheet { name: "c", text: "{header}\n{correction}" }])
-  expect (receipt.added, receipt.replacements.size) == (0, 1)
+  _ = enter(edit saved, firsts)
+  receipt = enter(edit saved, [Sheet { name: "c", text: "{header}\n{correction}" }])
+  expect (receipt.added, receipt.corrected, receipt.remarks.size) == (0, 1, 1)
+}
+
+const orders = "order,variety,ships,stems\n"
+
+test "a new shipment is queried with the nearest date to come, and the earlier on a tie" {
+  (day, nearest) = each((2, 12), (16, 12), (17, 20), (31, 20))
+  var saved = Records {}
+  dates = "A,Athena,2027-01-20,5\nA,Athena,2027-01-11,5\nA,Athena,2027-01-12,5"
+  _ = enter(edit saved, [varieties("v", "Athena,600"), Sheet { name: "a", text: orders + dates }])
+  row = "a,athena,2027-01-{day.zero_pad(2)},5"
+  expect enter(edit saved, [Sheet { name: "b", text: orders + row }]).remarks
+    == ["b:2: also ships on 2027-01-{nearest}; if it has moved, enter 0 stems for that date"]
 }

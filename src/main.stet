@@ -105,7 +105,7 @@ fn update(folder: Path, given: [Sheet], today: Date, weeks: Weeks) {
   loaded = store.load(folder)
   is_new = loaded is none
   var saved = loaded else Saved { records: Records {} }
-  receipt = intake.enter_sheets(edit saved.records, given)
+  receipt = intake.enter_sheets(edit saved.records, given, today)
 
   // In the wrong folder, a day's temperatures would otherwise start a farm that has no threats.
   if is_new and saved.records.varieties.is_empty() { fail no_farm() }

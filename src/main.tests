@@ -274,6 +274,48 @@ test "a standing order isn't promised the stems that it has just shipped" with s
   })
 }
 
+test "an order's dates are listed, moved and queried one by one" with scenarios {
+  with_quick_farm(shipped_harvest, "o.csv", _ => {
+    _ = enter(12, orders + "Oslo,Athena,2027-01-14,100")
+    weekly = "Oslo,Athena,2027-01-22,100\noslo,Athena,2027-01-29,100\n"
+    expect week_after(12, "weekly.csv", orders + weekly)
+      == empty_week + [
+        "Threatened orders: 2 (1 new)",
+        "         Ships       Order  Variety  Promised  Covered  Short",
+        "  known  2027-01-14  Oslo   Athena        100        0    100",
+        "  NEW    2027-01-29  Oslo   Athena        100        0    100",
+        "",
+        "Records saved: 2 new, 0 corrected, 0 unchanged.",
+        "  weekly.csv:2: also ships on 2027-01-14; if it has moved, enter 0 stems for that date",
+        "  weekly.csv:3: also ships on 2027-01-14; if it has moved, enter 0 stems for that date",
+      ]
+
+    moved = [
+      "Oslo,Athena,2027-01-23,40",
+      "Oslo,Athena,2027-01-14,0",
+      "Oslo,Athena,2027-01-22,70",
+      "Oslo,Athena,2027-01-29,100",
+    ]
+
+    expect week_after(12, "moved.csv", orders + moved.join("\n"))
+      == empty_week + [
+        "Threatened orders: 2 (1 new)",
+        "         Ships       Order  Variety  Promised  Covered  Short",
+        "  NEW    2027-01-23  Oslo   Athena         40       30     10",
+        "  known  2027-01-29  Oslo   Athena        100        0    100",
+        "",
+        "Records saved: 1 new, 2 corrected, 1 unchanged.",
+        "  moved.csv:3: removed 100",
+        "  moved.csv:4: replaced 100 with 70",
+      ]
+
+    write_file("blank.csv", orders + "Oslo,Athena,,\n")
+    refused = run_command(on(12, "update blank.csv --weeks 1"))
+    expect (refused.exit_code, refused.stdout) == (1, "")
+    expect refused.stderr.starts_with("roses: blank.csv:2: ")
+  })
+}
+
 test "an order that went short between runs is reported, and looking doesn't use that up"
     with scenarios {
   with_farm(() => {

@@ -1,0 +1,40 @@
+// Queries a new record that may have been meant to take the place of a saved one. Both could be
+// true, so both are kept.
+import ./calendar { Date }
+import ./records { Entry, OrderKey, Records }
+
+// The saved records that a row may have been meant to correct.
+pub type Queries {
+  ship_dates: Map<(Text, Text), List<Date>>,  // By order and variety, in date order.
+}
+
+// A record that a row of this run names has been seen to, so it's left out.
+pub fn Queries.new(saved: Records, today: Date, is_named: fn(Entry) -> Bool) -> Queries {
+  var ship_dates = Map<(Text, Text), List<Date>>()
+  for key, _ in saved.orders {
+    if key.ships < today or is_named(:order(key, none)) { continue }
+    ship_dates.get_or_insert((key.name, key.variety), []).push(key.ships)
+  }
+
+  for _, edit dates in ship_dates { dates.sort() }
+  Queries { ship_dates }
+}
+
+pub fn Queries.about(self, added: Entry) -> Text? {
+  match added {
+    :order(key, _) => @about_shipment(key)
+    else => none
+  }
+}
+
+fn Queries.about_shipment(self, key: OrderKey) -> Text? {
+  other = try nearest(try @ship_dates.get((key.name, key.variety)), key.ships)
+  "also ships on {other}; if it has moved, enter 0 stems for that date"
+}
+
+// The dates are in order, so the earlier one wins a tie.
+fn nearest(dates: [Date], wanted: Date) -> Date? {
+  next = dates.partition_point(date => date < wanted)
+  neighbors = dates[..next].last_items(1) + dates[next..].first_items(1)
+  neighbors.min_by(date => (date.day_number() - wanted.day_number()).abs())
+}
