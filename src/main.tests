@@ -145,6 +145,16 @@ test "a finished harvest refines only its own variety, and removing it undoes th
   })
 }
 
+test "a harvest under a batch that's two days old leaves its variety's warmth alone"
+    with scenarios {
+  with_farm(() => {
+    _ = enter(4, temperatures + "2027-01-03,GH1,10,20\n2027-01-04,GH1,10,20")
+    _ = enter(4, cuts + "2027-01-02,GH1,Athena,,900\n2027-01-04,GH1,Athena,2027-01-02,900")
+    expect has_row(roses(4, "varieties"), "Athena 200.00 200.00 0 batches, 0 stems")
+    expect has_row(roses(4, "outlook"), "Athena 900 0 0 0 0 0 0 900")
+  })
+}
+
 test "the outlook gives stems per day, and marks the estimated days" with scenarios {
   with_farm(() => {
     _ = enter(18, temperatures + "2027-01-04,GH1,10,20")
