@@ -48,6 +48,9 @@ pub fn Farm.new(records: Records, today: Date) -> Farm {
     every batch in result.batches { follows_its_counts(batch, records) }
   }
 
+  // Whatever is entered, no variety is expected to ripen on under half of its guess.
+  claim if succeeds { needs_half_of_each_guess(result.needs, records) }
+
   climates = climates_of(records, today)
   batches = batches_of(records, climates, today)
   needs = learn_needs(records, batches, climates)
@@ -151,7 +154,23 @@ fn learn_needs(
   batches: [Batch],
   climates: Map<Text, Climate>,
 ) -> Map<Text, Need> {
-  claim every variety, _ in records.varieties { result.has(variety) }
+  claim needs_half_of_each_guess(result, records)
+
+  // A variety needs what it would if its batches that had under half of the guess weren't there.
+  claim if every batch in batches {
+    learning.lesson_from(batch, climates[batch.id.greenhouse]) returns _
+  } {
+    every variety, guess in records.varieties {
+      result.get(variety) == learning.refine(guess * 100, batches.filter_map(batch => {
+        climate = climates[batch.id.greenhouse]
+        if batch.id.variety != variety or had_under_half(batch, climate, guess) {
+          none
+        } else {
+          learning.lesson_from(batch, climate)
+        }
+      }))
+    }
+  }
 
   var lessons = Map.of(records.varieties.keys(), variety => (variety, List<Lesson>()))
   for batch in batches {

@@ -92,6 +92,18 @@ spec fn follows_its_counts(batch: Batch, records: Records) -> Bool {
     }
 }
 
+// Its stems had, on average, under half of this many degree-days when they were harvested.
+spec fn had_under_half(batch: Batch, climate: Climate, guess: Int) -> Bool {
+  2 * batch.harvests.sum(lot => lot.stems * climate.gathered(batch.id.started, lot.day))
+    < guess * 100 * batch.harvested
+}
+
+spec fn needs_half_of_each_guess(needs: Map<Text, Need>, records: Records) -> Bool {
+  every variety, guess in records.varieties {
+    needs.get(variety) is some(need) and 2 * need.warmth >= guess * 100
+  }
+}
+
 spec fn has_just_the_orders(orders: [Order], records: Records) -> Bool {
   orders.size == records.orders.size and every at, saved in records.orders.entry_list() {
     orders[at].name == saved.key.name

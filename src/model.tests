@@ -68,13 +68,19 @@ fn Model.picked(self, id: Id) -> List<Int> {
   days
 }
 
+// Finished, with under half of the guess for each stem that was harvested.
+fn Model.is_too_early(self, id: Id) -> Bool {
+  half = @book.records[:guess(id.variety)].amount * 50
+  @book.growing(id) == 0 and @picked(id).sum(day => @gathered(id, day) - half) < 0
+}
+
 fn Model.learned_need(self, variety: Str) -> Int {
   var finished = List<(Int, Id)>()
   for id in @book.batches() {
     if id.variety != variety or @book.growing(id) > 0 { continue }
     last = @picked(id).max() else continue
     missing = span(id.started + 1, last).count(day => @is_missing(id.greenhouse, day))
-    if missing * 4 <= last - id.started { finished.push((last, id)) }
+    if missing * 4 <= last - id.started and not @is_too_early(id) { finished.push((last, id)) }
   }
 
   var evidence = List.filled(100, @book.records[:guess(variety)].amount * 100)
