@@ -7,7 +7,6 @@
 - **Which order goes short when two want the same stems?** Assumed the one that ships later.
 - **Should a missed order stay listed until it's settled?** Assumed no: it goes after 7 days. If it did ship and its harvest was never entered, later orders then count on those stems with no warning.
 - **Should an order that's more than a crop away count as threatened?** Assumed yes, since none of its shoots is growing yet. It's NEW when it's entered, and nothing marks the last day on which a cut could still cover it.
-- **Should a harvest that's far too early be refused, or left out of learning?** Assumed no. A harvest that names the wrong batch and finishes it can pull its variety's warmth far down, so that stems are expected too soon.
 - **Should the same harvest under another batch be queried?** Assumed no. To correct a wrong or blank `batch`, the first row has to be removed, or its shoots are counted twice.
 
 ## Rules that must always hold
@@ -17,6 +16,7 @@
 4. I'm never told to expect more stems than I have growing.
 5. When an order falls out of reach, I'm told.
 6. A run saves all of my records or none, and running it again counts nothing twice.
+7. A batch harvested at under half of my guess never changes the warmth that its variety needs.
 
 ## Other rules
 - A day's mean is halfway between its min and max. The day of the cut gives a shoot no warmth.
@@ -26,7 +26,7 @@
 - A batch that won't have 110% of its warmth within a year of its cut is too cold, and covers no order.
 - A later count or harvest can bring back shoots that were counted as lost, but never more than the batch started with.
 - A cut-back gives no stems to ship, and takes none from other batches. Shoots that it destroys need a bud count.
-- A variety's warmth is the average at harvest of the stems in its last 20 finished batches, with the guess counted as 100 stems. A batch with over a quarter of its days estimated is left out.
+- A variety's warmth is the average at harvest of the stems in its last 20 finished batches, with the guess counted as 100 stems. A batch that was harvested too early, or has over a quarter of its days estimated, isn't among the 20.
 - Shipments take the oldest fresh stems first, and those on the same day go by name. A short shipment keeps the stems that it has, and past shipments keep theirs.
 - A shipment is NEW if it wasn't short at the last update, and WORSE if it's shorter now. A short one stays listed for 7 days after its date, or until it has been reported.
 - Cut-back days are given for each greenhouse and variety that was cut in the past year.

@@ -58,6 +58,10 @@ The bold columns identify a record. Entering it again changes nothing, entering 
 
 To move a shipment, enter 0 stems for the old date and the stems for the new one. In case you forget the 0, a row that adds a shipment gets the query `also ships on DATE` if its order and variety has a saved shipment, dated today or later, that no row of the run names. DATE is the nearest of those, and the earlier on a tie. A queried row is still saved, and isn't counted as corrected.
 
+## Harvests that come too early
+
+A finished batch whose stems had, on average, under half of its variety's guess was probably named by mistake. It teaches nothing, though its harvests still count as stems. Exactly half does teach. That's the only check, so smaller slips are still learned from, and a guess that's over twice the truth has to be corrected by hand.
+
 ## What's proved, and what's tested
 
 Proved for all inputs, of the runs that don't crash or refuse their records:

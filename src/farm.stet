@@ -174,7 +174,10 @@ fn learn_needs(
 
   var lessons = Map.of(records.varieties.keys(), variety => (variety, List<Lesson>()))
   for batch in batches {
-    lesson = learning.lesson_from(batch, climates[batch.id.greenhouse]) else continue
+    climate = climates[batch.id.greenhouse]
+    guess = records.varieties[batch.id.variety] * degree_day
+    if learning.is_too_early(batch, climate, guess) { continue }
+    lesson = learning.lesson_from(batch, climate) else continue
     lessons[batch.id.variety].push(lesson)
   }
 

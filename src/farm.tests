@@ -73,6 +73,24 @@ test "a record may be dated today, but no later" {
     .ends_with("of 2027-01-21 in GH1 is dated after today, 2027-01-20")
 }
 
+test "a batch that was harvested too early takes no place among the last 20" {
+  var all = Records {}
+  _ = all.enter(:variety("Athena", 20))
+  for day in 1..=31 { _ = all.enter(temperature(day)) }
+  for day in 1..=20 {
+    _ = all.enter(cut(day, 5))
+    _ = all.enter(cut(day + 3, 5, from: day))
+    _ = all.enter(count(day + 3, 0, from: day))
+  }
+
+  before = Farm.new(all, january(31)).needs["Athena"]
+  expect (before.lessons.size, before.warmth) == (20, 2500)
+  frost = ReadingKey { date: january(31), greenhouse: "GH1" }
+  _ = all.enter(:reading(frost, Reading { min: 0, max: 10 }))
+  for entry in [cut(30, 900), cut(31, 900, from: 30)] { _ = all.enter(entry) }
+  expect Farm.new(all, january(31)).needs["Athena"] == before
+}
+
 test "a planting is known for a year after its last cut" {
   var all = Records {}
   for entry in [Entry.variety("Athena", 100), temperature(1), cut(1, 9)] { _ = all.enter(entry) }

@@ -24,8 +24,21 @@ pub fn lesson_from(batch: Batch, climate: Climate) -> Lesson? {
   started = batch.id.started
   last_harvest = batch.harvests.map(lot => lot.day).max() else panic("stems were harvested")
   if climate.estimated_days(started, last_harvest) * 4 > last_harvest - started { return none }
-  total = batch.harvests.sum(lot => i128(lot.stems) * climate.gathered(started, lot.day))
-  Lesson { last_harvest, stems: batch.harvested, warmth: Int(total / batch.harvested) }
+  Lesson { last_harvest, stems: batch.harvested, warmth: warmth_at_harvest(batch, climate) }
+}
+
+// A finished batch whose stems had under half of the guess was probably named by mistake, however
+// many of its days are estimated. The guess is the measure, since no harvest can move it.
+pub fn is_too_early(batch: Batch, climate: Climate, guess: Warmth) -> Bool {
+  batch.is_finished() and batch.harvested > 0 and warmth_at_harvest(batch, climate) * 2 < guess
+}
+
+// The average of the batch's harvested stems.
+fn warmth_at_harvest(batch: Batch, climate: Climate) -> Warmth {
+  require batch.harvested > 0
+
+  total = batch.harvests.sum(lot => i128(lot.stems) * climate.gathered(batch.id.started, lot.day))
+  Int(total / batch.harvested)
 }
 
 pub fn refine(guess: Warmth, all: [Lesson]) -> Need {

@@ -22,6 +22,15 @@ test "a batch with over a quarter of its days estimated teaches nothing" {
   expect lesson_from(batch, climate_of(List.filled_by(29, i => (i + 1, 15)))) is none
 }
 
+test "a batch is too early once it's finished, if its stems' average is under half of the guess" {
+  var batch = new_batch(0, 10)
+  expect batch.harvest(2, 3) and batch.harvest(14, 1)
+  expect not is_too_early(batch, steady_climate(), 10_100)
+  expect batch.count_buds(15, 0)
+  expect is_too_early(batch, steady_climate(), 10_100)
+  expect not is_too_early(batch, steady_climate(), 10_000)
+}
+
 test "the guess gives way as more stems are harvested" {
   expect refine(60_000, []).warmth == 60_000
   expect refine(60_000, [Lesson { last_harvest: 0, stems: 1, warmth: 50_000 }]).warmth == 59_900
