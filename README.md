@@ -37,7 +37,7 @@ The second run adds three cold days, and prints:
 | `update [SHEET...] [--weeks N]` | Saves the sheets and prints the outlook. Run it each day. |
 | `outlook [--weeks N]` | Prints the outlook, and saves nothing. |
 | `batches [--all]` | Lists the growing batches, or all of them. |
-| `varieties` | Lists the warmth that each variety needs, and what that was learned from. |
+| `varieties` | Lists the warmth that each variety needs, and what that was learned from. Then it names every batch that was harvested too early to learn from. |
 
 The records are kept in the folder `farm`, or the one after `--farm`. A farm's first update has to include a variety. `--today DATE` replaces the machine's date. The exit code is 0 even if orders are threatened, 1 for refused records or a failed read or write, and 2 for a wrong command line.
 

@@ -3,6 +3,8 @@ import unicode
 import ./calendar { date_text, span_text }
 import ./farm { Farm }
 import ./forecast { Prospect }
+import ./learning
+import ./report
 import ./warmth { Degrees, Warmth }
 
 fn degree_days(amount: Warmth) -> Text { Degrees.units(amount).text() }
@@ -51,5 +53,19 @@ pub fn varieties(state: Farm) -> Text {
     rows.push([variety, degree_days(need.guess), degree_days(need.warmth), evidence])
   }
 
-  unicode.format_table(rows, [:left, :right, :right])
+  table = unicode.format_table(rows, [:left, :right, :right])
+  early = early_batches(state)
+  if early.is_empty() { table } else { "{table}\n{early}" }
+}
+
+fn early_batches(state: Farm) -> Text {
+  var rows = List<List<Text>>()
+  for batch in state.batches {
+    id = batch.id
+    if learning.is_too_early(batch, state.climate(id.greenhouse), state.needs[id.variety].guess) {
+      rows.push([id.greenhouse, id.variety, date_text(id.started)])
+    }
+  }
+
+  report.section("Harvested too early to learn from; check the batch or the guess", rows)
 }

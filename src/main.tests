@@ -326,6 +326,53 @@ test "an order's dates are listed, moved and queried one by one" with scenarios 
   })
 }
 
+// One batch is harvested at exactly half of the guess, one at less, and one row has no batch.
+const hasty_harvests: List<Text> = [
+  "2027-01-03,GH1,Athena,,100",
+  "2027-01-06,GH1,Athena,,100",
+  "2027-01-07,GH1,Athena,,900",
+  "2027-01-11,GH1,Athena,2027-01-06,100",
+  "2027-01-11,GH1,Athena,2027-01-07,900",
+  "2027-01-11,GH1,Athena,,60",
+]
+
+test "a batch that had under half of the guess gives stems and is named, and half teaches"
+    with scenarios {
+  with_quick_farm(hasty_harvests, "", printed => {
+    expect printed.lines() == [
+      "Rose harvest outlook for 2027-01-11",
+      "",
+      "Expected stems per day",
+      "  Variety  Jan 11  Jan 12  Jan 13  Jan 14  Jan 15  Jan 16  Jan 17  Total",
+      "  Athena    1,050      50       0       0       0       0       0  1,100",
+      "",
+      "Threatened orders: none",
+      "",
+      "Records saved: 18 new, 0 corrected, 0 unchanged.",
+    ]
+
+    expect roses(11, "varieties").lines() == [
+      "Variety   Guess  Needs  Learned from",
+      "Athena   100.00  75.00  1 batch, 100 stems",
+      "",
+      "Harvested too early to learn from; check the batch or the guess",
+      "  GH1  Athena  2027-01-07",
+    ]
+
+    // A lower guess makes it believable.
+    _ = enter(11, "variety,warmth\nAthena,80")
+    expect roses(11, "varieties")
+      == "Variety  Guess  Needs  Learned from\nAthena   80.00  44.54  2 batches, 1,000 stems\n"
+  })
+}
+
+test "a batch that was harvested too early is named though its days are estimated" with scenarios {
+  with_farm(() => {
+    _ = enter(6, cuts + "2027-01-06,GH1,Athena,2027-01-01,100")
+    expect roses(6, "varieties").ends_with("or the guess\n  GH1  Athena  2027-01-01\n")
+  })
+}
+
 test "an order that went short between runs is reported, and looking doesn't use that up"
     with scenarios {
   with_farm(() => {
@@ -529,6 +576,9 @@ fn check_season(seed: u32) -> Text {
     }
 
     check_batches(book, plain)
+    listed = run_on(book, "varieties").stdout
+    expect rows_of(listed.cut_text("\n\n").1 else "") == plain.early_batches()
+    printed.add(listed)
   }
 
   printed
@@ -551,6 +601,7 @@ test "the drawn farms reach each kind of warning, advice, correction and refusal
   wanted: List<Text> = [
     "NEW", "WORSE", "known", "missed", "TODAY", "passed", "too cold", "Overdue", "Too cold",
     "is estimated", ": replaced", ": removed", "shoots left", "no cuts started", "after today",
+    "too early",
   ]
 
   expect wanted.filter(words => not printed.contains(words)) == []

@@ -274,3 +274,10 @@ pub fn Model.progress(self, id: Id) -> Text {
   remark = if missing == 0 { "" } else { " {missing.with_noun("day")} estimated" }
   " {ready} {warmth / 100}.{(warmth % 100).zero_pad(2)}{remark}"
 }
+
+// The words of the lines that follow the table of varieties.
+pub fn Model.early_batches(self) -> List<Text> {
+  early = @book.batches().filter(id => @is_too_early(id))
+  rows = early.map(id => "{id.greenhouse} {id.variety} {date_of(id.started)}")
+  titled("Harvested too early to learn from; check the batch or the guess", rows)
+}

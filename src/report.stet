@@ -22,7 +22,7 @@ pub fn text(state: Farm, ahead: Outlook, warned: Warned, weeks: Int) -> Text {
 }
 
 // A section with no rows is left out.
-fn section(title: Str, rows: [List<Text>], alignments: [unicode.Align] = []) -> Text {
+pub fn section(title: Str, rows: [List<Text>], alignments: [unicode.Align] = []) -> Text {
   if rows.is_empty() { "" } else { "{title}\n{indented(rows, alignments)}" }
 }
 
