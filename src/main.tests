@@ -366,6 +366,23 @@ test "a batch that had under half of the guess gives stems and is named, and hal
   })
 }
 
+test "a harvest that's entered again with its batch filled in is saved and queried" with scenarios {
+  with_quick_farm(hasty_harvests, "", _ => {
+    expect week_after(11, "again.csv", cuts + "2027-01-11,GH1,Athena,2027-01-03,60\n") == [
+      "Rose harvest outlook for 2027-01-11",
+      "",
+      "Expected stems per day",
+      "  Variety  Jan 11  Jan 12  Jan 13  Jan 14  Jan 15  Jan 16  Jan 17  Total",
+      "  Athena    1,060      40       0       0       0       0       0  1,100",
+      "",
+      "Threatened orders: none",
+      "",
+      "Records saved: 1 new, 0 corrected, 0 unchanged.",
+      "  again.csv:2: the same cut is saved under a blank batch; if this corrects it, enter 0 stems for that one",
+    ]
+  })
+}
+
 test "a batch that was harvested too early is named though its days are estimated" with scenarios {
   with_farm(() => {
     _ = enter(6, cuts + "2027-01-06,GH1,Athena,2027-01-01,100")
