@@ -2,18 +2,29 @@
 // names and days that ties and near misses are common.
 import random { Rng }
 import ./intake { Sheet }
-import ./ledger { Ledger, Rows, Subject, Value, date_of }
+import ./ledger { Id, Ledger, Rows, Subject, Value, date_of }
 
 const today = 3
 
 fn draw_subject(edit rng: Rng) -> Subject {
   variety = ledger.varieties[rng.below(2)]
-  :shipment(if rng.below(4) == 0 { "Bern" } else { "Oslo" }, variety, rng.below(10))
+  is_rare = rng.below(4) == 0
+  if rng.below(2) == 0 {
+    return :shipment(if is_rare { "Bern" } else { "Oslo" }, variety, rng.below(10))
+  }
+
+  id = Id { greenhouse: if is_rare { "GH2" } else { "GH1" }, variety, started: rng.below(2) }
+  age = rng.below(4)
+  if age == 0 {
+    :cut_back(id)
+  } else {
+    :harvest(Id { ..id, started: id.started - age }, id.started)
+  }
 }
 
 fn draw_rows(edit rng: Rng) -> Rows {
   var rows: Rows = Map()
-  for _ in 0..rng.below(24) {
+  for _ in 0..rng.below(48) {
     stems = rng.below(3)
     rows[draw_subject(edit rng)] = if stems == 0 { none } else { Value { amount: stems } }
   }
@@ -21,18 +32,41 @@ fn draw_rows(edit rng: Rng) -> Rows {
   rows
 }
 
-fn expected_query(book: Ledger, rows: Rows, added: Subject) -> Text? {
-  unnamed = book.records.keys().filter(subject => not rows.has(subject))
-  :shipment(name, variety, day) = added else return none
+fn other_date(unnamed: Ledger, name: Str, variety: Str, day: Int) -> Text? {
   for distance in 1..10 {
     for other in [day - distance, day + distance] {
-      if other >= today and unnamed.has(:shipment(name, variety, other)) {
+      if other >= today and unnamed.records.has(:shipment(name, variety, other)) {
         return "also ships on {date_of(other)}; if it has moved, enter 0 stems for that date"
       }
     }
   }
 
   none
+}
+
+fn same_cut(unnamed: Ledger, starts: Id, stems: Int) -> Text? {
+  var batches = List<Text>()
+  if unnamed.amount(:cut_back(starts)) == stems { batches.push("a blank batch") }
+  for started in starts.started - 3..starts.started {
+    if unnamed.amount(:harvest(Id { ..starts, started }, starts.started)) == stems {
+      batches.push("{date_of(started)}")
+    }
+  }
+
+  batch = try batches.first()
+  "the same cut is saved under {batch}; if this corrects it, enter 0 stems for that one"
+}
+
+fn expected_query(book: Ledger, rows: Rows, added: Subject) -> Text? {
+  stems = try rows[added]?.amount
+  var unnamed = copy book
+  unnamed.records.retain((subject, _) => not rows.has(subject))
+  match added {
+    :shipment(name, variety, day) => other_date(unnamed, name, variety, day)
+    :cut_back(id) => same_cut(unnamed, id, stems)
+    :harvest(id, day) => same_cut(unnamed, Id { ..id, started: day }, stems)
+    else => none
+  }
 }
 
 fn expected_receipt(book: Ledger, rows: Rows) -> List<Text> {
@@ -79,6 +113,6 @@ test "a receipt has just the replacements and queries that are due, in row order
 
 test "the drawn runs reach each kind of remark" {
   printed = List.filled_by(20, seed => check_receipts(u32(seed))).join("")
-  wanted: List<Text> = ["replaced", "removed", "also ships"]
+  wanted: List<Text> = ["replaced", "removed", "also ships", "under a blank", "under 2027"]
   expect wanted.filter(words => not printed.contains(words)) == []
 }
