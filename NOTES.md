@@ -7,7 +7,6 @@
 - **Which order goes short when two want the same stems?** Assumed the one that ships later.
 - **Should a missed order stay listed until it's settled?** Assumed no: it goes after 7 days. If it did ship and its harvest was never entered, later orders then count on those stems with no warning.
 - **Should an order that's more than a crop away count as threatened?** Assumed yes, since none of its shoots is growing yet. It's NEW when it's entered, and nothing marks the last day on which a cut could still cover it.
-- **Should the same harvest under another batch be queried?** Assumed no. To correct a wrong or blank `batch`, the first row has to be removed, or its shoots are counted twice.
 
 ## Rules that must always hold
 1. Every shoot in a batch is growing, harvested or lost, in whole numbers.

@@ -56,7 +56,11 @@ A sheet is a CSV file in UTF-8, whose header says what it holds. Other columns a
 
 The bold columns identify a record. Entering it again changes nothing, entering it with other values **replaces** it, and entering it with all of its values blank removes it (a shipment takes 0 stems instead). If any row is refused, nothing is saved.
 
-To move a shipment, enter 0 stems for the old date and the stems for the new one. In case you forget the 0, a row that adds a shipment gets the query `also ships on DATE` if its order and variety has a saved shipment, dated today or later, that no row of the run names. DATE is the nearest of those, and the earlier on a tie. A queried row is still saved, and isn't counted as corrected.
+To move a shipment, enter 0 stems for the old date and the stems for the new one. In case you forget the 0, a row that adds a shipment gets the query `also ships on DATE` if its order and variety has a saved shipment, dated today or later, that no row of the run names. DATE is the nearest of those, and the earlier on a tie.
+
+To correct a cut's `batch`, enter 0 stems under the old one too, or its new shoots are counted twice. A row that adds a cut gets the query `the same cut is saved under BATCH` if a saved cut that no row of the run names has the same date, greenhouse, variety and stems. BATCH is the blank one, or else the earliest. A saved cut with any other number of stems isn't noticed.
+
+Queries are printed under "Records saved", among the replacements and in row order. A queried row is still saved, and isn't counted as corrected.
 
 ## Harvests that come too early
 

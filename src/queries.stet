@@ -1,11 +1,19 @@
 // Queries a new record that may have been meant to take the place of a saved one. Both could be
 // true, so both are kept.
 import ./calendar { Date }
-import ./records { Entry, OrderKey, Records }
+import ./records { CutKey, Entry, OrderKey, Records, Stems }
 
 // The saved records that a row may have been meant to correct.
 pub type Queries {
   ship_dates: Map<(Text, Text), List<Date>>,  // By order and variety, in date order.
+  batches: Map<Cut, Date?>,                   // The blank one, or else the earliest.
+}
+
+// All that a cut's row says, apart from its batch.
+type Cut { date: Date, greenhouse: Text, variety: Text, stems: Stems }
+
+fn Cut.new(key: CutKey, stems: Stems) -> Cut {
+  Cut { date: key.date, greenhouse: key.greenhouse, variety: key.variety, stems }
 }
 
 // A record that a row of this run names has been seen to, so it's left out.
@@ -17,14 +25,29 @@ pub fn Queries.new(saved: Records, today: Date, is_named: fn(Entry) -> Bool) -> 
   }
 
   for _, edit dates in ship_dates { dates.sort() }
-  Queries { ship_dates }
+
+  var batches = Map<Cut, Date?>()
+  for key, stems in saved.cuts {
+    if is_named(:cut(key, none)) { continue }
+    edit first = batches.get_or_insert(Cut(key, stems), key.batch)
+    if first is some(earliest) { first = key.batch.map(batch => min(batch, earliest)) }
+  }
+
+  Queries { ship_dates, batches }
 }
 
 pub fn Queries.about(self, added: Entry) -> Text? {
   match added {
     :order(key, _) => @about_shipment(key)
+    :cut(key, some(stems)) => @about_cut(Cut(key, stems))
     else => none
   }
+}
+
+fn Queries.about_cut(self, cut: Cut) -> Text? {
+  batch = try @batches.get(cut)
+  name = batch.map(date => "{date}") else "a blank batch"
+  "the same cut is saved under {name}; if this corrects it, enter 0 stems for that one"
 }
 
 fn Queries.about_shipment(self, key: OrderKey) -> Text? {
