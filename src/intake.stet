@@ -16,10 +16,13 @@ pub data Receipt {
   remarks: List<Text> = [],
 }
 
+type Entered { place: Text, entry: Entry, change: Change }
+
 // If this fails, the records are partly changed and mustn't be saved.
 pub fn enter_sheets(edit saved: Records, given: [Sheet], today: Date) -> Receipt {
   var spellings = Spellings.new(saved.names().keys())
-  var seen = Map<Entry, (Entry, Text)>(), rows = List<(Text, Entry, Change)>()
+  var rows = List<Entered>()
+  var seen = Map<Entry, Int>()  // The position of each record's latest row.
   for sheet in given {
     lines = sheets.parse(sheet.text, edit spellings) catch mistake {
       fail Refusal { place: "{sheet.name}:{mistake.line}", reason: mistake.message }
@@ -28,28 +31,28 @@ pub fn enter_sheets(edit saved: Records, given: [Sheet], today: Date) -> Receipt
     for line in lines {
       place = "{sheet.name}:{line.number}"
       subject = line.entry.removal()
-      if seen.get(subject) is some((earlier, earlier_place)) and clashes(earlier, line.entry) {
-        fail Refusal { place, reason: "{earlier_place} has this record too; make them one row" }
+      if seen.get(subject) is some(at) and clashes(rows[at].entry, line.entry) {
+        fail Refusal { place, reason: "{rows[at].place} has this record too; make them one row" }
       }
 
-      rows.push((place, line.entry, saved.enter(line.entry)))
-      seen[subject] = (line.entry, place)
+      seen[subject] = rows.size
+      rows.push(Entered { place, entry: line.entry, change: saved.enter(line.entry) })
     }
   }
 
   // A later row can answer a query, so none is made until all have been entered.
   doubts = Queries.new(saved, today, subject => seen.has(subject))
   var receipt = Receipt {}
-  for (place, entry, change) in rows {
-    receipt.count(change)
-    remark: Text = match change {
-      :added => doubts.about(entry) else continue
+  for row in rows {
+    receipt.count(row.change)
+    remark: Text = match row.change {
+      :added => doubts.about(row.entry) else continue
       :unchanged => continue
       :corrected(was, now) => "replaced {was} with {now}"
       :removed(was) => "removed {was}"
     }
 
-    receipt.remarks.push("{place}: {remark}")
+    receipt.remarks.push("{row.place}: {remark}")
   }
 
   receipt
