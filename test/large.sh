@@ -43,3 +43,30 @@ roses batches --all
 test "$(wc -l < out)" -eq $((40 * 1826 + 1))
 roses varieties
 test "$(grep -c '600.00  649.72  20 batches' out)" -eq 40
+
+# With a guess that's over twice the truth, every finished batch is named. The first 2 and the
+# last 51 still have shoots.
+printf 'variety,warmth\nV1,1400\n' > guess
+roses update guess
+roses varieties
+test "$(grep -c '^  GH1  V1  20' out)" -eq $((1826 - 2 - 51))
+
+# One order ships on 100,000 days, and 100,000 more are added between them. Each is queried.
+standing() {
+  awk -v parity="$1" 'BEGIN {
+    print "order,variety,ships,stems"
+    for (at = parity; at < 200000; at += 2)
+      printf "Standing,V1,%d-%02d-%02d,5\n", 2028 + at / 336, 1 + at / 28 % 12, 1 + at % 28
+  }' > standing
+  roses update standing
+}
+
+standing 0
+standing 1
+test "$(grep -c 'also ships on' out)" -eq 100000
+
+# Every harvest is entered again with a blank batch.
+awk -F, -v OFS=, 'NR == 1 { print } NR > 1 && $4 != "" && !seen[$1, $2]++ { $4 = ""; print }' \
+  cuts.csv > again
+roses update again
+test "$(grep -c 'the same cut is saved under 20' out)" -eq $((40 * 1775))
