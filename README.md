@@ -72,6 +72,7 @@ Proved for all inputs, of the runs that don't crash or refuse their records:
 - **Records.** Entering a record replaces its value and leaves the others alone, so a repeat changes nothing, and one shipment never replaces or removes another. An update saves at most once, only records from which a farm could be built, and only after it has printed.
 - **Shoots.** Every shoot in a batch is growing, harvested or lost. Each saved cut is in its own day's batch once, and each saved harvest is taken from the batch that it names, once. What's growing is the latest bud count less the later harvests, and with no count nothing is lost. A batch turns down a harvest or a count exactly when it hasn't that many shoots left.
 - **Warmth.** Each day adds its warmth to a shoot exactly once. A day with temperatures gives their warmth to their own greenhouse, and just the days without are marked as estimated. The outlook's list has just the marked days, before today, that a growing batch has been through. A count of estimated days is exact for the days that it's asked about.
+- **Learning.** A batch is too early just when it's finished and its stems had, on average, under half of the guess. A variety's warmth is what it would be without those batches, and is never under half of its guess.
 - **Ready days.** A batch is expected on just those days to come from 90% to 110% of its variety's warmth, or up to 3 days after a bud count if that's later. It's too cold just when it won't reach 110% within a year, and otherwise overdue just when no such day is left. Its growing shoots are spread evenly over those days.
 - **Stems.** A variety's stems on a day are those that its batches gave or are expected to give. From today on, they're never more than are growing or were harvested today.
 - **Orders.** Each saved shipment, past or to come, is served once, from fresh stems of its own variety, and in any one outlook the shipments together get no more of a day's stems than there are. A shipment is short only if all the stems that it could ship are taken.
@@ -85,10 +86,10 @@ The proofs start from the records and stop at the figures that the report is giv
 - That an update enters every row, and keeps the records that were saved before.
 - That records which can all be true are accepted.
 - The receipt, and which rows it queries.
-- The size of an estimate, learning, and which order goes first.
+- The size of an estimate, the rest of learning, and which order goes first.
 - The printed text, including which figures go into it: the last update's shortfalls, the greenhouse, warmth and holiday behind each cut-back day, and the days behind a batch's Warmth column.
 - Reading back the saved farm, even from an earlier version, and saving under crashes, power cuts and simultaneous runs.
 
-One test takes drawn farms through twenty updates each, with late, corrected, removed and impossible records. A slow model that shares no code with the program says which updates must be refused, and what the outlook and the list of batches must say after the others.
+One test takes drawn farms through twenty updates each, with late, corrected, removed and impossible records. A slow model that shares no code with the program says which updates must be refused, and what the outlook and the lists of batches and of early harvests must say after the others. Another checks the receipts of drawn cuts and shipments.
 
 The program isn't proved never to crash. The growth model hasn't been compared with a real farm's harvests; NOTES.md has its assumptions.

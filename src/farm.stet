@@ -6,7 +6,7 @@ import ./allocation { Order, stems_of_day }
 import ./batch { Batch, BatchId }
 import ./calendar { Date, Day, date_text }
 import ./forecast { Prospect }
-import ./learning { Lesson, Need }
+import ./learning { Lesson, Need, had_under_half }
 import ./records { CountKey, CutKey, Records, Stems }
 import ./warmth { Climate, Credit, Reading, degree_day, horizon }
 
@@ -46,6 +46,16 @@ pub fn Farm.new(records: Records, today: Date) -> Farm {
 
   claim if succeeds {
     every batch in result.batches { follows_its_counts(batch, records) }
+  }
+
+  // A variety needs what it would if its batches that had under half of the guess weren't there.
+  claim if succeeds {
+    every variety, guess in records.varieties {
+      result.needs.get(variety) == learning.refine(
+        guess * 100,
+        sound_lessons(result.batches, result.climates, variety, guess),
+      )
+    }
   }
 
   // Whatever is entered, no variety is expected to ripen on under half of its guess.
@@ -154,35 +164,36 @@ fn learn_needs(
   batches: [Batch],
   climates: Map<Text, Climate>,
 ) -> Map<Text, Need> {
+  claim every variety, _ in records.varieties { result.has(variety) }
   claim needs_half_of_each_guess(result, records)
-
-  // A variety needs what it would if its batches that had under half of the guess weren't there.
-  claim if every batch in batches {
-    learning.lesson_from(batch, climates[batch.id.greenhouse]) returns _
-  } {
-    every variety, guess in records.varieties {
-      result.get(variety) == learning.refine(guess * 100, batches.filter_map(batch => {
-        climate = climates[batch.id.greenhouse]
-        if batch.id.variety != variety or had_under_half(batch, climate, guess) {
-          none
-        } else {
-          learning.lesson_from(batch, climate)
-        }
-      }))
-    }
+  claim every variety, guess in records.varieties {
+    result.get(variety)
+      == learning.refine(guess * 100, sound_lessons(batches, climates, variety, guess))
   }
 
   var lessons = Map.of(records.varieties.keys(), variety => (variety, List<Lesson>()))
-  for batch in batches {
+  for at, batch in batches {
+    invariant every variety, guess in records.varieties {
+      lessons.get(variety) is some(own) and every lesson in own { lesson.warmth >= guess * 50 }
+    }
+
+    invariant every variety, guess in records.varieties {
+      lessons.get(variety) is some(own)
+        and identical(own, sound_lessons(batches[..at], climates, variety, guess))
+    }
+
     climate = climates[batch.id.greenhouse]
     guess = records.varieties[batch.id.variety] * degree_day
     if learning.is_too_early(batch, climate, guess) { continue }
     lesson = learning.lesson_from(batch, climate) else continue
+    prove lesson.warmth * 2 >= guess
     lessons[batch.id.variety].push(lesson)
   }
 
   Map.of_pairs(records.varieties.map((variety, guess) => {
-    (variety, learning.refine(guess * degree_day, lessons[variety]))
+    need = learning.refine(guess * degree_day, lessons[variety])
+    prove need.warmth >= guess * 50
+    (variety, need)
   }))
 }
 

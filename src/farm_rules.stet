@@ -92,10 +92,22 @@ spec fn follows_its_counts(batch: Batch, records: Records) -> Bool {
     }
 }
 
-// Its stems had, on average, under half of this many degree-days when they were harvested.
-spec fn had_under_half(batch: Batch, climate: Climate, guess: Int) -> Bool {
-  2 * batch.harvests.sum(lot => lot.stems * climate.gathered(batch.id.started, lot.day))
-    < guess * 100 * batch.harvested
+// The lessons of a variety's batches, apart from those that had under half of its guess.
+spec fn sound_lessons(
+  batches: [Batch],
+  climates: Map<Text, Climate>,
+  variety: Str,
+  guess: Int,
+) -> [Lesson] {
+  batches.filter_map(batch => {
+    if batch.id.variety == variety
+        and climates.get(batch.id.greenhouse) is some(climate)
+        and not had_under_half(batch, climate, guess * 100) {
+      learning.lesson_from(batch, climate)
+    } else {
+      none
+    }
+  })
 }
 
 spec fn needs_half_of_each_guess(needs: Map<Text, Need>, records: Records) -> Bool {

@@ -27,24 +27,52 @@ pub fn lesson_from(batch: Batch, climate: Climate) -> Lesson? {
   Lesson { last_harvest, stems: batch.harvested, warmth: warmth_at_harvest(batch, climate) }
 }
 
+// All the warmth that the batch's stems had when they were harvested.
+spec fn harvested_warmth(batch: Batch, climate: Climate) -> Int {
+  batch.harvests.sum(lot => lot.stems * climate.gathered(batch.id.started, lot.day))
+}
+
+pub spec fn had_under_half(batch: Batch, climate: Climate, guess: Int) -> Bool {
+  2 * harvested_warmth(batch, climate) < guess * batch.harvested
+}
+
 // A finished batch whose stems had under half of the guess was probably named by mistake, however
 // many of its days are estimated. The guess is the measure, since no harvest can move it.
 pub fn is_too_early(batch: Batch, climate: Climate, guess: Warmth) -> Bool {
+  // A guess is in whole degree-days, so rounding the average changes nothing.
+  claim if guess > 0 and guess % 2 == 0 {
+    result == (batch.growing == 0 and had_under_half(batch, climate, guess))
+  }
+
   batch.is_finished() and batch.harvested > 0 and warmth_at_harvest(batch, climate) * 2 < guess
 }
 
 // The average of the batch's harvested stems.
 fn warmth_at_harvest(batch: Batch, climate: Climate) -> Warmth {
   require batch.harvested > 0
+  claim result == harvested_warmth(batch, climate) / batch.harvested
 
   total = batch.harvests.sum(lot => i128(lot.stems) * climate.gathered(batch.id.started, lot.day))
   Int(total / batch.harvested)
 }
 
 pub fn refine(guess: Warmth, all: [Lesson]) -> Need {
+  // What's learned is never below all of the evidence.
+  claim every low: Int {
+    if 0 <= low <= guess and every lesson in all { lesson.warmth >= low } { result.warmth >= low }
+  }
+
   by_date = all.sorted_by(lesson => lesson.last_harvest)
   lessons = by_date.last_items(lessons_kept)
   total = i128(guess) * guess_weight + lessons.sum(lesson => i128(lesson.stems) * lesson.warmth)
   weight = guess_weight + lessons.sum(lesson => lesson.stems)
+  prove every low: Int {
+    if 0 <= low <= guess and every lesson in all { lesson.warmth >= low } { total >= low * weight }
+  } by {
+    prove every lesson in lessons { lesson.warmth >= low }
+    sum_le(lessons, lesson => low * lesson.stems, lesson => lesson.stems * lesson.warmth)
+    sum_scaled(lessons, low, lesson => lesson.stems, lesson => low * lesson.stems)
+  }
+
   Need { guess, warmth: Int(total / weight), lessons }
 }
