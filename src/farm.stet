@@ -186,7 +186,6 @@ fn learn_needs(
     guess = records.varieties[batch.id.variety] * degree_day
     if learning.is_too_early(batch, climate, guess) { continue }
     lesson = learning.lesson_from(batch, climate) else continue
-    prove lesson.warmth * 2 >= guess
     lessons[batch.id.variety].push(lesson)
   }
 

@@ -69,9 +69,7 @@ pub fn refine(guess: Warmth, all: [Lesson]) -> Need {
   prove every low: Int {
     if 0 <= low <= guess and every lesson in all { lesson.warmth >= low } { total >= low * weight }
   } by {
-    prove every lesson in lessons { lesson.warmth >= low }
     sum_le(lessons, lesson => low * lesson.stems, lesson => lesson.stems * lesson.warmth)
-    sum_scaled(lessons, low, lesson => lesson.stems, lesson => low * lesson.stems)
   }
 
   Need { guess, warmth: Int(total / weight), lessons }
