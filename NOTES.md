@@ -1,12 +1,7 @@
 # Notes
 
 ## Open questions
-- **Do pickers know which batch a stem came from?** Assumed yes: a harvest names the day its batch started. Guessing the batch would teach the varieties their own forecasts.
-- **Are the growing figures right for this farm?** The spec gives none. Assumed: shoots grow above 5 °C, a batch is ready between 90% and 110% of its variety's warmth, and a cut stem can be shipped for 3 more days.
-- **Should the outlook allow for losses that nobody has counted yet?** Assumed no: every growing shoot is expected until a bud count says otherwise, so an uncounted batch is a best case.
-- **Which order goes short when two want the same stems?** Assumed the one that ships later.
-- **Should a missed order stay listed until it's settled?** Assumed no: it goes after 7 days. If it did ship and its harvest was never entered, later orders then count on those stems with no warning.
-- **Should an order that's more than a crop away count as threatened?** Assumed yes, since none of its shoots is growing yet. It's NEW when it's entered, and nothing marks the last day on which a cut could still cover it.
+None.
 
 ## Rules that must always hold
 1. Every shoot in a batch is growing, harvested or lost, in whole numbers.
@@ -18,6 +13,9 @@
 7. A batch harvested at under half of my guess never changes the warmth that its variety needs.
 
 ## Other rules
+- Shoots grow above 5 °C, a batch is ready between 90% and 110% of its variety's warmth, and a cut stem can be shipped for 3 more days.
+- A harvest names the day its batch started, and the batch is never guessed.
+- Every growing shoot is expected until a bud count says otherwise, so an uncounted batch is a best case.
 - A day's mean is halfway between its min and max. The day of the cut gives a shoot no warmth.
 - A missing or future day gets the average warmth of the greenhouse's last 14 readings before it, or of its first 14 if none is earlier. Seasons aren't foreseen. Today doesn't count as missing.
 - A batch's growing shoots are spread evenly over what's left of its ready days, from tomorrow if it was harvested or counted today. Today's column includes today's harvest.
@@ -26,8 +24,10 @@
 - A later count or harvest can bring back shoots that were counted as lost, but never more than the batch started with.
 - A cut-back gives no stems to ship, and takes none from other batches. Shoots that it destroys need a bud count.
 - A variety's warmth is the average at harvest of the stems in its last 20 finished batches, with the guess counted as 100 stems. A batch that was harvested too early, or has over a quarter of its days estimated, isn't among the 20.
-- Shipments take the oldest fresh stems first, and those on the same day go by name. A short shipment keeps the stems that it has, and past shipments keep theirs.
-- A shipment is NEW if it wasn't short at the last update, and WORSE if it's shorter now. A short one stays listed for 7 days after its date, or until it has been reported.
+- `varieties` names a batch that was harvested too early however old it is, and however many of its days are estimated.
+- When two shipments want the same stems, the later one goes short, and those on the same day go by name. Each takes the oldest fresh stems first. A short shipment keeps the stems that it has, and past shipments keep theirs.
+- A shipment is NEW if it wasn't short at the last update, and WORSE if it's shorter now. A short one stays listed for 7 days after its date, or until it has been reported. If it did ship and its harvest was never entered, later shipments then count on those stems with no warning.
+- A shipment that's more than a crop away is threatened, since none of its shoots is growing yet. It's NEW when it's entered, and nothing marks the last day on which a cut could still cover it.
 - Cut-back days are given for each greenhouse and variety that was cut in the past year.
 - A cut needs a known variety and a greenhouse with at least one reading. Temperatures, cuts and counts can't be dated after today, so `--today` can't go back before the latest of them.
 - One run can't give a record two values, or list the same cut twice. A cut of 0 stems removes it. Any other row that has only some of its values is refused.

@@ -92,4 +92,4 @@ The proofs start from the records and stop at the figures that the report is giv
 
 One test takes drawn farms through twenty updates each, with late, corrected, removed and impossible records. A slow model that shares no code with the program says which updates must be refused, and what the outlook and the lists of batches and of early harvests must say after the others. Another checks the receipts of drawn cuts and shipments.
 
-The program isn't proved never to crash. The growth model hasn't been compared with a real farm's harvests; NOTES.md has its assumptions.
+The program isn't proved never to crash. The growth model hasn't been compared with a real farm's harvests; NOTES.md has its rules.
