@@ -7,18 +7,25 @@ None.
 1. Every shoot in a batch is growing, harvested or lost, in whole numbers.
 2. Each day's warmth is credited once, and a day with no temperatures is marked as estimated.
 3. The same stem is never counted toward two shipments, and entering one shipment never replaces or removes another.
-4. I'm never told to expect more stems than I have growing.
+4. I'm never told to expect more stems than are likely, and no more are likely than are growing.
 5. When an order falls out of reach, I'm told.
 6. A run saves all of my records or none, and running it again counts nothing twice.
 7. A batch harvested at under half of my guess never changes the warmth that its variety needs.
+8. No loss is taken off twice: a batch that I've counted gets no allowance, and an allowance never makes a shoot lost.
+9. Neither an allowance nor a closing ever causes a harvest or a count to be refused.
 
 ## Other rules
 - Shoots grow above 5 °C, a batch is ready between 90% and 110% of its variety's warmth, and a cut stem can be shipped for 3 more days.
 - A harvest names the day its batch started, and the batch is never guessed.
-- Every growing shoot is expected until a bud count says otherwise, so an uncounted batch is a best case.
+- A sheet `variety,loss` gives my guess at a known variety's loss, as a whole percent from 0 to 90. With none, the guess is 0.
+- A batch with no bud count has an allowance of its variety's loss times its starting shoots, rounded down. Its likely stems are its growing shoots less that, and never under 0.
+- The overdue and too-cold lists count likely stems, and skip batches that have none.
+- A batch closes when it has some growing shoots but no more than it has harvested, and its last harvest or count was 14 or more days ago. Those shoots are lost, and it's finished. That's worked out afresh on each run.
+- A variety's loss is the lost share of the shoots in its last 20 finished batches, with the guess counted as 100 shoots, rounded up to a whole percent. A batch that was harvested too early, or lost over half, isn't among the 20.
+- The last 20 batches, for warmth and for loss, go by their last harvest, and then by greenhouse and start.
 - A day's mean is halfway between its min and max. The day of the cut gives a shoot no warmth.
 - A missing or future day gets the average warmth of the greenhouse's last 14 readings before it, or of its first 14 if none is earlier. Seasons aren't foreseen. Today doesn't count as missing.
-- A batch's growing shoots are spread evenly over what's left of its ready days, from tomorrow if it was harvested or counted today. Today's column includes today's harvest.
+- A batch's likely stems are spread evenly over what's left of its ready days, from tomorrow if it was harvested or counted today. Today's column includes today's harvest.
 - Shoots past their ready days are overdue, and cover no order. A bud count keeps them expected for 3 more days.
 - A batch that won't have 110% of its warmth within a year of its cut is too cold, and covers no order.
 - A later count or harvest can bring back shoots that were counted as lost, but never more than the batch started with.
