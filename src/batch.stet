@@ -1,6 +1,9 @@
 // The shoots that one day's cuts started, in one greenhouse and of one variety.
 import ./calendar { Day, date_text }
 
+// A batch that's mostly harvested closes once it has had no harvest or count for this many days.
+const days_until_closing = 14
+
 pub data BatchId { greenhouse: Text, variety: Text, started: Day }
 pub BatchId is Ordered
 
@@ -21,6 +24,7 @@ pub type Batch {
   pub readonly lost: Size = 0,
   pub readonly harvests: List<Lot> = [],
   pub readonly last_counted: Day? = none,
+  pub readonly lost_at_closing: Size = 0,  // These are among the lost.
 }
   // Every shoot is growing, harvested or lost.
   claim @shoots == @growing + @harvested + @lost
@@ -36,6 +40,10 @@ pub fn Batch.new(take id: BatchId, shoots: Size) -> Batch {
 pub fn Batch.unharvested(self) -> Size { @shoots - @harvested }
 
 pub fn Batch.is_finished(self) -> Bool { @growing == 0 }
+
+pub fn Batch.is_closed(self) -> Bool { @lost_at_closing > 0 }
+
+pub fn Batch.last_harvest(self) -> Day? { @harvests.map(lot => lot.day).max() }
 
 // Returns false if the batch hasn't that many shoots left. Stems in hand outweigh a bud count that
 // was too low, so any beyond those growing come back from the lost.
@@ -68,4 +76,15 @@ pub fn Batch.count_buds(edit self, day: Day, buds: Size) -> Bool {
   @lost = left - buds
   @last_counted = day
   true
+}
+
+// Call this after all of the batch's harvests and counts, so that a late one undoes a closing.
+pub fn Batch.close_if_due(edit self, today: Day) {
+  if @is_finished() or @growing > @harvested { return }
+  last_harvest = @last_harvest() else panic("stems were harvested")
+  last_visit = max(last_harvest, @last_counted else last_harvest)
+  if today - last_visit < days_until_closing { return }
+  @lost_at_closing = @growing
+  @lost += @growing
+  @growing = 0
 }

@@ -25,3 +25,25 @@ test "a batch can't give more shoots than it started with" {
   expect not batch.count_buds(51, 41)
   expect batch.tally() == (40, 60, 0)
 }
+
+test "a batch closes 14 days after its last harvest or count, whichever is later" {
+  (counted, last_visit) = each((40, 50), (55, 55))
+  var batch = new_batch(0, 100)
+  expect batch.harvest(30, 10)
+  if counted < 50 { expect batch.count_buds(counted, 80) }
+  expect batch.harvest(50, 50)
+  if counted > 50 { expect batch.count_buds(counted, 30) }
+  batch.close_if_due(last_visit + 13)
+  expect batch.tally() == (30, 60, 10) and not batch.is_closed()
+  batch.close_if_due(last_visit + 14)
+  expect batch.tally() == (0, 60, 40) and batch.is_closed() and batch.is_finished()
+}
+
+test "a batch closes only if it has some shoots growing, and no more than it has harvested" {
+  (stems, closes) = each((0, false), (49, false), (50, true), (99, true), (100, false))
+  var batch = new_batch(0, 100)
+  if stems > 0 { expect batch.harvest(50, stems) }
+  batch.close_if_due(900)
+  expect batch.is_closed() == closes
+  expect batch.lost == if closes { 100 - stems } else { 0 }
+}

@@ -53,6 +53,14 @@ test "records apply by date, with a day's count after its harvest, however they 
   expect tallies(entries) == [(5, 80, 15), (60, 0, 0), (20, 0, 0)]
 }
 
+test "a later harvest or count finds a batch as if it had never closed" {
+  quiet = [cut(1, 100), cut(6, 60, from: 1)]
+  expect tallies(quiet)[0] == (0, 60, 40)
+  expect tallies(quiet + [cut(20, 1, from: 1)])[0] == (39, 61, 0)
+  expect tallies(quiet + [cut(20, 40, from: 1)])[0] == (0, 100, 0)
+  expect tallies(quiet + [count(20, 40, from: 1)])[0] == (40, 60, 0)
+}
+
 test "records that can't all be true are refused" {
   first = "the Athena batch of 2027-01-01 in GH1"
   expect conflict([cut(1, 10), cut(11, 6, from: 1), cut(12, 5, from: 1)])

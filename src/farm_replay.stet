@@ -1,4 +1,5 @@
 // Starts a batch for each day's cuts, and then applies the harvests and bud counts in date order.
+// Batches close only after that, so a closing can't get in the way of a record.
 part of farm
 
 spec fn is_known(id: BatchId, records: Records, climates: Map<Text, Climate>) -> Bool {
@@ -17,6 +18,7 @@ fn batches_of(records: Records, climates: Map<Text, Climate>, today: Date) -> Li
 
   var batches = start_batches(records, climates, today)
   replay(edit batches, events_in_order(records), today)
+  for _, edit batch in batches { batch.close_if_due(today.day_number()) }
   prove every _, batch in batches { holds_its_cuts(batch, records) }
   prove every _, batch in batches { follows_its_counts(batch, records) }
   batches.values().sorted_by(batch => batch.id)

@@ -22,7 +22,7 @@ pub fn lesson_from(batch: Batch, climate: Climate) -> Lesson? {
 
   if not batch.is_finished() or batch.harvested == 0 { return none }
   started = batch.id.started
-  last_harvest = batch.harvests.map(lot => lot.day).max() else panic("stems were harvested")
+  last_harvest = batch.last_harvest() else panic("stems were harvested")
   if climate.estimated_days(started, last_harvest) * 4 > last_harvest - started { return none }
   Lesson { last_harvest, stems: batch.harvested, warmth: warmth_at_harvest(batch, climate) }
 }

@@ -72,10 +72,23 @@ pub fn Ledger.last_counted(self, id: Id) -> Int? {
 }
 
 // What the latest count found, less what has been harvested since.
-pub fn Ledger.growing(self, id: Id) -> Int {
+fn Ledger.left_standing(self, id: Id) -> Int {
   harvested = @harvested(id, @today)
   day = @last_counted(id) else return @shoots(id) - harvested
   max(@records[:count(id, day)].amount - (harvested - @harvested(id, day)), 0)
+}
+
+// Some shoots are left, but no more than were harvested, and nobody has been by for two weeks.
+pub fn Ledger.has_closed(self, id: Id) -> Bool {
+  for day in @today - 13..=@today {
+    if @records.has(:harvest(id, day)) or @records.has(:count(id, day)) { return false }
+  }
+
+  0 < @left_standing(id) <= @harvested(id, @today)
+}
+
+pub fn Ledger.growing(self, id: Id) -> Int {
+  if @has_closed(id) { 0 } else { @left_standing(id) }
 }
 
 pub fn Ledger.can_be_true(self) -> Bool {

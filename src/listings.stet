@@ -21,7 +21,9 @@ pub fn batches(state: Farm, with_finished: Bool) -> Text {
       row.push(count.with_commas())
     }
 
-    if not batch.is_finished() {
+    if batch.is_closed() {
+      row.push("closed")
+    } else if not batch.is_finished() {
       climate = state.climate(batch.id.greenhouse)
       through = max(climate.last_credited_day(state.today), batch.id.started)
       estimated = climate.estimated_days(batch.id.started, through)

@@ -77,6 +77,20 @@ test "finished batches are listed only when asked for" with scenarios {
   })
 }
 
+test "a batch that has closed is listed as finished, and teaches its warmth" with scenarios {
+  with_farm(() => {
+    days = List.filled_by(15, at => "2027-01-{(at + 3).zero_pad(2)},GH1,10,20\n")
+    _ = enter(17, temperatures + days.join(""))
+    _ = enter(17, cuts + "2027-01-17,GH1,Athena,2027-01-01,60")
+    expect has_row(roses(30, "outlook"), "GH1 Athena 40 shoots in 1 batch")
+    expect has_row(roses(30, "varieties"), "Athena 200.00 200.00 0 batches, 0 stems")
+    expect not roses(31, "outlook").contains("Overdue")
+    expect has_row(roses(31, "varieties"), "Athena 200.00 185.00 1 batch, 60 stems")
+    expect not roses(31, "batches").contains("2027-01-01")
+    expect has_row(roses(31, "batches --all"), "GH1 Athena 2027-01-01 100 0 60 40 closed")
+  })
+}
+
 test "a run with a bad row, a conflict or a missing sheet saves nothing" with scenarios {
   with_farm(() => {
     before = read_file("farm/farm.json")
@@ -533,8 +547,8 @@ fn update_with(rows: Rows, edit rng: Rng) -> Text {
 }
 
 // Every cut stem is one shoot of its day's batch, which is growing, harvested or lost.
-fn check_batches(book: Ledger, plain: Model) {
-  expect rows_of(run_on(book, "batches --all").stdout)[1..] == book.batches().map(id => {
+fn check_batches(book: Ledger, plain: Model, printed: Str) {
+  expect rows_of(printed)[1..] == book.batches().map(id => {
     (shoots, growing) = (book.shoots(id), book.growing(id))
     harvested = book.harvested(id, book.today)
     counts = "{shoots} {growing} {harvested} {shoots - growing - harvested}"
@@ -592,10 +606,11 @@ fn check_season(seed: u32) -> Text {
       expect read_file(farm_file) == saved
     }
 
-    check_batches(book, plain)
+    batches = run_on(book, "batches --all").stdout
+    check_batches(book, plain, batches)
     listed = run_on(book, "varieties").stdout
     expect rows_of(listed.cut_text("\n\n").1 else "") == plain.early_batches()
-    printed.add(listed)
+    printed.add(batches + listed)
   }
 
   printed
@@ -618,7 +633,7 @@ test "the drawn farms reach each kind of warning, advice, correction and refusal
   wanted: List<Text> = [
     "NEW", "WORSE", "known", "missed", "TODAY", "passed", "too cold", "Overdue", "Too cold",
     "is estimated", ": replaced", ": removed", "shoots left", "no cuts started", "after today",
-    "too early",
+    "too early", "closed",
   ]
 
   expect wanted.filter(words => not printed.contains(words)) == []

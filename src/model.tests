@@ -258,6 +258,7 @@ fn Model.missing_days(self) -> List<Text> {
 
 // The Ready and Warmth columns of a batch's line.
 pub fn Model.progress(self, id: Id) -> Text {
+  if @book.has_closed(id) { return " closed" }
   if @book.growing(id) == 0 { return "" }
   ready: Text = match @ready_days(id) {
     none => "too cold"
