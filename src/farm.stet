@@ -64,6 +64,7 @@ pub fn Farm.new(records: Records, today: Date) -> Farm {
   climates = climates_of(records, today)
   batches = batches_of(records, climates, today)
   needs = learn_needs(records, batches, climates)
+  check_losses(records)
   Farm {
     today: today.day_number(),
     batches,
@@ -194,6 +195,14 @@ fn learn_needs(
     prove need.warmth >= guess * 50
     (variety, need)
   }))
+}
+
+fn check_losses(records: Records) {
+  for variety, _ in records.losses {
+    if not records.varieties.has(variety) {
+      fail Conflict { message: "the loss of {variety}: {variety} isn't among the varieties" }
+    }
+  }
 }
 
 fn orders_of(records: Records) -> List<Order> {

@@ -75,6 +75,12 @@ test "records that can't all be true are refused" {
   expect conflict([cut(1, 6), temperature(1).removal()]) == "{first}: GH1 has no temperatures"
 }
 
+test "a loss needs a known variety, for as long as it's saved" {
+  expect conflict([:loss("Athena", 0)]) == "no conflict"
+  expect conflict([:loss("Atena", 0)]) == "the loss of Atena: Atena isn't among the varieties"
+  expect conflict([:loss("Athena", 10), :variety("Athena", none)]).starts_with("the loss of Athena")
+}
+
 test "a record may be dated today, but no later" {
   expect conflict([cut(1, 9), cut(20, 1), count(20, 9, from: 1), temperature(20)]) == "no conflict"
   expect conflict([cut(1, 9), each(cut(21, 1), count(21, 9, from: 1), temperature(21))])

@@ -61,6 +61,7 @@ const corrections: List<(Text, Text, Text)> = [
   ),
   ("order,variety,ships,stems", "Oslo,Athena,2027-02-01,5", "oslo,athena,2027-02-01,6"),
   ("holiday,peak", "Genna,2027-01-07", "GENNA,2028-01-08"),
+  ("variety,loss", "Athena,10", "athena,20"),
 ]
 
 test "any kind of record is corrected by a later run, but not within one" {

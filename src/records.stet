@@ -8,6 +8,9 @@ pub type Stems = Int where 0 <= it <= 1_000_000_000
 // No greenhouse gathers more than this within the year that the forecast looks ahead.
 pub type DegreeDays = Int where 1 <= it <= 25_000
 
+// The share of a variety's shoots that never give a stem.
+pub type LossPercent = Int where 0 <= it <= 90
+
 pub data ReadingKey { date: Date, greenhouse: Text }
 
 // `batch` is the day that the harvested batch started, or none if plants were cut back.
@@ -23,7 +26,8 @@ pub data Records {
   cuts: Map<CutKey, Stems> = Map(),
   bud_counts: Map<CountKey, Stems> = Map(),
   orders: Map<OrderKey, Stems> = Map(),
-  holidays: Map<Text, Date> = Map(),  // The day on which the harvest should peak.
+  holidays: Map<Text, Date> = Map(),       // The day on which the harvest should peak.
+  losses: Map<Text, LossPercent> = Map(),  // A first guess, by variety.
 }
 
 pub Records is Json
@@ -36,6 +40,7 @@ pub type Entry =
   | bud_count(CountKey, Stems?)
   | order(OrderKey, Stems?)
   | holiday(Text, Date?)
+  | loss(Text, LossPercent?)
 
 // Two entries are about the same record if their removals are equal.
 pub fn Entry.removal(self) -> Entry {
@@ -46,6 +51,7 @@ pub fn Entry.removal(self) -> Entry {
     :bud_count(key, _) => :bud_count(key, none)
     :order(key, _) => :order(key, none)
     :holiday(name, _) => :holiday(name, none)
+    :loss(variety, _) => :loss(variety, none)
   }
 }
 
@@ -59,6 +65,7 @@ spec fn holds(records: Records, entry: Entry) -> Bool {
     :bud_count(key, buds) => records.bud_counts.get(key) == buds
     :order(key, stems) => records.orders.get(key) == stems
     :holiday(name, peak) => records.holidays.get(name) == peak
+    :loss(variety, percent) => records.losses.get(variety) == percent
   }
 }
 
@@ -89,6 +96,7 @@ pub fn Records.enter(edit self, entry: Entry) -> Change {
     :bud_count(key, buds) => set(edit @bud_counts, key, buds)
     :order(key, stems) => set(edit @orders, key, stems)
     :holiday(name, peak) => set(edit @holidays, name, peak)
+    :loss(variety, percent) => set(edit @losses, variety, percent)
   }
 }
 

@@ -3,7 +3,7 @@ import csv
 import time
 import unicode
 import ./calendar { Date }
-import ./records { CountKey, CutKey, DegreeDays, Entry, OrderKey, ReadingKey, Stems }
+import ./records { CountKey, CutKey, DegreeDays, Entry, LossPercent, OrderKey, ReadingKey, Stems }
 import ./warmth { Celsius, Degrees, Reading }
 
 table Kind     | columns: Str {
@@ -13,6 +13,7 @@ table Kind     | columns: Str {
   buds         | "date,greenhouse,variety,batch,buds"
   orders       | "order,variety,ships,stems"
   holidays     | "holiday,peak"
+  losses       | "variety,loss"
 }
 
 pub data Line { number: Int, entry: Entry }
@@ -110,6 +111,7 @@ fn Row.entry(self, kind: Kind, edit spellings: Spellings) -> Entry {
       :order(key, @promised_stems())
     }
     :holidays => :holiday(spellings.usual(@name("holiday")), @optional_date("peak"))
+    :losses => :loss(spellings.usual(@name("variety")), @loss_percent("loss"))
   }
 }
 
@@ -148,6 +150,10 @@ fn Row.whole_number(self, column: Str) -> Int? {
 
 fn Row.degree_days(self, column: Str) -> DegreeDays? {
   DegreeDays.of(try @whole_number(column)) else fail @expected(column, "from 1 to 25,000")
+}
+
+fn Row.loss_percent(self, column: Str) -> LossPercent? {
+  LossPercent.of(try @whole_number(column)) else fail @expected(column, "from 0 to 90")
 }
 
 fn Row.count(self, column: Str) -> Stems? {

@@ -33,6 +33,16 @@ test "a cut of no stems is a removal, but a count of no buds is a count" {
     is [:bud_count(_, some(0))]
 }
 
+test "a loss is a whole percent from 0 to 90, on a sheet of its own" {
+  expect entries("variety,loss\nAthena,0\nRhodos,90") == [:loss("Athena", 0), :loss("Rhodos", 90)]
+  for cell in ["-1", "91"] {
+    expect mistake("variety,loss\nAthena,{cell}") == "2: loss must be from 0 to 90, not \"{cell}\""
+  }
+
+  expect mistake("variety,loss\nAthena,7.5") == `2: loss must be a whole number, not "7.5"`
+  expect mistake("variety,warmth,loss\nAthena,600,10").starts_with("1: the header must fit")
+}
+
 test "a mistake gives its line and what was expected" {
   expect mistake("").starts_with("1: the header must fit just one kind of sheet: varieties (")
   expect mistake("date,greenhouse,variety,batch,stems,buds").starts_with("1: the header must fit")
@@ -75,6 +85,7 @@ const samples: List<(Text, Text, Int)> = [
   ("date,greenhouse,variety,batch,buds", "2027-01-02,GH1,Athena,2026-12-01,5", 1),
   ("order,variety,ships,stems", "Oslo,Athena,2027-02-01,5", 2),
   ("holiday,peak", "Genna,2027-01-07", 1),
+  ("variety,loss", "Athena,10", 1),
 ]
 
 test "a row removes its record only by 0 stems or, unless it's an order, by blank values" {
