@@ -1,5 +1,6 @@
 // The shoots that one day's cuts started, in one greenhouse and of one variety.
 import ./calendar { Day, date_text }
+import ./records { LossPercent }
 
 // A batch that's mostly harvested closes once it has had no harvest or count for this many days.
 const days_until_closing = 14
@@ -44,6 +45,13 @@ pub fn Batch.is_finished(self) -> Bool { @growing == 0 }
 pub fn Batch.is_closed(self) -> Bool { @lost_at_closing > 0 }
 
 pub fn Batch.last_harvest(self) -> Day? { @harvests.map(lot => lot.day).max() }
+
+// The stems that are still to be expected, at its variety's loss. A bud count has taken the loss
+// off already.
+pub fn Batch.likely(self, loss: LossPercent) -> Size {
+  allowance = if @last_counted is none { @shoots * loss / 100 } else { 0 }
+  max(@growing - allowance, 0)
+}
 
 // Returns false if the batch hasn't that many shoots left. Stems in hand outweigh a bud count that
 // was too low, so any beyond those growing come back from the lost.

@@ -47,3 +47,17 @@ test "a batch closes only if it has some shoots growing, and no more than it has
   expect batch.is_closed() == closes
   expect batch.lost == if closes { 100 - stems } else { 0 }
 }
+
+test "an uncounted batch's allowance is a share of the shoots that it started with" {
+  var batch = new_batch(0, 205)
+  expect (batch.likely(0), batch.likely(10), batch.likely(90)) == (205, 185, 21)
+  expect batch.harvest(50, 100) and batch.likely(10) == 85
+  expect batch.harvest(51, 100) and batch.likely(10) == 0
+  expect batch.tally() == (5, 200, 0)
+}
+
+test "a batch that has been counted gets no allowance, even if the count lost nothing" {
+  var batch = new_batch(0, 100)
+  expect batch.count_buds(5, 100) and batch.likely(90) == 100
+  expect batch.harvest(50, 30) and batch.likely(90) == 70
+}

@@ -7,13 +7,14 @@ import ./batch { Batch, BatchId }
 import ./calendar { Date, Day, date_text }
 import ./forecast { Prospect }
 import ./learning { Lesson, Need, had_under_half }
-import ./records { CountKey, CutKey, Records, Stems }
+import ./records { CountKey, CutKey, LossPercent, Records, Stems }
 import ./warmth { Climate, Credit, Reading, degree_day, horizon }
 
 pub type Farm {
   pub readonly today: Day,
-  pub readonly batches: List<Batch>,    // In order of greenhouse, variety and start.
-  pub readonly needs: Map<Text, Need>,  // By variety.
+  pub readonly batches: List<Batch>,            // In order of greenhouse, variety and start.
+  pub readonly needs: Map<Text, Need>,          // By variety.
+  pub readonly losses: Map<Text, LossPercent>,  // By variety.
   pub readonly orders: List<Order>,
   pub readonly holidays: List<Holiday>,  // Those still to come, in date order.
   climates: Map<Text, Climate>,
@@ -21,7 +22,9 @@ pub type Farm {
   // Nothing in it is dated after today, and every name in it is known.
   claim every batch in @batches { is_up_to(batch, @today) }
   claim every batch in @batches {
-    @climates.has(batch.id.greenhouse) and @needs.has(batch.id.variety)
+    @climates.has(batch.id.greenhouse)
+      and @needs.has(batch.id.variety)
+      and @losses.has(batch.id.variety)
   }
   claim every order in @orders { @needs.has(order.variety) }
   claim @orders.all_distinct(order => (order.name, order.variety, order.ships))
@@ -64,11 +67,11 @@ pub fn Farm.new(records: Records, today: Date) -> Farm {
   climates = climates_of(records, today)
   batches = batches_of(records, climates, today)
   needs = learn_needs(records, batches, climates)
-  check_losses(records)
   Farm {
     today: today.day_number(),
     batches,
     needs,
+    losses: losses_of(records),
     orders: orders_of(records),
     holidays: coming_holidays(records, today),
     climates,
@@ -89,6 +92,8 @@ pub fn Farm.prospect(self, batch: Batch) -> Prospect {
 
   forecast.prospect(batch, @climate(batch.id.greenhouse), @needs[batch.id.variety].warmth, @today)
 }
+
+pub fn Farm.likely(self, batch: Batch) -> Size { batch.likely(@losses[batch.id.variety]) }
 
 // The greenhouses and varieties that have been cut in the past year.
 pub fn Farm.plantings(self) -> Set<(Text, Text)> {
@@ -197,12 +202,14 @@ fn learn_needs(
   }))
 }
 
-fn check_losses(records: Records) {
+fn losses_of(records: Records) -> Map<Text, LossPercent> {
   for variety, _ in records.losses {
     if not records.varieties.has(variety) {
       fail Conflict { message: "the loss of {variety}: {variety} isn't among the varieties" }
     }
   }
+
+  Map.of(records.varieties.keys(), variety => (variety, records.losses.get(variety) else 0))
 }
 
 fn orders_of(records: Records) -> List<Order> {

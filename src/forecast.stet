@@ -83,19 +83,19 @@ pub fn prospect(batch: Batch, climate: Climate, need: Warmth, today: Day) -> Pro
   if first <= last { :ready(Window { first, last }) } else { :overdue }
 }
 
-// Shares a batch's growing shoots evenly among the window's days.
-pub fn expected_lots(batch: Batch, window: Window) -> List<Lot> {
-  claim result.sum(lot => lot.stems) == batch.growing
+// Shares a batch's likely stems evenly among the window's days.
+pub fn expected_lots(likely: Size, window: Window) -> List<Lot> {
+  claim result.sum(lot => lot.stems) == likely
   claim every lot in result { window.first <= lot.day <= window.last }
 
   // Each day has one lot, which is within a stem of an even share.
   claim result.size == window.last - window.first + 1
   claim every at, lot in result {
-    lot.day == window.first + at and 0 <= lot.stems - batch.growing / result.size <= 1
+    lot.day == window.first + at and 0 <= lot.stems - likely / result.size <= 1
   }
 
-  var lots = List<Lot>(), left = batch.growing
-  spec share = batch.growing / (window.last - window.first + 1)
+  var lots = List<Lot>(), left = likely
+  spec share = likely / (window.last - window.first + 1)
   for day in window.first..window.last {
     invariant lots.size == day - window.first
     invariant every at, lot in lots { lot.day == window.first + at and 0 <= lot.stems - share <= 1 }

@@ -30,6 +30,6 @@ test "a bud count brings an overdue batch back for three days" {
 }
 
 test "odd stems are expected late" {
-  lots = expected_lots(new_batch(0, 11), Window { first: 4, last: 6 })
+  lots = expected_lots(11, Window { first: 4, last: 6 })
   expect lots == [Lot { day: 4, stems: 3 }, Lot { day: 5, stems: 4 }, Lot { day: 6, stems: 4 }]
 }

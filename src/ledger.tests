@@ -16,6 +16,7 @@ pub fn date_of(day: Int) -> time.Date {
 
 pub type Subject =
   | guess(variety: Text)
+  | loss(variety: Text)
   | mean(greenhouse: Text, day: Int)
   | cut_back(starts: Id)
   | harvest(from: Id, day: Int)
@@ -95,6 +96,7 @@ pub fn Ledger.can_be_true(self) -> Bool {
   batches = @batches()
   @records.all((subject, value) => match subject {
     :guess(_) | :holiday(_) => true
+    :loss(variety) => value.amount <= 90 and @records.has(:guess(variety))
     :mean(_, day) => day <= @today
     :cut_back(id) => id.started <= @today
       and @records.has(:guess(id.variety))
@@ -114,6 +116,7 @@ pub fn sheet_of(subject: Subject, value: Value?) -> Text {
   cuts = "date,greenhouse,variety,batch,stems\n"
   match subject {
     :guess(variety) => "variety,warmth\n{variety},{amount}"
+    :loss(variety) => "variety,loss\n{variety},{amount}"
     :mean(greenhouse, day) => {
       range = value.map(given => "{given.amount - 4},{given.amount + 4}") else ","
       "date,greenhouse,min,max\n{date_of(day)},{greenhouse},{range}"
@@ -171,7 +174,7 @@ fn draw_row(ledger: Ledger, edit rng: Rng) -> (Subject, Value?)? {
   day = ledger.today - late
   variety = one_of(edit rng, varieties)
   stems = between(edit rng, 1, 40)
-  match rng.below(14) {
+  match rng.below(15) {
     0..=2 => {
       id = Id { greenhouse: one_of(edit rng, greenhouses), variety, started: day }
       (:cut_back(id), Value { amount: stems })
@@ -192,6 +195,7 @@ fn draw_row(ledger: Ledger, edit rng: Rng) -> (Subject, Value?)? {
       (:shipment(name, variety, day + rng.below(14)), Value { amount: stems })
     }
     11 => (:holiday("Genna"), Value { amount: 0, due: day + rng.below(25) })
+    12 => (:loss(variety), Value { amount: rng.below(if late == 0 { 30 } else { 95 }) })
     else => draw_change(ledger, edit rng)
   }
 }

@@ -11,13 +11,16 @@ fn degree_days(amount: Warmth) -> Text { Degrees.units(amount).text() }
 
 pub fn batches(state: Farm, with_finished: Bool) -> Text {
   var rows: List<List<Text>> = [
-    ["Greenhouse", "Variety", "Batch", "Shoots", "Growing", "Harvested", "Lost", "Ready", "Warmth"],
+    [
+      "Greenhouse", "Variety", "Batch", "Shoots", "Growing", "Harvested", "Lost", "Likely", "Ready",
+      "Warmth",
+    ],
   ]
 
   for batch in state.batches {
     if batch.is_finished() and not with_finished { continue }
     var row: List<Text> = [batch.id.greenhouse, batch.id.variety, date_text(batch.id.started)]
-    for count in [batch.shoots, batch.growing, batch.harvested, batch.lost] {
+    for count in [batch.shoots, batch.growing, batch.harvested, batch.lost, state.likely(batch)] {
       row.push(count.with_commas())
     }
 
@@ -35,7 +38,18 @@ pub fn batches(state: Farm, with_finished: Bool) -> Text {
     rows.push(row)
   }
 
-  unicode.format_table(rows, [:left, :left, :left, :right, :right, :right, :right, :left, :right])
+  unicode.format_table(rows, [
+    :left,
+    :left,
+    :left,
+    :right,
+    :right,
+    :right,
+    :right,
+    :right,
+    :left,
+    :right,
+  ])
 }
 
 fn prospect_text(prospect: Prospect) -> Text {

@@ -50,9 +50,9 @@ test "each run adds to the saved batches, and a repeat changes nothing" with sce
     expect roses(4, "update cuts.csv buds.csv").ends_with("2 new, 0 corrected, 0 unchanged.\n")
     expect roses(4, "update buds.csv cuts.csv").ends_with("0 new, 0 corrected, 2 unchanged.\n")
     expect roses(4, "batches").lines() == [
-      "Greenhouse  Variety  Batch       Shoots  Growing  Harvested  Lost  Ready                     Warmth",
-      "GH1         Athena   2027-01-01     100       70          0    30  2027-01-19 to 2027-01-23   20.00  1 day estimated",
-      "GH1         Athena   2027-01-03      40       40          0     0  2027-01-21 to 2027-01-25    0.00",
+      "Greenhouse  Variety  Batch       Shoots  Growing  Harvested  Lost  Likely  Ready                     Warmth",
+      "GH1         Athena   2027-01-01     100       70          0    30      70  2027-01-19 to 2027-01-23   20.00  1 day estimated",
+      "GH1         Athena   2027-01-03      40       40          0     0      40  2027-01-21 to 2027-01-25    0.00",
     ]
   })
 }
@@ -63,7 +63,7 @@ test "a late reading takes the place of its estimate, however often it's entered
       _ = enter(4, temperatures + "2027-01-03,gh1,10,25")
       expect has_row(
         roses(4, "batches"),
-        "GH1 Athena 2027-01-01 100 100 0 0 2027-01-17 to 2027-01-21 22.50",
+        "GH1 Athena 2027-01-01 100 100 0 0 100 2027-01-17 to 2027-01-21 22.50",
       )
     }
   })
@@ -73,7 +73,7 @@ test "finished batches are listed only when asked for" with scenarios {
   with_farm(() => {
     _ = enter(21, cuts + "2027-01-21,GH1,Athena,2027-01-01,100")
     expect not roses(21, "batches").contains("2027-01-01")
-    expect has_row(roses(21, "batches --all"), "GH1 Athena 2027-01-01 100 0 100 0")
+    expect has_row(roses(21, "batches --all"), "GH1 Athena 2027-01-01 100 0 100 0 0")
   })
 }
 
@@ -87,7 +87,7 @@ test "a batch that has closed is listed as finished, and teaches its warmth" wit
     expect not roses(31, "outlook").contains("Overdue")
     expect has_row(roses(31, "varieties"), "Athena 200.00 185.00 1 batch, 60 stems")
     expect not roses(31, "batches").contains("2027-01-01")
-    expect has_row(roses(31, "batches --all"), "GH1 Athena 2027-01-01 100 0 60 40 closed")
+    expect has_row(roses(31, "batches --all"), "GH1 Athena 2027-01-01 100 0 60 40 0 closed")
   })
 }
 
@@ -202,6 +202,29 @@ test "overdue and stalled shoots are named, and not expected" with scenarios {
     expect printed.contains("buds are counted\n  GH1  Athena  100 shoots in 1 batch\n")
     expect printed.contains("a year, and left out\n  Shed  Athena  7 shoots in 1 batch\n")
     expect has_row(roses(24, "outlook --weeks 1"), "Athena 0 0 0 0 0 0 0 0")
+  })
+}
+
+test "a higher loss threatens an order, until the batch is counted" with scenarios {
+  with_farm(() => {
+    expect has_row(enter(2, orders + "A,Athena,2027-01-22,70"), "Threatened orders: none")
+    expect has_row(enter(2, "variety,loss\nAthena,25"), "NEW 2027-01-22 A Athena 70 60 10")
+    expect has_row(
+      enter(2, buds + "2027-01-02,GH1,Athena,2027-01-01,90"),
+      "Threatened orders: none",
+    )
+  })
+}
+
+test "the overdue and too-cold lists count likely stems, and skip a batch with none"
+    with scenarios {
+  with_farm(() => {
+    _ = enter(24, "variety,loss\nAthena,30")
+    _ = enter(24, temperatures + "2027-01-02,Shed,2,8")
+    printed = enter(24, cuts + "2027-01-01,Shed,Athena,,7")
+    expect printed.contains("buds are counted\n  GH1  Athena  70 shoots in 1 batch\n")
+    expect printed.contains("a year, and left out\n  Shed  Athena  5 shoots in 1 batch\n")
+    expect not enter(24, cuts + "2027-01-22,GH1,Athena,2027-01-01,80").contains("Overdue")
   })
 }
 
@@ -551,19 +574,19 @@ fn check_batches(book: Ledger, plain: Model, printed: Str) {
   expect rows_of(printed)[1..] == book.batches().map(id => {
     (shoots, growing) = (book.shoots(id), book.growing(id))
     harvested = book.harvested(id, book.today)
-    counts = "{shoots} {growing} {harvested} {shoots - growing - harvested}"
+    counts = "{shoots} {growing} {harvested} {shoots - growing - harvested} {plain.likely(id)}"
     "{id.greenhouse} {id.variety} {date_of(id.started)} {counts}{plain.progress(id)}"
   })
 }
 
-// The weeks' totals never come to more than is growing, or was harvested today.
-fn check_expected_stems(book: Ledger, printed: Str) {
+// The weeks' totals never come to more than is likely, or was harvested today.
+fn check_expected_stems(book: Ledger, plain: Model, printed: Str) {
   for variety in ledger.varieties {
     weeks = rows_of(printed).filter(row => row.starts_with("{variety} "))
     promised = weeks.sum(row => row.words().last()?.to_int() else panic("it ends with a total"))
     own = book.batches().filter(id => id.variety == variety)
     expect promised
-      <= own.sum(id => book.growing(id) + (book.amount(:harvest(id, book.today)) else 0))
+      <= own.sum(id => plain.likely(id) + (book.amount(:harvest(id, book.today)) else 0))
   }
 }
 
@@ -597,7 +620,7 @@ fn check_season(seed: u32) -> Text {
     expect (result.exit_code, result.stderr) == (0, "")
     book = book.after(rows)
     plain = Model.new(book)
-    check_expected_stems(book, result.stdout)
+    check_expected_stems(book, plain, result.stdout)
     expect outlook_rows(result.stdout) == plain.outlook(warned)
     warned = plain.shortfalls()
     if rng.below(4) == 0 {

@@ -93,6 +93,12 @@ fn Model.learned_need(self, variety: Str) -> Int {
   evidence.sum() / evidence.size
 }
 
+pub fn Model.likely(self, id: Id) -> Int {
+  if @book.last_counted(id) is not none { return @book.growing(id) }
+  loss = @book.amount(:loss(id.variety)) else 0
+  span(1, @book.growing(id)).count(shoot => shoot * 100 > loss * @book.shoots(id))
+}
+
 fn span(first: Int, last: Int) -> List<Int> {
   List.filled_by(max(last + 1 - first, 0), at => first + at)
 }
@@ -116,7 +122,7 @@ fn Model.stems(self, variety: Str) -> List<Int> {
     stems.append(@picked(id))
     days = (@ready_days(id) else continue).reversed()
     if days.is_empty() { continue }
-    for shoot in 0..@book.growing(id) { stems.push(days[shoot % days.size]) }
+    for shoot in 0..@likely(id) { stems.push(days[shoot % days.size]) }
   }
 
   stems.sorted()
@@ -230,9 +236,9 @@ fn Model.advice(self, cut_today: Id, peak: Int) -> Text {
 fn Model.growing_batches(self) -> List<Id> { @book.batches().filter(id => @book.growing(id) > 0) }
 
 fn Model.left_out(self, days: List<Int>?) -> List<Text> {
-  batches = @growing_batches().filter(id => @ready_days(id) == days)
+  batches = @growing_batches().filter(id => @likely(id) > 0 and @ready_days(id) == days)
   batches.group_by(id => "{id.greenhouse} {id.variety}").map((planting, ids) => {
-    shoots = ids.sum(id => @book.growing(id))
+    shoots = ids.sum(id => @likely(id))
     "{planting} {shoots.with_noun("shoot")} in {ids.size.with_noun("batch", "batches")}"
   })
 }

@@ -172,12 +172,13 @@ fn expected(state: Farm, batch: Batch) -> List<Lot> {
   claim result.sum(lot => lot.stems) <= batch.growing
   claim every lot in result { lot.day >= state.today }
   claim if state.prospect(batch) is :ready(window) {
-    result == forecast.expected_lots(batch, window)
+    result == forecast.expected_lots(state.likely(batch), window)
   } else {
     result.is_empty()
   }
 
-  if state.prospect(batch) is :ready(window) { forecast.expected_lots(batch, window) } else { [] }
+  :ready(window) = state.prospect(batch) else return []
+  forecast.expected_lots(state.likely(batch), window)
 }
 
 fn add_lots(edit supply: Supply, lots: [Lot]) {

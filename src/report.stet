@@ -102,8 +102,9 @@ fn advice_cells(advice: Advice, today: Day) -> List<Text> {
 fn left_out(state: Farm, prospect: Prospect, title: Str) -> Text {
   var shoots = Map<(Text, Text), List<Int>>()
   for batch in state.batches {
-    if batch.is_finished() or state.prospect(batch) != prospect { continue }
-    shoots.get_or_insert((batch.id.greenhouse, batch.id.variety), []).push(batch.growing)
+    likely = state.likely(batch)
+    if likely == 0 or state.prospect(batch) != prospect { continue }
+    shoots.get_or_insert((batch.id.greenhouse, batch.id.variety), []).push(likely)
   }
 
   var rows = List<List<Text>>()
