@@ -6,15 +6,15 @@ import ./allocation { Order, stems_of_day }
 import ./batch { Batch, BatchId }
 import ./calendar { Date, Day, date_text }
 import ./forecast { Prospect }
-import ./learning { Lesson, Need, had_under_half }
-import ./records { CountKey, CutKey, LossPercent, Records, Stems }
+import ./learning { Lesson, Loss, LossLesson, Need, had_under_half }
+import ./records { CountKey, CutKey, Records, Stems }
 import ./warmth { Climate, Credit, Reading, degree_day, horizon }
 
 pub type Farm {
   pub readonly today: Day,
-  pub readonly batches: List<Batch>,            // In order of greenhouse, variety and start.
-  pub readonly needs: Map<Text, Need>,          // By variety.
-  pub readonly losses: Map<Text, LossPercent>,  // By variety.
+  pub readonly batches: List<Batch>,     // In order of greenhouse, variety and start.
+  pub readonly needs: Map<Text, Need>,   // By variety.
+  pub readonly losses: Map<Text, Loss>,  // By variety.
   pub readonly orders: List<Order>,
   pub readonly holidays: List<Holiday>,  // Those still to come, in date order.
   climates: Map<Text, Climate>,
@@ -67,11 +67,12 @@ pub fn Farm.new(records: Records, today: Date) -> Farm {
   climates = climates_of(records, today)
   batches = batches_of(records, climates, today)
   needs = learn_needs(records, batches, climates)
+  losses = learn_losses(records, batches, climates)
   Farm {
     today: today.day_number(),
     batches,
     needs,
-    losses: losses_of(records),
+    losses,
     orders: orders_of(records),
     holidays: coming_holidays(records, today),
     climates,
@@ -93,7 +94,7 @@ pub fn Farm.prospect(self, batch: Batch) -> Prospect {
   forecast.prospect(batch, @climate(batch.id.greenhouse), @needs[batch.id.variety].warmth, @today)
 }
 
-pub fn Farm.likely(self, batch: Batch) -> Size { batch.likely(@losses[batch.id.variety]) }
+pub fn Farm.likely(self, batch: Batch) -> Size { batch.likely(@losses[batch.id.variety].percent) }
 
 // The greenhouses and varieties that have been cut in the past year.
 pub fn Farm.plantings(self) -> Set<(Text, Text)> {
@@ -202,14 +203,28 @@ fn learn_needs(
   }))
 }
 
-fn losses_of(records: Records) -> Map<Text, LossPercent> {
+fn learn_losses(
+  records: Records,
+  batches: [Batch],
+  climates: Map<Text, Climate>,
+) -> Map<Text, Loss> {
   for variety, _ in records.losses {
     if not records.varieties.has(variety) {
       fail Conflict { message: "the loss of {variety}: {variety} isn't among the varieties" }
     }
   }
 
-  Map.of(records.varieties.keys(), variety => (variety, records.losses.get(variety) else 0))
+  var lessons = Map.of(records.varieties.keys(), variety => (variety, List<LossLesson>()))
+  for batch in batches {
+    warmth_guess = records.varieties[batch.id.variety] * degree_day
+    if learning.is_too_early(batch, climates[batch.id.greenhouse], warmth_guess) { continue }
+    lesson = learning.loss_lesson_from(batch) else continue
+    lessons[batch.id.variety].push(lesson)
+  }
+
+  Map.of(records.varieties.keys(), variety => {
+    (variety, learning.refine_loss(records.losses.get(variety) else 0, lessons[variety]))
+  })
 }
 
 fn orders_of(records: Records) -> List<Order> {

@@ -105,6 +105,34 @@ test "a batch that was harvested too early takes no place among the last 20" {
   expect Farm.new(all, january(31)).needs["Athena"] == before
 }
 
+test "the loss is learned from the 20 sound batches that were harvested last" {
+  var all = Records {}
+  _ = all.enter(:variety("Athena", 20))
+  for day in 1..=31 { _ = all.enter(temperature(day)) }
+
+  // Each starts with 100 shoots, and loses as many as the day that it started on.
+  for day in 1..=22 {
+    last = if day == 1 { 30 } else { 26 }
+    _ = all.enter(cut(day, 100))
+    _ = all.enter(cut(last, 100 - day, from: day))
+    _ = all.enter(count(if day == 2 { 31 } else { last }, 0, from: day))
+  }
+
+  // The first was harvested last, and the others tie. A later count makes no batch newer.
+  before = Farm.new(all, january(31)).losses["Athena"]
+  expect before.lessons.map(lesson => Int(lesson.lost)) == List.filled_by(19, at => at + 4) + [1]
+  expect before.percent == 12
+
+  // One batch loses over half, and one is harvested too early.
+  frost = ReadingKey { date: january(31), greenhouse: "GH1" }
+  _ = all.enter(:reading(frost, Reading { min: 0, max: 10 }))
+  for entry in [cut(24, 99), cut(31, 49, from: 24), count(31, 0, from: 24), cut(31, 99, from: 30)] {
+    _ = all.enter(entry)
+  }
+
+  expect Farm.new(all, january(31)).losses["Athena"] == before
+}
+
 test "a planting is known for a year after its last cut" {
   var all = Records {}
   for entry in [Entry.variety("Athena", 100), temperature(1), cut(1, 9)] { _ = all.enter(entry) }

@@ -1,9 +1,11 @@
-// Refines the warmth that a variety needs, from its finished batches.
+// Refines the warmth that a variety needs and the share that it loses, from its finished batches.
 import ./batch { Batch }
 import ./calendar { Day }
+import ./records { LossPercent }
 import ./warmth { Climate, Warmth }
 
-// The grower's guess weighs as much as this many stems, so a few odd stems can't overturn it.
+// The grower's guess weighs as much as this many stems or shoots, so a few odd ones can't overturn
+// it.
 const guess_weight = 100
 
 // Only this many of the latest batches count, so that the figure follows the season.
@@ -73,4 +75,23 @@ pub fn refine(guess: Warmth, all: [Lesson]) -> Need {
   }
 
   Need { guess, warmth: Int(total / weight), lessons }
+}
+
+// What one finished batch showed of its variety's loss.
+pub data LossLesson { last_harvest: Day, shoots: Size, lost: Size }
+
+pub data Loss { guess: LossPercent, percent: LossPercent, lessons: List<LossLesson> }
+
+// A batch that lost over half was probably cut back or diseased, which says nothing of the next.
+pub fn loss_lesson_from(batch: Batch) -> LossLesson? {
+  if not batch.is_finished() or batch.lost * 2 > batch.shoots { return none }
+  LossLesson { last_harvest: try batch.last_harvest(), shoots: batch.shoots, lost: batch.lost }
+}
+
+pub fn refine_loss(guess: LossPercent, all: [LossLesson]) -> Loss {
+  by_date = all.sorted_by(lesson => lesson.last_harvest)
+  lessons = by_date.last_items(lessons_kept)
+  total = guess * guess_weight + 100 * lessons.sum(lesson => lesson.lost)
+  weight = guess_weight + lessons.sum(lesson => lesson.shoots)
+  Loss { guess, percent: total.ceil_div(weight), lessons }
 }

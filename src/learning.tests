@@ -52,3 +52,18 @@ test "the figure stays between the lowest and highest evidence" (
   learned = refine(guess, lessons).warmth
   expect evidence.any(amount => amount <= learned) and evidence.any(amount => amount >= learned)
 }
+
+test "a batch teaches its loss once it's finished, unless it lost over half" {
+  var batch = new_batch(10, 100)
+  expect batch.harvest(60, 49) and loss_lesson_from(batch) is none
+  expect batch.count_buds(61, 0) and loss_lesson_from(batch) is none
+  expect batch.harvest(62, 1)
+  expect loss_lesson_from(batch) == LossLesson { last_harvest: 62, shoots: 100, lost: 50 }
+}
+
+test "the guessed loss counts as 100 shoots, and the share is rounded up" {
+  expect refine_loss(0, []).percent == 0 and refine_loss(90, []).percent == 90
+  expect refine_loss(10, [LossLesson { last_harvest: 0, shoots: 205, lost: 61 }]).percent == 24
+  expect refine_loss(10, [LossLesson { last_harvest: 0, shoots: 100, lost: 30 }]).percent == 20
+  expect refine_loss(0, [LossLesson { last_harvest: 0, shoots: 9000, lost: 1 }]).percent == 1
+}

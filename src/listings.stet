@@ -61,6 +61,11 @@ fn prospect_text(prospect: Prospect) -> Text {
 }
 
 pub fn varieties(state: Farm) -> Text {
+  sections: List<Text> = [needs(state), losses(state), early_batches(state)]
+  sections.filter(section => not section.is_empty()).join("\n")
+}
+
+fn needs(state: Farm) -> Text {
   var rows: List<List<Text>> = [["Variety", "Guess", "Needs", "Learned from"]]
   for variety in state.needs.keys().sorted() {
     need = state.needs[variety]
@@ -69,9 +74,19 @@ pub fn varieties(state: Farm) -> Text {
     rows.push([variety, degree_days(need.guess), degree_days(need.warmth), evidence])
   }
 
-  table = unicode.format_table(rows, [:left, :right, :right])
-  early = early_batches(state)
-  if early.is_empty() { table } else { "{table}\n{early}" }
+  unicode.format_table(rows, [:left, :right, :right])
+}
+
+fn losses(state: Farm) -> Text {
+  var rows: List<List<Text>> = [["Variety", "Guess", "Loses", "Learned from"]]
+  for variety in state.losses.keys().sorted() {
+    loss = state.losses[variety]
+    shoots = loss.lessons.sum(lesson => lesson.shoots)
+    evidence = "{loss.lessons.size.with_noun("batch", "batches")}, {shoots.with_noun("shoot")}"
+    rows.push([variety, "{loss.guess}%", "{loss.percent}%", evidence])
+  }
+
+  unicode.format_table(rows, [:left, :right, :right])
 }
 
 fn early_batches(state: Farm) -> Text {

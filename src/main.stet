@@ -24,7 +24,7 @@ type Command =
   | update(sheets: List<cli.File>, OutlookOptions)  // save CSV sheets, and print the outlook
   | outlook(OutlookOptions)                         // print the outlook, and save nothing
   | batches(BatchOptions)                           // list the batches that are growing
-  | varieties                                       // list the warmth that each variety needs
+  | varieties                                       // list each variety's warmth and loss
 
 type Weeks = Int where 1 <= it <= 52  // The forecast looks a year ahead.
 

@@ -392,14 +392,22 @@ test "a batch that had under half of the guess gives stems and is named, and hal
       "Variety   Guess  Needs  Learned from",
       "Athena   100.00  75.00  1 batch, 100 stems",
       "",
+      "Variety  Guess  Loses  Learned from",
+      "Athena      0%     0%  1 batch, 100 shoots",
+      "",
       "Harvested too early to learn from; check the batch or the guess",
       "  GH1  Athena  2027-01-07",
     ]
 
     // A lower guess makes it believable.
     _ = enter(11, "variety,warmth\nAthena,80")
-    expect roses(11, "varieties")
-      == "Variety  Guess  Needs  Learned from\nAthena   80.00  44.54  2 batches, 1,000 stems\n"
+    expect roses(11, "varieties").lines() == [
+      "Variety  Guess  Needs  Learned from",
+      "Athena   80.00  44.54  2 batches, 1,000 stems",
+      "",
+      "Variety  Guess  Loses  Learned from",
+      "Athena      0%     0%  2 batches, 1,000 shoots",
+    ]
   })
 }
 
@@ -484,6 +492,25 @@ test "a farm that was saved with one date for each order keeps its records and w
     write_file("farm/farm.json", farm_of_version_2.join(""))
     expect has_row(roses(2, "update"), "known 2027-01-10 A Athena 30 0 30")
     expect read_file("farm/farm.json") == entered_afresh
+  })
+}
+
+// As the last build with no losses saved it. One batch was left with 20 of its 100 shoots.
+const farm_without_losses: List<Text> = [
+  `{"stet_version":3,"records":{"varieties":{"Athena":100},`,
+  `"readings":[[{"date":"2027-01-02","greenhouse":"GH1"},{"min":10.00,"max":20.00}]],`,
+  `"cuts":[[{"date":"2027-01-01","greenhouse":"GH1","variety":"Athena"},100],`,
+  `[{"date":"2027-01-11","greenhouse":"GH1","variety":"Athena","batch":"2027-01-01"},80]],`,
+  `"bud_counts":[],"orders":[],"holidays":{}},"warned":[]}`,
+]
+
+test "a farm that was saved before losses learns one from its batches, though days are estimated"
+    with scenarios {
+  scenarios.run(main, autostart: false, () => {
+    write_file("farm/farm.json", farm_without_losses.join(""))
+    expect has_row(roses(25, "varieties"), "Athena 100.00 100.00 0 batches, 0 stems")
+    expect has_row(roses(25, "varieties"), "Athena 0% 10% 1 batch, 100 shoots")
+    expect has_row(roses(25, "update"), "GH1 Athena 72 shoots in 1 batch")
   })
 }
 
@@ -632,7 +659,7 @@ fn check_season(seed: u32) -> Text {
     batches = run_on(book, "batches --all").stdout
     check_batches(book, plain, batches)
     listed = run_on(book, "varieties").stdout
-    expect rows_of(listed.cut_text("\n\n").1 else "") == plain.early_batches()
+    expect rows_of(listed.cut_text("\n\n").1 else "") == plain.losses_and_early_batches()
     printed.add(batches + listed)
   }
 

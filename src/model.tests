@@ -13,6 +13,7 @@ pub type Model {
   book: Ledger,
   warmth: Map<Text, List<Int>>,  // By greenhouse, for each day from first_day.
   needs: Map<Text, Int> = Map(),
+  losses: Map<Text, Int> = Map(),
 }
 
 pub fn Model.new(book: Ledger) -> Model {
@@ -22,7 +23,8 @@ pub fn Model.new(book: Ledger) -> Model {
     (variety, model.learned_need(variety))
   })
 
-  Model { ..model, needs }
+  losses = Map.of(needs.keys(), variety => (variety, model.learned_loss(variety)))
+  Model { ..model, needs, losses }
 }
 
 fn daily_warmth(book: Ledger, greenhouse: Str) -> List<Int> {
@@ -93,9 +95,27 @@ fn Model.learned_need(self, variety: Str) -> Int {
   evidence.sum() / evidence.size
 }
 
+fn Model.loss_teachers(self, variety: Str) -> List<Id> {
+  finished = @book.batches().filter(id => id.variety == variety and @book.growing(id) == 0)
+  sound = finished.filter(id => not @is_too_early(id) and @picked(id).size * 2 >= @book.shoots(id))
+  sound.sorted_by(id => (@picked(id).max() else panic("half were picked"), id)).last_items(20)
+}
+
+// The lowest whole percent that allows for all that were lost.
+fn Model.learned_loss(self, variety: Str) -> Int {
+  var shoots = 100, lost = @book.amount(:loss(variety)) else 0, percent = 0
+  for id in @loss_teachers(variety) {
+    shoots += @book.shoots(id)
+    lost += @book.shoots(id) - @picked(id).size
+  }
+
+  while percent * shoots < lost * 100 { percent += 1 }
+  percent
+}
+
 pub fn Model.likely(self, id: Id) -> Int {
   if @book.last_counted(id) is not none { return @book.growing(id) }
-  loss = @book.amount(:loss(id.variety)) else 0
+  loss = @losses[id.variety]
   span(1, @book.growing(id)).count(shoot => shoot * 100 > loss * @book.shoots(id))
 }
 
@@ -282,8 +302,19 @@ pub fn Model.progress(self, id: Id) -> Text {
   " {ready} {warmth / 100}.{(warmth % 100).zero_pad(2)}{remark}"
 }
 
-// The words of the lines that follow the table of varieties.
-pub fn Model.early_batches(self) -> List<Text> {
+// The words of the lines that follow the table of each variety's warmth.
+pub fn Model.losses_and_early_batches(self) -> List<Text> {
+  rows = @losses.map((variety, percent) => {
+    ids = @loss_teachers(variety)
+    shoots = ids.sum(id => @book.shoots(id))
+    evidence = "{ids.size.with_noun("batch", "batches")}, {shoots.with_noun("shoot")}"
+    "{variety} {@book.amount(:loss(variety)) else 0}% {percent}% {evidence}"
+  })
+
+  ["Variety Guess Loses Learned from"] + rows + @early_batches()
+}
+
+fn Model.early_batches(self) -> List<Text> {
   early = @book.batches().filter(id => @is_too_early(id))
   rows = early.map(id => "{id.greenhouse} {id.variety} {date_of(id.started)}")
   titled("Harvested too early to learn from; check the batch or the guess", rows)
