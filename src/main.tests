@@ -79,8 +79,7 @@ test "finished batches are listed only when asked for" with scenarios {
 
 test "a batch that has closed is listed as finished, and teaches its warmth" with scenarios {
   with_farm(() => {
-    days = List.filled_by(15, at => "2027-01-{(at + 3).zero_pad(2)},GH1,10,20\n")
-    _ = enter(17, temperatures + days.join(""))
+    _ = enter(17, steady_days(3, 17))
     _ = enter(17, cuts + "2027-01-17,GH1,Athena,2027-01-01,60")
     expect has_row(roses(30, "outlook"), "GH1 Athena 40 shoots in 1 batch")
     expect has_row(roses(30, "varieties"), "Athena 200.00 200.00 0 batches, 0 stems")
@@ -267,9 +266,8 @@ test "stems that have shipped aren't offered to the next order" with scenarios {
 // Starts a farm on 11 January from these cuts. They need 100 degree-days, and have had 10 a day.
 fn with_quick_farm(cut_rows: [Text], other_sheets: Str, scene: fn(Text)) {
   scenarios.run(main, autostart: false, () => {
-    days = List.filled_by(11, at => "2027-01-{(at + 1).zero_pad(2)},GH1,10,20\n")
     write_file("v.csv", "variety,warmth\nAthena,100\n")
-    write_file("t.csv", temperatures + days.join(""))
+    write_file("t.csv", steady_days(1, 11))
     write_file("c.csv", cuts + cut_rows.join("\n"))
     write_file("o.csv", orders + "Oslo,Athena,2027-01-11,100\n")
     scene(roses(11, "update v.csv t.csv c.csv {other_sheets} --weeks 1"))
@@ -277,10 +275,7 @@ fn with_quick_farm(cut_rows: [Text], other_sheets: Str, scene: fn(Text)) {
 }
 
 // The lines that an update prints for one week.
-fn week_after(day: Int, name: Str, sheet: Str) -> List<Text> {
-  write_file(name, sheet)
-  roses(day, "update {name} --weeks 1").lines().map(line => "{line}")
-}
+fn week_after(day: Int, name: Str, sheet: Str) -> List<Text> { week_with(day, [(name, sheet)]) }
 
 const shipped_harvest: List<Text> = [
   "2027-01-01,GH1,Athena,,100",
@@ -432,6 +427,174 @@ test "a batch that was harvested too early is named though its days are estimate
   with_farm(() => {
     _ = enter(6, cuts + "2027-01-06,GH1,Athena,2027-01-01,100")
     expect roses(6, "varieties").ends_with("or the guess\n  GH1  Athena  2027-01-01\n")
+  })
+}
+
+// A sheet in which GH1 gets 10 degree-days on each of these days of January.
+fn steady_days(first: Int, last: Int) -> Text {
+  days = List.filled_by(last + 1 - first, at => "2027-01-{(first + at).zero_pad(2)},GH1,10,20\n")
+  temperatures + days.join("")
+}
+
+// The lines that an update of these named sheets prints for one week.
+fn week_with(day: Int, sheets: [(Text, Text)]) -> List<Text> {
+  for (name, sheet) in sheets { write_file(name, sheet) }
+  names = sheets.map(((name, _)) => name).join(" ")
+  roses(day, "update {names} --weeks 1").lines().map(line => "{line}")
+}
+
+// Three batches start with a guessed loss of 10%, and the second is counted.
+fn plant_three_batches() -> List<Text> {
+  started = [
+    "2027-01-01,GH1,Athena,,205", "2027-01-02,GH1,Athena,,100", "2027-01-03,GH1,Athena,,100",
+  ]
+  week_with(8, [
+    ("v.csv", "variety,warmth\nAthena,100\n"),
+    ("loss.csv", "variety,loss\nAthena,10\n"),
+    ("t.csv", steady_days(1, 8)),
+    ("c.csv", cuts + started.join("\n")),
+    ("b.csv", buds + "2027-01-06,GH1,Athena,2027-01-02,90\n"),
+    ("o.csv", orders + "Oslo,Athena,2027-01-13,350\n"),
+  ])
+}
+
+fn harvest_three_batches() -> List<Text> {
+  harvests = [
+    "2027-01-11,GH1,Athena,2027-01-01,144",
+    "2027-01-12,GH1,Athena,2027-01-02,40",
+    "2027-01-13,GH1,Athena,2027-01-03,95",
+  ]
+
+  week_with(24, [
+    ("t.csv", steady_days(9, 24)),
+    ("c.csv", cuts + harvests.join("\n")),
+    ("o.csv", orders + "Oslo,Athena,2027-01-13,279\n"),
+  ])
+}
+
+test "a guessed loss is allowed for, and then learned from a batch that closes" with scenarios {
+  scenarios.run(main, autostart: false, () => {
+    expect plant_three_batches() == [
+      "Rose harvest outlook for 2027-01-08",
+      "",
+      "Expected stems per day",
+      "  Variety  Jan 08  Jan 09  Jan 10  Jan 11  Jan 12  Jan 13  Jan 14  Total",
+      "  Athena        0       0      61      92     122      60      30    365",
+      "",
+      "Threatened orders: 1 (1 new)",
+      "       Ships       Order  Variety  Promised  Covered  Short",
+      "  NEW  2027-01-13  Oslo   Athena        350      335     15",
+      "",
+      "Records saved: 15 new, 0 corrected, 0 unchanged.",
+    ]
+
+    expect harvest_three_batches() == [
+      "Rose harvest outlook for 2027-01-24",
+      "",
+      "Expected stems per day",
+      "  Variety  Jan 24  Jan 25  Jan 26  Jan 27  Jan 28  Jan 29  Jan 30  Total",
+      "  Athena       86       0       0       0       0       0       0     86",
+      "",
+      "Threatened orders: none",
+      "",
+      "Overdue, and left out until their buds are counted",
+      "  GH1  Athena  257 shoots in 4 batches",
+      "",
+      "Records saved: 19 new, 1 corrected, 0 unchanged.",
+      "  o.csv:2: replaced 350 with 279",
+    ]
+
+    expect roses(25, "batches --all").lines() == [
+      "Greenhouse  Variety  Batch       Shoots  Growing  Harvested  Lost  Likely  Ready    Warmth",
+      "GH1         Athena   2027-01-01     205        0        144    61       0  closed",
+      "GH1         Athena   2027-01-02     100       50         40    10      50  overdue  220.00",
+      "GH1         Athena   2027-01-03     100        5         95     0       0  overdue  210.00",
+      "GH1         Athena   2027-01-11     144      144          0     0     110  overdue  130.00",
+      "GH1         Athena   2027-01-12      40       40          0     0      31  overdue  120.00",
+      "GH1         Athena   2027-01-13      95       95          0     0      73  overdue  110.00",
+    ]
+
+    expect roses(25, "varieties").lines() == [
+      "Variety   Guess   Needs  Learned from",
+      "Athena   100.00  100.00  1 batch, 144 stems",
+      "",
+      "Variety  Guess  Loses  Learned from",
+      "Athena     10%    24%  1 batch, 205 shoots",
+    ]
+  })
+}
+
+test "a late harvest reopens a batch, and one that lost over half teaches only warmth"
+    with scenarios {
+  scenarios.run(main, autostart: false, () => {
+    _ = plant_three_batches()
+    _ = harvest_three_batches()
+    printed = week_with(27, [
+      ("loss.csv", "variety,loss\nathena,20\n"),
+      ("t.csv", steady_days(25, 27)),
+      ("c.csv", cuts + "2027-01-20,GH1,Athena,,1000\n2027-01-26,GH1,Athena,2027-01-01,1\n"),
+      ("b.csv", buds + "2027-01-26,GH1,Athena,2027-01-02,0\n"),
+    ])
+
+    expect printed == [
+      "Rose harvest outlook for 2027-01-27",
+      "",
+      "Expected stems per day",
+      "  Variety  Jan 27  Jan 28  Jan 29  Jan 30  Jan 31  Feb 01  Feb 02  Total",
+      "  Athena        0       0     290     290     290       0       0    870",
+      "",
+      "Threatened orders: none",
+      "",
+      "Overdue, and left out until their buds are counted",
+      "  GH1  Athena  278 shoots in 4 batches",
+      "",
+      "Records saved: 6 new, 1 corrected, 0 unchanged.",
+      "  loss.csv:2: replaced 10 with 20",
+    ]
+
+    expect roses(27, "varieties").lines() == [
+      "Variety   Guess   Needs  Learned from",
+      "Athena   100.00  100.00  2 batches, 135 stems",
+      "",
+      "Variety  Guess  Loses  Learned from",
+      "Athena     20%    13%  1 batch, 100 shoots",
+    ]
+
+    write_file("loss.csv", "variety,loss\nAthena,91\n")
+    refused = run_command(on(27, "update loss.csv --weeks 1"))
+    expect (refused.exit_code, refused.stdout) == (1, "")
+    expect refused.stderr.starts_with("roses: loss.csv:2: ")
+  })
+}
+
+test "with no guess, a batch that closes having lost exactly half teaches its loss" with scenarios {
+  scenarios.run(main, autostart: false, () => {
+    rows = [
+      "2027-01-01,GH1,Athena,,100",
+      "2027-01-11,GH1,Athena,2027-01-01,50",
+      "2027-01-18,GH1,Athena,,400",
+    ]
+
+    printed = week_with(25, [
+      ("v.csv", "variety,warmth\nAthena,100\n"),
+      ("t.csv", steady_days(1, 25)),
+      ("c.csv", cuts + rows.join("\n")),
+    ])
+
+    expect printed == [
+      "Rose harvest outlook for 2027-01-25",
+      "",
+      "Expected stems per day",
+      "  Variety  Jan 25  Jan 26  Jan 27  Jan 28  Jan 29  Jan 30  Jan 31  Total",
+      "  Athena        0       0     100     100     100       0       0    300",
+      "",
+      "Threatened orders: none",
+      "",
+      "Overdue, and left out until their buds are counted",
+      "  GH1  Athena  38 shoots in 1 batch",
+      "",
+      "Records saved: 29 new, 0 corrected, 0 unchanged.",
+    ]
   })
 }
 
