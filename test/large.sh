@@ -44,12 +44,25 @@ test "$(wc -l < out)" -eq $((40 * 1826 + 1))
 roses varieties
 test "$(grep -c '600.00  649.72  20 batches' out)" -eq 40
 
-# With a guess that's over twice the truth, every finished batch is named. The first 2 and the
-# last 51 still have shoots.
+# In a second farm, a batch's last day gives 150 stems fewer. A cut-back starts those shoots
+# instead, so each batch loses 150 of its 900, and none is ever counted.
+awk -F, -v OFS=, 'NR > 1 && $4 != "" && !seen[$1, $2]++ { print $1, $2, $3, "", 150; $5 = 150 } 1' \
+  cuts.csv > blind
+awk -F, -v OFS=, 'NR == 1 { print "variety,loss" } NR > 1 { print $1, 90 }' varieties.csv > losses
+roses --farm lossy update varieties.csv temperatures.csv orders.csv blind losses
+roses --farm lossy varieties
+test "$(grep -c '90%    18%  20 batches, 18,000 shoots' out)" -eq 40
+
+# The first 2 had fewer harvests, and those that started in the last 51 + 14 days haven't closed.
+roses --farm lossy batches --all
+test "$(grep -c ' 150       0  closed$' out)" -eq $((40 * (1826 - 2 - 65)))
+
+# With a guess that's over twice the truth, every finished batch is named. The first and the last
+# 51 still have shoots, and the second has closed.
 printf 'variety,warmth\nV1,1400\n' > guess
 roses update guess
 roses varieties
-test "$(grep -c '^  GH1  V1  20' out)" -eq $((1826 - 2 - 51))
+test "$(grep -c '^  GH1  V1  20' out)" -eq $((1826 - 1 - 51))
 
 # One order ships on 100,000 days, and 100,000 more are added between them. Each is queried.
 standing() {
