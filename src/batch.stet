@@ -46,9 +46,20 @@ pub fn Batch.is_closed(self) -> Bool { @lost_at_closing > 0 }
 
 pub fn Batch.last_harvest(self) -> Day? { @harvests.map(lot => lot.day).max() }
 
+pub spec fn likely_stems(batch: Batch, loss: Int) -> Int {
+  if batch.last_counted is not none { return batch.growing }
+  max(batch.growing - batch.shoots * loss / 100, 0)
+}
+
 // The stems that are still to be expected, at its variety's loss. A bud count has taken the loss
 // off already.
 pub fn Batch.likely(self, loss: LossPercent) -> Size {
+  claim result == likely_stems(self, loss)
+  claim result <= @growing
+
+  // No loss is taken off twice.
+  claim if @last_counted is not none { result == @growing }
+
   allowance = if @last_counted is none { @shoots * loss / 100 } else { 0 }
   max(@growing - allowance, 0)
 }
@@ -86,8 +97,23 @@ pub fn Batch.count_buds(edit self, day: Day, buds: Size) -> Bool {
   true
 }
 
+// Whether a batch with this many shoots growing has to close.
+pub spec fn is_due_to_close(batch: Batch, growing: Int, today: Day) -> Bool {
+  0 < growing <= batch.harvested
+    and (every lot in batch.harvests { lot.day + 14 <= today })
+    and (if batch.last_counted is some(day) { day + 14 <= today })
+}
+
 // Call this after all of the batch's harvests and counts, so that a late one undoes a closing.
 pub fn Batch.close_if_due(edit self, today: Day) {
+  claim if is_due_to_close(old self, old @growing, today) {
+    @growing == 0 and @lost_at_closing == old @growing
+  } else {
+    self == old self
+  }
+
+  claim @id == old @id and @harvests == old @harvests and @last_counted == old @last_counted
+
   if @is_finished() or @growing > @harvested { return }
   last_harvest = @last_harvest() else panic("stems were harvested")
   last_visit = max(last_harvest, @last_counted else last_harvest)

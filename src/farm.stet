@@ -3,7 +3,7 @@
 part farm_rules, farm_replay
 
 import ./allocation { Order, stems_of_day }
-import ./batch { Batch, BatchId }
+import ./batch { Batch, BatchId, is_due_to_close }
 import ./calendar { Date, Day, date_text }
 import ./forecast { Prospect }
 import ./learning { Lesson, Loss, LossLesson, Need, had_under_half }
@@ -51,6 +51,10 @@ pub fn Farm.new(records: Records, today: Date) -> Farm {
     every batch in result.batches { follows_its_counts(batch, records) }
   }
 
+  claim if succeeds {
+    every batch in result.batches { closes_when_due(batch, result.today) }
+  }
+
   // A variety needs what it would if its batches that had under half of the guess weren't there.
   claim if succeeds {
     every variety, guess in records.varieties {
@@ -64,8 +68,20 @@ pub fn Farm.new(records: Records, today: Date) -> Farm {
   // Whatever is entered, no variety is expected to ripen on under half of its guess.
   claim if succeeds { needs_half_of_each_guess(result.needs, records) }
 
+  // A variety's loss comes from its own guess and batches, apart from those harvested too early.
+  claim if succeeds {
+    every variety, guess in records.varieties {
+      result.losses.get(variety) == learning.refine_loss(
+        records.losses.get(variety) else 0,
+        sound_loss_lessons(result.batches, result.climates, variety, guess),
+      )
+    }
+  }
+
   climates = climates_of(records, today)
-  batches = batches_of(records, climates, today)
+  var batches = batches_of(records, climates, today)
+  close_due_batches(edit batches, today.day_number())
+  prove every batch in batches { is_known(batch.id, records, climates) }
   needs = learn_needs(records, batches, climates)
   losses = learn_losses(records, batches, climates)
   Farm {
@@ -208,6 +224,19 @@ fn learn_losses(
   batches: [Batch],
   climates: Map<Text, Climate>,
 ) -> Map<Text, Loss> {
+  claim if succeeds {
+    every variety, _ in records.varieties { result.has(variety) }
+  }
+
+  claim if succeeds {
+    every variety, guess in records.varieties {
+      result.get(variety) == learning.refine_loss(
+        records.losses.get(variety) else 0,
+        sound_loss_lessons(batches, climates, variety, guess),
+      )
+    }
+  }
+
   for variety, _ in records.losses {
     if not records.varieties.has(variety) {
       fail Conflict { message: "the loss of {variety}: {variety} isn't among the varieties" }
@@ -215,7 +244,12 @@ fn learn_losses(
   }
 
   var lessons = Map.of(records.varieties.keys(), variety => (variety, List<LossLesson>()))
-  for batch in batches {
+  for at, batch in batches {
+    invariant every variety, guess in records.varieties {
+      lessons.get(variety) is some(own)
+        and identical(own, sound_loss_lessons(batches[..at], climates, variety, guess))
+    }
+
     warmth_guess = records.varieties[batch.id.variety] * degree_day
     if learning.is_too_early(batch, climates[batch.id.greenhouse], warmth_guess) { continue }
     lesson = learning.loss_lesson_from(batch) else continue

@@ -16,12 +16,35 @@ fn batches_of(records: Records, climates: Map<Text, Climate>, today: Date) -> Li
     every batch in result { follows_its_counts(batch, records) }
   }
 
+  claim if succeeds {
+    every batch in result {
+      batch.lost_at_closing == 0 and is_known(batch.id, records, climates)
+    }
+  }
+
   var batches = start_batches(records, climates, today)
   replay(edit batches, events_in_order(records), today)
-  for _, edit batch in batches { batch.close_if_due(today.day_number()) }
   prove every _, batch in batches { holds_its_cuts(batch, records) }
   prove every _, batch in batches { follows_its_counts(batch, records) }
   batches.values().sorted_by(batch => batch.id)
+}
+
+fn close_due_batches(edit batches: List<Batch>, today: Day) {
+  proved require every batch in batches { batch.lost_at_closing == 0 }
+  claim batches.size == (old batches).size
+  claim every at, batch in batches { is_same_until_closing(batch, (old batches)[at]) }
+  claim every batch in batches { closes_when_due(batch, today) }
+
+  for edit batch in batches { batch.close_if_due(today) }
+}
+
+spec fn is_same_until_closing(batch: Batch, open: Batch) -> Bool {
+  batch.id == open.id
+    and batch.shoots == open.shoots
+    and batch.harvests == open.harvests
+    and batch.last_counted == open.last_counted
+    and batch.growing + batch.lost_at_closing == open.growing
+    and batch.lost - batch.lost_at_closing == open.lost
 }
 
 fn start_batches(
@@ -182,16 +205,20 @@ fn events_in_order(records: Records) -> List<Event> {
 }
 
 spec fn is_untouched(batch: Batch) -> Bool {
-  batch.harvests.is_empty() and batch.last_counted is none and batch.lost == 0
+  batch.harvests.is_empty()
+    and batch.last_counted is none
+    and batch.lost == 0
+    and batch.lost_at_closing == 0
 }
 
-// The rule of follows_its_counts, for the first `done` events.
+// The rule of follows_its_counts, for the first `done` events. No batch has closed yet.
 spec fn follows_events(batch: Batch, events: [Event], done: Int) -> Bool {
   (every at, event in events {
     if at < done and event.kind is :bud_count and event.batch == batch.id {
       batch.last_counted is some(day) and event.day <= day
     }
   })
+    and batch.lost_at_closing == 0
     and if batch.last_counted is some(day) {
       any at, event in events {
         at < done

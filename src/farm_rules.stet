@@ -70,11 +70,12 @@ spec fn is_count_of(count: CountKey, id: BatchId) -> Bool {
 }
 
 spec fn is_left_from(batch: Batch, counted: Day, buds: Int) -> Bool {
-  batch.growing
+  batch.growing + batch.lost_at_closing
     == max(buds - batch.harvests.sum(lot => if lot.day > counted { lot.stems } else { 0 }), 0)
 }
 
-// What's growing is the latest bud count, less the later harvests. With no count, nothing is lost.
+// Until a batch closes, what's growing is the latest bud count, less the later harvests. With no
+// count, only a closing loses shoots.
 spec fn follows_its_counts(batch: Batch, records: Records) -> Bool {
   (every count, _ in records.bud_counts {
     if is_count_of(count, batch.id) {
@@ -88,8 +89,17 @@ spec fn follows_its_counts(batch: Batch, records: Records) -> Bool {
           and is_left_from(batch, day, buds)
       }
     } else {
-      batch.lost == 0
+      batch.lost == batch.lost_at_closing
     }
+}
+
+// A batch has closed just when it was due to, and then nothing is growing.
+spec fn closes_when_due(batch: Batch, today: Day) -> Bool {
+  if is_due_to_close(batch, batch.growing + batch.lost_at_closing, today) {
+    batch.growing == 0
+  } else {
+    batch.lost_at_closing == 0
+  }
 }
 
 // The lessons of a variety's batches, apart from those that had under half of its guess.
@@ -104,6 +114,24 @@ spec fn sound_lessons(
         and climates.get(batch.id.greenhouse) is some(climate)
         and not had_under_half(batch, climate, guess * 100) {
       learning.lesson_from(batch, climate)
+    } else {
+      none
+    }
+  })
+}
+
+// The same, for what they show of its loss.
+spec fn sound_loss_lessons(
+  batches: [Batch],
+  climates: Map<Text, Climate>,
+  variety: Str,
+  guess: Int,
+) -> [LossLesson] {
+  batches.filter_map(batch => {
+    if batch.id.variety == variety
+        and climates.get(batch.id.greenhouse) is some(climate)
+        and not had_under_half(batch, climate, guess * 100) {
+      learning.loss_lesson_from(batch)
     } else {
       none
     }

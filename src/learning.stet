@@ -78,17 +78,33 @@ pub fn refine(guess: Warmth, all: [Lesson]) -> Need {
 }
 
 // What one finished batch showed of its variety's loss.
-pub data LossLesson { last_harvest: Day, shoots: Size, lost: Size }
+pub data LossLesson { last_harvest: Day, shoots: Size, lost: Size } where lost * 2 <= shoots
 
 pub data Loss { guess: LossPercent, percent: LossPercent, lessons: List<LossLesson> }
 
 // A batch that lost over half was probably cut back or diseased, which says nothing of the next.
 pub fn loss_lesson_from(batch: Batch) -> LossLesson? {
+  claim (result is not none)
+    == (batch.growing == 0 and batch.lost <= batch.harvested and not batch.harvests.is_empty())
+  claim if result is some(lesson) {
+    lesson.shoots == batch.shoots and lesson.lost == batch.shoots - batch.harvested
+  }
+
   if not batch.is_finished() or batch.lost * 2 > batch.shoots { return none }
   LossLesson { last_harvest: try batch.last_harvest(), shoots: batch.shoots, lost: batch.lost }
 }
 
 pub fn refine_loss(guess: LossPercent, all: [LossLesson]) -> Loss {
+  // It's the share that the kept lessons lost, with the guess as 100 more shoots, rounded up.
+  claim result.guess == guess and result.lessons.size == min(all.size, 20)
+  claim every lesson in result.lessons { all.has(lesson) }
+  claim (result.percent - 1) * (100 + result.lessons.sum(lesson => lesson.shoots))
+    < 100 * (guess + result.lessons.sum(lesson => lesson.lost))
+    <= result.percent * (100 + result.lessons.sum(lesson => lesson.shoots))
+
+  // No run of bad batches can write off more than half of a variety, unless the guess does.
+  claim result.percent <= max(guess, 50)
+
   by_date = all.sorted_by(lesson => lesson.last_harvest)
   lessons = by_date.last_items(lessons_kept)
   total = guess * guess_weight + 100 * lessons.sum(lesson => lesson.lost)

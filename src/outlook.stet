@@ -1,6 +1,6 @@
 // What the farm can look forward to, as numbers. The report module puts it into words.
 import ./allocation { Cover, Order, adds_up, counted, is_fresh, stems_of_day }
-import ./batch { Batch, Lot }
+import ./batch { Batch, Lot, likely_stems }
 import ./calendar { Day }
 import ./farm { Farm }
 import ./forecast { Prospect }
@@ -56,15 +56,23 @@ spec fn stems_from(lots: [Lot], first: Day) -> Int {
   lots.sum(lot => if lot.day >= first { Int(lot.stems) } else { 0 })
 }
 
-// From today on, there are no more stems than are growing or were harvested today.
-spec fn expects_no_more_than_grows(
+spec fn likely_on(state: Farm, batch: Batch) -> Int {
+  if state.losses.get(batch.id.variety) is some(loss) {
+    likely_stems(batch, loss.percent)
+  } else {
+    0
+  }
+}
+
+// From today on, there are no more stems than are likely or were harvested today.
+spec fn expects_no_more_than_is_likely(
   supply: Supply,
+  state: Farm,
   batches: [Batch],
   variety: Str,
-  today: Day,
 ) -> Bool {
-  supply_from(supply, today) <= batches.sum(batch => if batch.id.variety == variety {
-    batch.growing + stems_of_day(batch.harvests, today)
+  supply_from(supply, state.today) <= batches.sum(batch => if batch.id.variety == variety {
+    likely_on(state, batch) + stems_of_day(batch.harvests, state.today)
   } else {
     0
   })
@@ -81,7 +89,7 @@ pub fn Outlook.new(state: Farm) -> Outlook {
   // Those stems are just the ones that the variety's batches have given, or are expected to.
   claim every batch in state.batches { result.supplies.has(batch.id.variety) }
   claim every variety, supply in result.supplies {
-    expects_no_more_than_grows(supply, state.batches, variety, state.today)
+    expects_no_more_than_is_likely(supply, state, state.batches, variety)
   }
 
   claim if every batch in state.batches { expected(state, batch) returns _ } {
@@ -143,7 +151,7 @@ fn supply_of(state: Farm, variety: Str) -> Supply {
     0
   })
 
-  claim expects_no_more_than_grows(result, state.batches, variety, state.today)
+  claim expects_no_more_than_is_likely(result, state, state.batches, variety)
   claim if every batch in state.batches { expected(state, batch) returns _ } {
     every day: Day {
       (result.get(day) else 0) == state.batches.sum(batch => if batch.id.variety == variety {
@@ -156,7 +164,7 @@ fn supply_of(state: Farm, variety: Str) -> Supply {
 
   var supply: Supply = Map()
   for at, batch in state.batches {
-    invariant expects_no_more_than_grows(supply, state.batches[..at], variety, state.today)
+    invariant expects_no_more_than_is_likely(supply, state, state.batches[..at], variety)
 
     if batch.id.variety != variety { continue }
     prove stems_from(batch.harvests, state.today) == stems_of_day(batch.harvests, state.today)
@@ -169,10 +177,10 @@ fn supply_of(state: Farm, variety: Str) -> Supply {
 
 // A batch that's overdue or too cold covers no order.
 fn expected(state: Farm, batch: Batch) -> List<Lot> {
-  claim result.sum(lot => lot.stems) <= batch.growing
+  claim result.sum(lot => lot.stems) <= likely_on(state, batch) <= batch.growing
   claim every lot in result { lot.day >= state.today }
   claim if state.prospect(batch) is :ready(window) {
-    result == forecast.expected_lots(state.likely(batch), window)
+    result == forecast.expected_lots(likely_on(state, batch), window)
   } else {
     result.is_empty()
   }
