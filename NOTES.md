@@ -17,16 +17,12 @@ None.
 ## Other rules
 - Shoots grow above 5 °C, a batch is ready between 90% and 110% of its variety's warmth, and a cut stem can be shipped for 3 more days.
 - A harvest names the day its batch started, and the batch is never guessed.
-- A sheet `variety,loss` gives my guess at a known variety's loss, as a whole percent from 0 to 90. With none, the guess is 0.
-- A batch with no bud count has an allowance of its variety's loss times its starting shoots, rounded down. Its likely stems are its growing shoots less that, and never under 0.
-- The overdue and too-cold lists count likely stems, and skip batches that have none.
-- A batch closes when it has some growing shoots but no more than it has harvested, and its last harvest or count was 14 or more days ago. Those shoots are lost, and it's finished. That's worked out afresh on each run.
-- A variety's loss is the lost share of the shoots in its last 20 finished batches, with the guess counted as 100 shoots, rounded up to a whole percent. A batch that was harvested too early, or lost over half, isn't among the 20.
 - The last 20 batches, for warmth and for loss, go by their last harvest, and then by greenhouse and start.
 - A day's mean is halfway between its min and max. The day of the cut gives a shoot no warmth.
 - A missing or future day gets the average warmth of the greenhouse's last 14 readings before it, or of its first 14 if none is earlier. Seasons aren't foreseen. Today doesn't count as missing.
 - A batch's likely stems are spread evenly over what's left of its ready days, from tomorrow if it was harvested or counted today. Today's column includes today's harvest.
 - Shoots past their ready days are overdue, and cover no order. A bud count keeps them expected for 3 more days.
+- A batch closes even if it has ready days left. One with more growing than harvested never closes by itself, even if it has no likely stems.
 - A batch that won't have 110% of its warmth within a year of its cut is too cold, and covers no order.
 - A later count or harvest can bring back shoots that were counted as lost, but never more than the batch started with.
 - A cut-back gives no stems to ship, and takes none from other batches. Shoots that it destroys need a bud count.

@@ -1,6 +1,6 @@
 # Rose Harvest Outlook
 
-`roses` carries batches of rose shoots forward by greenhouse warmth. It prints the stems to expect each day, the orders that have fallen out of reach, and when to cut back for a holiday. Finished harvests refine the warmth that each variety needs.
+`roses` carries batches of rose shoots forward by greenhouse warmth. It prints the stems to expect each day, the orders that have fallen out of reach, and when to cut back for a holiday. Finished harvests refine the warmth that each variety needs, and the share of its shoots that it loses.
 
 ## Try it
 
@@ -36,18 +36,19 @@ The second run adds three cold days, and prints:
 |-|-|
 | `update [SHEET...] [--weeks N]` | Saves the sheets and prints the outlook. Run it each day. |
 | `outlook [--weeks N]` | Prints the outlook, and saves nothing. |
-| `batches [--all]` | Lists the growing batches, or all of them. |
-| `varieties` | Lists the warmth that each variety needs, and what that was learned from. Then it names every batch that was harvested too early to learn from. |
+| `batches [--all]` | Lists the growing batches with their likely stems, or all of them. |
+| `varieties` | Lists the warmth that each variety needs, then its loss, and what each was learned from. Then it names every batch that was harvested too early to learn from. |
 
 The records are kept in the folder `farm`, or the one after `--farm`. A farm's first update has to include a variety. `--today DATE` replaces the machine's date. The exit code is 0 even if orders are threatened, 1 for refused records or a failed read or write, and 2 for a wrong command line.
 
 ## Sheets
 
-A sheet is a CSV file in UTF-8, whose header says what it holds. Other columns are ignored. Dates are Gregorian, as in 2027-02-14. A **batch** is the shoots that one day's cuts started, in one greenhouse and of one variety, and it goes by that day's date.
+A sheet is a CSV file in UTF-8, whose header says what it holds. Other columns are ignored, unless they make it fit two kinds of sheet, which is refused. So `warmth` and `loss` need a sheet each, and a sheet of cuts, buds or orders can't have either column. Dates are Gregorian, as in 2027-02-14. A **batch** is the shoots that one day's cuts started, in one greenhouse and of one variety, and it goes by that day's date.
 
 | Header | Meaning |
 |-|-|
 | **variety**,warmth | Your first guess at the degree-days from cut to harvest. A day gives its mean temperature less 5 °C, so 50 days at 18 °C are 650. |
+| **variety**,loss | Your first guess at the share of a known variety's shoots that never give a stem, as a whole percent from 0 to 90. With none, the guess is 0. |
 | **date,greenhouse**,min,max | A day's temperatures in °C. |
 | **date,greenhouse,variety,batch**,stems | A day's total of cut stems, each of which starts a new shoot. For a harvest, `batch` is the one they came from. For a cut-back, leave it blank. |
 | **date,greenhouse,variety,batch**,buds | The shoots still growing after that day's harvest. The rest are lost. A count of 0 finishes the batch, so that its variety can learn from it. |
@@ -62,6 +63,19 @@ To correct a cut's `batch`, enter 0 stems under the old one too, or its new shoo
 
 Queries are printed under "Records saved", among the replacements and in row order. A queried row is still saved, and isn't counted as corrected.
 
+## Shoots that never flower
+
+A batch with no bud count has an **allowance**: its variety's loss times the shoots that it started with, rounded down. A batch with a count has none. Its **likely** stems are its growing shoots less the allowance, and never under 0. The outlook expects those, and its overdue and too-cold lists count them and skip a batch that has none. The allowance doesn't change Growing or Lost, so you can still harvest more than was likely.
+
+A batch with growing shoots **closes** when it has no more growing than harvested, and its last harvest or count was 14 or more days ago. Those shoots are then lost, and it's finished, so its variety can learn from it. `batches --all` says `closed`. Closing is worked out afresh on each run, so after a later harvest or count it's as if the batch had never closed.
+
+A variety's loss is learned from its last 20 finished batches, leaving out those that were harvested too early or lost over half of their shoots. Exactly half does teach, and estimated days don't matter. It's their lost shoots over all their shoots, with your guess counted as 100 more shoots, rounded up to a whole percent. So a guess of 10, and 61 lost of 205, give 71 of 305, or 24%. A batch that lost over half can still teach warmth.
+
+This has limits:
+- A count of young shoots is trusted, though some may yet go blind.
+- A bad spell that takes over half of a batch isn't learned.
+- A partial cut-back, or harvests that you haven't entered, can raise the loss.
+
 ## Harvests that come too early
 
 A finished batch whose stems had, on average, under half of its variety's guess was probably named by mistake. It teaches nothing, though its harvests still count as stems. Exactly half does teach. That's the only check, so smaller slips are still learned from, and a guess that's over twice the truth has to be corrected by hand.
@@ -70,11 +84,12 @@ A finished batch whose stems had, on average, under half of its variety's guess 
 
 Proved for all inputs, of the runs that don't crash or refuse their records:
 - **Records.** Entering a record replaces its value and leaves the others alone, so a repeat changes nothing, and one shipment never replaces or removes another. An update saves at most once, only records from which a farm could be built, and only after it has printed.
-- **Shoots.** Every shoot in a batch is growing, harvested or lost. Each saved cut is in its own day's batch once, and each saved harvest is taken from the batch that it names, once. What's growing is the latest bud count less the later harvests, and with no count nothing is lost. A batch turns down a harvest or a count exactly when it hasn't that many shoots left.
+- **Shoots.** Every shoot in a batch is growing, harvested or lost. Each saved cut is in its own day's batch once, and each saved harvest is taken from the batch that it names, once. Until a batch closes, what's growing is the latest bud count less the later harvests, and with no count nothing is lost. A batch closes just when the rule above says so, and loses just what was growing. It turns down a harvest or a count exactly when it hasn't that many unharvested shoots, whatever has been lost, and none closes until every record has been applied.
 - **Warmth.** Each day adds its warmth to a shoot exactly once. A day with temperatures gives their warmth to their own greenhouse, and just the days without are marked as estimated. The outlook's list has just the marked days, before today, that a growing batch has been through. A count of estimated days is exact for the days that it's asked about.
 - **Learning.** A batch is too early just when it's finished and its stems had, on average, under half of the guess. A variety's warmth is what it would be without those batches, and is never under half of its guess.
-- **Ready days.** A batch is expected on just those days to come from 90% to 110% of its variety's warmth, or up to 3 days after a bud count if that's later. It's too cold just when it won't reach 110% within a year, and otherwise overdue just when no such day is left. Its growing shoots are spread evenly over those days.
-- **Stems.** A variety's stems on a day are those that its batches gave or are expected to give. From today on, they're never more than are growing or were harvested today.
+- **Losses.** A batch's likely stems are what's growing less its allowance, never under 0, and a counted batch has no allowance. A variety's loss is the rounded-up share above, of 20 of its own finished batches that weren't too early and lost at most half, or of all of them if there are fewer. It's never over 50%, unless its guess is as high.
+- **Ready days.** A batch is expected on just those days to come from 90% to 110% of its variety's warmth, or up to 3 days after a bud count if that's later. It's too cold just when it won't reach 110% within a year, and otherwise overdue just when no such day is left. Its likely stems are spread evenly over those days.
+- **Stems.** A variety's stems on a day are those that its batches gave or are expected to give. From today on, they're never more than are likely or were harvested today.
 - **Orders.** Each saved shipment, past or to come, is served once, from fresh stems of its own variety, and in any one outlook the shipments together get no more of a day's stems than there are. A shipment is short only if all the stems that it could ship are taken.
 - **Warnings.** An update saves how short each short shipment is, and no other. Given those figures, a shipment is NEW just when it's short and wasn't, and WORSE just when it's short by more. Each short shipment is among the warnings once, until 7 days after its date, and after that only if it's news.
 - **Cut-backs.** The day that's given, whether or not it has passed, is the last one that gives a shoot its warmth by the peak. One is advised whenever one is left in the year before the peak. Otherwise the answer is the first day that a cut today would peak on, or "too cold" just when that's over a year away or no day of that year would have done.
@@ -84,12 +99,12 @@ Checked on every run: records that conflict aren't saved, numbers are in range, 
 The proofs start from the records and stop at the figures that the report is given. These are only tested:
 - Reading the sheets, matching names whatever their case, and refusing two values for a record in one run.
 - That an update enters every row, and keeps the records that were saved before.
-- That records which can all be true are accepted.
+- That records which can all be true are accepted, and that a loss for an unknown variety isn't.
 - The receipt, and which rows it queries.
-- The size of an estimate, the rest of learning, and which order goes first.
-- The printed text, including which figures go into it: the last update's shortfalls, the greenhouse, warmth and holiday behind each cut-back day, and the days behind a batch's Warmth column.
+- The size of an estimate, the rest of learning, such as which 20 batches are the last, and which order goes first.
+- The printed text, including which figures go into it: the last update's shortfalls, the overdue and too-cold counts, the greenhouse, warmth and holiday behind each cut-back day, and the days behind a batch's Warmth column.
 - Reading back the saved farm, even from an earlier version, and saving under crashes, power cuts and simultaneous runs.
 
-One test takes drawn farms through twenty updates each, with late, corrected, removed and impossible records. A slow model that shares no code with the program says which updates must be refused, and what the outlook and the lists of batches and of early harvests must say after the others. Another checks the receipts of drawn cuts and shipments.
+One test takes drawn farms through twenty updates each, with late, corrected, removed and impossible records. A slow model that shares no code with the program says which updates must be refused, and what the outlook and the lists of batches, losses and early harvests must say after the others. Another checks the receipts of drawn cuts and shipments.
 
 The program isn't proved never to crash. The growth model hasn't been compared with a real farm's harvests; NOTES.md has its rules.
