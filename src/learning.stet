@@ -97,7 +97,7 @@ pub fn loss_lesson_from(batch: Batch) -> LossLesson? {
 pub fn refine_loss(guess: LossPercent, all: [LossLesson]) -> Loss {
   // It's the share that the kept lessons lost, with the guess as 100 more shoots, rounded up.
   claim result.guess == guess and result.lessons.size == min(all.size, 20)
-  claim every lesson in result.lessons { all.has(lesson) }
+  claim every lesson in result.lessons { result.lessons.count_of(lesson) <= all.count_of(lesson) }
   claim (result.percent - 1) * (100 + result.lessons.sum(lesson => lesson.shoots))
     < 100 * (guess + result.lessons.sum(lesson => lesson.lost))
     <= result.percent * (100 + result.lessons.sum(lesson => lesson.shoots))
