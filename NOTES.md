@@ -1,18 +1,19 @@
 # Notes
 
 ## Open questions
-None.
+- Should `update --variety` say when another variety has a NEW or WORSE shipment? The ticket asks for that variety alone, so it doesn't. The news waits for an update that shows its variety, however long that takes.
 
 ## Rules that must always hold
 1. Every shoot in a batch is growing, harvested or lost, in whole numbers.
 2. Each day's warmth is credited once, and a day with no temperatures is marked as estimated.
 3. The same stem is never counted toward two shipments, and entering one shipment never replaces or removes another.
 4. I'm never told to expect more stems than are likely, and no more are likely than are growing.
-5. When an order falls out of reach, I'm told.
-6. A run saves all of my records or none, and running it again counts nothing twice.
+5. When an order falls out of reach, I'm told. An update that hides a warning never counts it as given.
+6. A run saves all of my records or none, whichever variety it shows, and running it again counts nothing twice.
 7. A batch harvested at under half of my guess never changes the warmth that its variety needs.
 8. No loss is taken off twice: a batch that I've counted gets no allowance, and an allowance never makes a shoot lost.
 9. Neither an allowance nor a closing ever causes a harvest or a count to be refused.
+10. A variety's stems, shortfalls and cut-back days are the same with `--variety` as without it.
 
 ## Other rules
 - Shoots grow above 5 °C, a batch is ready between 90% and 110% of its variety's warmth, and a cut stem can be shipped for 3 more days.
@@ -30,10 +31,11 @@ None.
 - `varieties` names a batch that was harvested too early however old it is, and however many of its days are estimated.
 - When two shipments want the same stems, the later one goes short, and those on the same day go by name. Each takes the oldest fresh stems first. A short shipment keeps the stems that it has, and past shipments keep theirs.
 - A shipment is NEW if it wasn't short at the last update, and WORSE if it's shorter now. A short one stays listed for 7 days after its date, or until it has been reported. If it did ship and its harvest was never entered, later shipments then count on those stems with no warning.
+- An update that hides a shipment's variety counts as its last update only if the shipment has gained ground. So a hidden one that recovers, wholly or partly, is news when it falls back.
 - A shipment that's more than a crop away is threatened, since none of its shoots is growing yet. It's NEW when it's entered, and nothing marks the last day on which a cut could still cover it.
 - Cut-back days are given for each greenhouse and variety that was cut in the past year.
 - A cut needs a known variety and a greenhouse with at least one reading. Temperatures, cuts and counts can't be dated after today, so `--today` can't go back before the latest of them.
 - One run can't give a record two values, or list the same cut twice. A cut of 0 stems removes it. Any other row that has only some of its values is refused.
-- Names match whatever their case, and keep their first spelling.
+- Names match whatever their case, and keep their first spelling. So does the name after `--variety`, which has to be a variety that's known once the run's sheets have been entered.
 - Years run from 1900 to 2999, temperatures from -50 to 70 °C with up to two decimal places, a guess from 1 to 25,000, and a row's stems to a billion.
 - An update whose outlook can't be printed saves nothing. If only its closing "Records saved" lines can't be, it has saved, though it exits with 1.
