@@ -5,11 +5,12 @@ import ./farm { Farm }
 import ./forecast { Prospect }
 import ./learning
 import ./report
+import ./scope { Scope }
 import ./warmth { Degrees, Warmth }
 
 fn degree_days(amount: Warmth) -> Text { Degrees.units(amount).text() }
 
-pub fn batches(state: Farm, with_finished: Bool) -> Text {
+pub fn batches(state: Farm, with_finished: Bool, scope: Scope) -> Text {
   var rows: List<List<Text>> = [
     [
       "Greenhouse", "Variety", "Batch", "Shoots", "Growing", "Harvested", "Lost", "Likely", "Ready",
@@ -18,6 +19,7 @@ pub fn batches(state: Farm, with_finished: Bool) -> Text {
   ]
 
   for batch in state.batches {
+    if not scope.shows(batch.id.variety) { continue }
     if batch.is_finished() and not with_finished { continue }
     var row: List<Text> = [batch.id.greenhouse, batch.id.variety, date_text(batch.id.started)]
     for count in [batch.shoots, batch.growing, batch.harvested, batch.lost, state.likely(batch)] {

@@ -10,6 +10,7 @@ import ./listings
 import ./outlook { Outlook }
 import ./records { Records }
 import ./report
+import ./scope { Scope, UnknownVariety }
 import ./store { Saved }
 import ./warnings
 
@@ -33,7 +34,8 @@ data OutlookOptions {
 }
 
 data BatchOptions {
-  all: Bool,  // list the finished batches too
+  all: Bool,       // list the finished batches too
+  variety: Text?,  // list just this variety's batches
 }
 
 Options is cli.Cli {
@@ -41,7 +43,7 @@ Options is cli.Cli {
 }
 
 OutlookOptions is cli.Cli
-BatchOptions is cli.Cli
+BatchOptions is cli.Cli { variety as "--variety NAME" }
 
 type Problem { message: Text }
 
@@ -52,6 +54,7 @@ fn main() -> u8 {
       intake.Refusal(e) => "{e.place}: {e.reason}"
       farm.Conflict(e) => e.message
       store.Damaged(e) => e.message
+      UnknownVariety(e) => "--variety: {e.name} isn't among the varieties"
       Problem(e) => e.message
       io.Error(e) => "{e}"
       zone.UnknownZone(e) => "{e}"
@@ -74,7 +77,9 @@ fn run(options: Options) {
       io.write_stdout(report.text(state, Outlook.new(state), saved.warned, view.weeks))
     }
     :batches(batches) => {
-      io.write_stdout(listings.batches(Farm.new(existing(folder).records, today), batches.all))
+      saved = existing(folder)
+      scope = Scope.named(batches.variety, saved.records)
+      io.write_stdout(listings.batches(Farm.new(saved.records, today), batches.all, scope))
     }
     :varieties => io.write_stdout(listings.varieties(Farm.new(existing(folder).records, today)))
   }

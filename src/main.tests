@@ -741,6 +741,62 @@ test "the outlook is for two weeks, and a wrong command line saves nothing" with
   })
 }
 
+// Starts a farm on 11 January. Athena grows in GH1 and GH2, and Red Naomi in GH2, which has no
+// temperatures for two days. Each variety has an order that's short.
+fn with_two_varieties(scene: fn([Text])) {
+  days = ["2026-12-29", "2026-12-30", "2026-12-31"]
+    + List.filled_by(11, at => "2027-01-{(at + 1).zero_pad(2)}")
+  readings = days.map(day => "{day},GH1,10,20")
+    + days.filter(day => day != "2027-01-04" and day != "2027-01-05").map(day => "{day},GH2,10,20")
+  started = [
+    "2027-01-03,GH1,Athena,,300",
+    "2026-12-29,GH2,Red Naomi,,50",
+    "2027-01-02,GH2,Red Naomi,,600",
+    "2027-01-06,GH2,Athena,,30",
+  ]
+
+  scenarios.run(main, autostart: false, () => scene(week_with(11, [
+    ("v.csv", "variety,warmth\nAthena,100\nRed Naomi,100\n"),
+    ("t.csv", temperatures + readings.join("\n")),
+    ("c.csv", cuts + started.join("\n")),
+    ("o.csv", orders + "Oslo,Athena,2027-01-13,250\nBergen,Red Naomi,2027-01-12,500\n"),
+    ("h.csv", "holiday,peak\nValentine's Day,2027-02-07\n"),
+  ])))
+}
+
+test "one variety's batches are listed alone, whatever the case of its name" with scenarios {
+  with_two_varieties(_ => {
+    _ = enter(11, cuts + "2027-01-11,GH1,Athena,,40\n2027-01-06,GH2,Athena,,60")
+    expect roses(11, "batches --variety Athena").lines() == [
+      "Greenhouse  Variety  Batch       Shoots  Growing  Harvested  Lost  Likely  Ready                     Warmth",
+      "GH1         Athena   2027-01-03     300      300          0     0     300  2027-01-12 to 2027-01-14   80.00",
+      "GH1         Athena   2027-01-11      40       40          0     0      40  2027-01-20 to 2027-01-22    0.00",
+      "GH2         Athena   2027-01-06      60       60          0     0      60  2027-01-15 to 2027-01-17   50.00",
+    ]
+
+    _ = enter(11, buds + "2027-01-11,GH2,Red Naomi,2026-12-29,0")
+    expect not roses(11, "batches --variety 'red naomi'").contains("2026-12-29")
+    expect roses(11, "batches --all --variety 'red naomi'").lines() == [
+      "Greenhouse  Variety    Batch       Shoots  Growing  Harvested  Lost  Likely  Ready                     Warmth",
+      "GH2         Red Naomi  2026-12-29      50        0          0    50       0",
+      "GH2         Red Naomi  2027-01-02     600      600          0     0     600  2027-01-11 to 2027-01-13   90.00  2 days estimated",
+    ]
+  })
+}
+
+test "a name that isn't a variety is refused, and nothing else is printed" with scenarios {
+  with_two_varieties(_ => {
+    for name in ["Tacazzi", "GH1", "Oslo"] {
+      expect run_command(on(11, "batches --variety {name}")) == CommandResult {
+        exit_code: 1,
+        stderr: "roses: --variety: {name} isn't among the varieties\n",
+      }
+    }
+
+    expect run_command(on(11, "varieties --variety Athena")).exit_code == 2
+  })
+}
+
 // Runs a command on the ledger's day.
 fn run_on(book: Ledger, command: Str) -> CommandResult {
   run_command("--today {date_of(book.today)} {command}")
