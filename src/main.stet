@@ -31,6 +31,7 @@ type Weeks = Int where 1 <= it <= 52  // The forecast looks a year ahead.
 
 data OutlookOptions {
   weeks: Weeks = 2,  // how many weeks of expected stems to print
+  variety: Text?,    // show just this variety
 }
 
 data BatchOptions {
@@ -42,7 +43,7 @@ Options is cli.Cli {
   farm as "--farm FOLDER", today as "--today DATE", command as "COMMAND"
 }
 
-OutlookOptions is cli.Cli
+OutlookOptions is cli.Cli { variety as "--variety NAME" }
 BatchOptions is cli.Cli { variety as "--variety NAME" }
 
 type Problem { message: Text }
@@ -70,11 +71,12 @@ fn run(options: Options) {
   folder: Path = options.farm?.path() else "farm"
   today = options.today else local_date()
   match options.command {
-    :update(files, view) => update(folder, files.map(file => read_sheet(file)), today, view.weeks)
+    :update(files, view) => update(folder, files.map(file => read_sheet(file)), today, view)
     :outlook(view) => {
       saved = existing(folder)
+      scope = Scope.named(view.variety, saved.records)
       state = Farm.new(saved.records, today)
-      io.write_stdout(report.text(state, Outlook.new(state), saved.warned, view.weeks))
+      io.write_stdout(report.text(state, Outlook.new(state), saved.warned, view.weeks, scope))
     }
     :batches(batches) => {
       saved = existing(folder)
@@ -85,17 +87,21 @@ fn run(options: Options) {
   }
 }
 
-fn update(folder: Path, given: [Sheet], today: Date, weeks: Weeks) {
+fn update(folder: Path, given: [Sheet], today: Date, view: OutlookOptions) {
   // Saving marks the warnings as given, so they have to be printed first.
   claim before store.save(_, _) { io.write_stdout returned _ }
 
   // Records that conflict are never saved.
   claim before store.save(_, kept) { Farm.new(records: kept.records) returned _ }
 
-  // What's remembered is the shortfalls of the records that are saved with it, in one write.
+  // What's remembered is the shortfalls of the records that are saved with it, as far as the
+  // report showed them, in one write.
   claim store.save.calls.size <= 1
   claim before store.save(_, kept) {
-    kept.warned == warnings.to_remember(Outlook.new(Farm.new(kept.records, today)).covers)
+    any report.text(_, _, warned, _, shown) returned _ {
+      kept.warned
+        == warnings.to_remember(Outlook.new(Farm.new(kept.records, today)).covers, warned, shown)
+    }
   }
 
   // Nothing is printed or saved of a new farm that has no variety, and so can have no orders.
@@ -115,10 +121,11 @@ fn update(folder: Path, given: [Sheet], today: Date, weeks: Weeks) {
   // In the wrong folder, a day's temperatures would otherwise start a farm that has no threats.
   if is_new and saved.records.varieties.is_empty() { fail no_farm() }
 
+  scope = Scope.named(view.variety, saved.records)
   state = Farm.new(saved.records, today)
   ahead = Outlook.new(state)
-  io.write_stdout(report.text(state, ahead, saved.warned, weeks))
-  saved.warned = warnings.to_remember(ahead.covers)
+  io.write_stdout(report.text(state, ahead, saved.warned, view.weeks, scope))
+  saved.warned = warnings.to_remember(ahead.covers, saved.warned, scope)
   store.save(folder, saved)
   io.write_stdout("\n{receipt}\n")
 }

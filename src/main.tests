@@ -784,14 +784,140 @@ test "one variety's batches are listed alone, whatever the case of its name" wit
   })
 }
 
-test "a name that isn't a variety is refused, and nothing else is printed" with scenarios {
+test "the outlook shows every variety, or just the one that's named" with scenarios {
+  with_two_varieties(printed => {
+    expect printed == [
+      "Rose harvest outlook for 2027-01-11",
+      "",
+      "Expected stems per day",
+      "  Variety    Jan 11  Jan 12  Jan 13  Jan 14  Jan 15  Jan 16  Jan 17  Total",
+      "  Athena          0     100     100     100      10      10      10    330",
+      "  Red Naomi     200     200     200       0       0       0       0    600",
+      "",
+      "Threatened orders: 2 (2 new)",
+      "       Ships       Order   Variety    Promised  Covered  Short",
+      "  NEW  2027-01-12  Bergen  Red Naomi       500      400    100",
+      "  NEW  2027-01-13  Oslo    Athena          250      200     50",
+      "",
+      "When to cut back for Valentine's Day, to peak on 2027-02-07",
+      "  GH1  Athena     2027-01-28  in 17 days",
+      "  GH2  Athena     2027-01-28  in 17 days",
+      "  GH2  Red Naomi  2027-01-28  in 17 days",
+      "",
+      "Overdue, and left out until their buds are counted",
+      "  GH2  Red Naomi  50 shoots in 1 batch",
+      "",
+      "Days with no temperatures, whose warmth is estimated",
+      "  GH2  2027-01-04 to 2027-01-05",
+      "",
+      "Records saved: 35 new, 0 corrected, 0 unchanged.",
+    ]
+
+    expect roses(11, "outlook --variety athena --weeks 1").lines() == [
+      "Rose harvest outlook for 2027-01-11, Athena only",
+      "",
+      "Expected stems per day",
+      "  Variety  Jan 11  Jan 12  Jan 13  Jan 14  Jan 15  Jan 16  Jan 17  Total",
+      "  Athena        0     100     100     100      10      10      10    330",
+      "",
+      "Threatened orders: 1 (0 new)",
+      "         Ships       Order  Variety  Promised  Covered  Short",
+      "  known  2027-01-13  Oslo   Athena        250      200     50",
+      "",
+      "When to cut back for Valentine's Day, to peak on 2027-02-07",
+      "  GH1  Athena  2027-01-28  in 17 days",
+      "  GH2  Athena  2027-01-28  in 17 days",
+    ]
+  })
+}
+
+test "an update that shows one variety saves every row, and may add that variety" with scenarios {
   with_two_varieties(_ => {
-    for name in ["Tacazzi", "GH1", "Oslo"] {
-      expect run_command(on(11, "batches --variety {name}")) == CommandResult {
-        exit_code: 1,
-        stderr: "roses: --variety: {name} isn't among the varieties\n",
+    write_file("c.csv", cuts + "2027-01-11,GH1,Athena,,40\n2027-01-06,GH2,Athena,,60\n")
+    write_file("o.csv", orders + "Bergen,Red Naomi,2027-01-12,550\n")
+    expect roses(11, "update c.csv o.csv --variety 'Red Naomi' --weeks 1").lines() == [
+      "Rose harvest outlook for 2027-01-11, Red Naomi only",
+      "",
+      "Expected stems per day",
+      "  Variety    Jan 11  Jan 12  Jan 13  Jan 14  Jan 15  Jan 16  Jan 17  Total",
+      "  Red Naomi     200     200     200       0       0       0       0    600",
+      "",
+      "Threatened orders: 1 (0 new)",
+      "         Ships       Order   Variety    Promised  Covered  Short",
+      "  WORSE  2027-01-12  Bergen  Red Naomi       550      400    150",
+      "",
+      "When to cut back for Valentine's Day, to peak on 2027-02-07",
+      "  GH2  Red Naomi  2027-01-28  in 17 days",
+      "",
+      "Overdue, and left out until their buds are counted",
+      "  GH2  Red Naomi  50 shoots in 1 batch",
+      "",
+      "Days with no temperatures, whose warmth is estimated",
+      "  GH2  2027-01-04 to 2027-01-05",
+      "",
+      "Records saved: 1 new, 2 corrected, 0 unchanged.",
+      "  c.csv:3: replaced 30 with 60",
+      "  o.csv:2: replaced 500 with 550",
+    ]
+
+    write_file("v.csv", "variety,warmth\nAvalanche,120\n")
+    write_file("b.csv", buds + "2027-01-11,GH2,Red Naomi,2026-12-29,0\n")
+    expect roses(11, "update v.csv b.csv --variety AVALANCHE --weeks 1").lines() == [
+      "Rose harvest outlook for 2027-01-11, Avalanche only",
+      "",
+      "Expected stems per day",
+      "  Variety    Jan 11  Jan 12  Jan 13  Jan 14  Jan 15  Jan 16  Jan 17  Total",
+      "  Avalanche       0       0       0       0       0       0       0      0",
+      "",
+      "Threatened orders: none",
+      "",
+      "When to cut back for Valentine's Day, to peak on 2027-02-07",
+      "  No cuts in the past year show what is planted where.",
+      "",
+      "Records saved: 2 new, 0 corrected, 0 unchanged.",
+    ]
+
+    expect roses(11, "update c.csv o.csv v.csv b.csv").ends_with("0 corrected, 5 unchanged.\n")
+  })
+}
+
+test "an update that hides a shipment leaves its news for one that shows it" with scenarios {
+  with_two_varieties(_ => {
+    write_file("o.csv", orders + "Bergen,Red Naomi,2027-01-12,550\nRiga,Red Naomi,2027-01-02,5")
+    expect not roses(11, "update o.csv --variety Athena").contains("Red Naomi")
+    _ = roses(11, "update --variety Athena")
+    printed = roses(11, "update")
+    expect has_row(printed, "NEW 2027-01-02 Riga Red Naomi 5 0 5 missed, or harvests not entered")
+    expect has_row(printed, "WORSE 2027-01-12 Bergen Red Naomi 550 400 150")
+    expect has_row(printed, "known 2027-01-13 Oslo Athena 250 200 50")
+  })
+}
+
+test "a shipment that gains ground while it's hidden is news just when it falls back"
+    with scenarios {
+  (hidden_stems, status) = each((400, "NEW"), (450, "WORSE"), (500, "known"), (550, "known"))
+  with_two_varieties(_ => {
+    write_file("o.csv", orders + "Bergen,Red Naomi,2027-01-12,{hidden_stems}")
+    _ = roses(11, "update o.csv --variety Athena")
+    printed = enter(11, orders + "Bergen,Red Naomi,2027-01-12,500")
+    expect has_row(printed, "{status} 2027-01-12 Bergen Red Naomi 500 400 100")
+  })
+}
+
+test "a name that isn't a variety is refused, and nothing else is printed or saved" with scenarios {
+  with_two_varieties(_ => {
+    before = read_file("farm/farm.json")
+    write_file("c.csv", cuts + "2027-01-10,GH1,Athena,,70")
+    for command in ["batches", "outlook", "update c.csv --weeks 1"] {
+      for name in ["Athna", "Tacazzi", "GH1", "Oslo"] {
+        expect run_command(on(11, "{command} --variety {name}")) == CommandResult {
+          exit_code: 1,
+          stderr: "roses: --variety: {name} isn't among the varieties\n",
+        }
       }
     }
+
+    expect read_file("farm/farm.json") == before
 
     expect run_command(on(11, "varieties --variety Athena")).exit_code == 2
   })

@@ -4,6 +4,7 @@ import ./batch { Batch, Lot, likely_stems }
 import ./calendar { Day }
 import ./farm { Farm }
 import ./forecast { Prospect }
+import ./scope { Scope }
 import ./warmth { is_in_gap }
 import ./warnings
 
@@ -202,14 +203,19 @@ fn add_lots(edit supply: Supply, lots: [Lot]) {
   for lot in lots { supply.get_or_insert(lot.day, 0) += lot.stems }
 }
 
-spec fn is_growing_on(batch: Batch, greenhouse: Str, day: Int) -> Bool {
-  batch.growing > 0 and batch.id.greenhouse == greenhouse and batch.id.started < day
+spec fn is_shown_growing(batch: Batch, scope: Scope) -> Bool {
+  batch.growing > 0 and scope.shows(batch.id.variety)
+}
+
+spec fn is_growing_on(batch: Batch, scope: Scope, greenhouse: Str, day: Int) -> Bool {
+  is_shown_growing(batch, scope) and batch.id.greenhouse == greenhouse and batch.id.started < day
 }
 
 // The runs of days with no temperatures that a growing batch has been credited with, by greenhouse.
-pub fn missing_days(state: Farm) -> Map<Text, List<(Day, Day)>> {
+// Only the batches that are shown count.
+pub fn missing_days(state: Farm, scope: Scope) -> Map<Text, List<(Day, Day)>> {
   claim every batch in state.batches {
-    if batch.growing > 0 { result.has(batch.id.greenhouse) }
+    if is_shown_growing(batch, scope) { result.has(batch.id.greenhouse) }
   }
 
   claim every greenhouse, gaps in result {
@@ -217,33 +223,33 @@ pub fn missing_days(state: Farm) -> Map<Text, List<(Day, Day)>> {
       is_in_gap(gaps, day)
         == (day < state.today
           and state.climate(greenhouse).on(day).is_estimated
-          and any batch in state.batches { is_growing_on(batch, greenhouse, day) })
+          and any batch in state.batches { is_growing_on(batch, scope, greenhouse, day) })
     }
   }
 
   var missing = Map<Text, List<(Day, Day)>>()
-  for greenhouse, started in oldest_growing(state.batches) {
+  for greenhouse, started in oldest_growing(state.batches, scope) {
     missing[greenhouse] = state.climate(greenhouse).gaps(started + 1, state.today)
   }
 
   missing
 }
 
-// The day on which each greenhouse's oldest growing batch started.
-fn oldest_growing(batches: [Batch]) -> Map<Text, Day> {
+// The day on which each greenhouse's oldest growing batch started, of those that are shown.
+fn oldest_growing(batches: [Batch], scope: Scope) -> Map<Text, Day> {
   claim every batch in batches {
-    if batch.growing > 0 {
+    if is_shown_growing(batch, scope) {
       result.get(batch.id.greenhouse) is some(day) and day <= batch.id.started
     }
   }
 
   claim every greenhouse, day in result {
-    any batch in batches { is_growing_on(batch, greenhouse, day + 1) }
+    any batch in batches { is_growing_on(batch, scope, greenhouse, day + 1) }
   }
 
   var oldest = Map<Text, Day>()
   for batch in batches {
-    if batch.is_finished() { continue }
+    if batch.is_finished() or not scope.shows(batch.id.variety) { continue }
     edit started = oldest.get_or_insert(batch.id.greenhouse, batch.id.started)
     started = min(started, batch.id.started)
   }

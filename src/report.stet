@@ -5,17 +5,19 @@ import ./cutback { Advice }
 import ./farm { Farm, Holiday }
 import ./forecast { Prospect }
 import ./outlook { Outlook }
+import ./scope { Scope }
 import ./warnings { Status, Warned, Warning }
 
-pub fn text(state: Farm, ahead: Outlook, warned: Warned, weeks: Int) -> Text {
+pub fn text(state: Farm, ahead: Outlook, warned: Warned, weeks: Int, scope: Scope) -> Text {
+  ending: Text = if scope is :only(variety) { ", {variety} only" } else { "" }
   sections: List<Text> = [
-    "Rose harvest outlook for {date_text(state.today)}\n",
-    expected_stems(ahead, state.today, weeks),
-    threatened_orders(warnings.to_give(ahead.covers, warned, state.today), state.today),
-    state.holidays.map(holiday => cutbacks(state, holiday)).join("\n"),
-    left_out(state, :overdue, "Overdue, and left out until their buds are counted"),
-    left_out(state, :stalled, "Too cold to ripen within a year, and left out"),
-    estimated_days(state),
+    "Rose harvest outlook for {date_text(state.today)}{ending}\n",
+    expected_stems(ahead, state.today, weeks, scope),
+    threatened_orders(warnings.to_give(ahead.covers, warned, state.today, scope), state.today),
+    state.holidays.map(holiday => cutbacks(state, holiday, scope)).join("\n"),
+    left_out(state, :overdue, "Overdue, and left out until their buds are counted", scope),
+    left_out(state, :stalled, "Too cold to ripen within a year, and left out", scope),
+    estimated_days(state, scope),
   ]
 
   sections.filter(section => not section.is_empty()).join("\n")
@@ -32,11 +34,12 @@ fn indented(rows: [List<Text>], alignments: [unicode.Align]) -> Text {
 }
 
 // Each week is a table of its own, so the width doesn't grow with the farm.
-fn expected_stems(ahead: Outlook, today: Day, weeks: Int) -> Text {
+fn expected_stems(ahead: Outlook, today: Day, weeks: Int, scope: Scope) -> Text {
   tables = List.filled_by(weeks, week => {
     days = List.filled_by(7, weekday => Day(today + week * 7 + weekday))
     var rows: List<List<Text>> = [["Variety"] + days.map(day => short_text(day)) + ["Total"]]
     for variety, supply in ahead.supplies {
+      if not scope.shows(variety) { continue }
       stems = days.map(day => Int(supply.get(day) else 0))
       rows.push([variety] + (stems + [stems.sum()]).map(count => count.with_commas()))
     }
@@ -75,9 +78,10 @@ fn threatened_orders(listed: [Warning], today: Day) -> Text {
   section(title, rows, [:left, :left, :left, :left, :right, :right, :right])
 }
 
-fn cutbacks(state: Farm, holiday: Holiday) -> Text {
+fn cutbacks(state: Farm, holiday: Holiday, scope: Scope) -> Text {
   var rows = List<List<Text>>()
   for (greenhouse, variety) in state.plantings() {
+    if not scope.shows(variety) { continue }
     need = state.needs[variety].warmth
     advice = cutback.advise(state.climate(greenhouse), need, holiday.peak, state.today)
     rows.push([greenhouse, variety] + advice_cells(advice, state.today))
@@ -99,9 +103,10 @@ fn advice_cells(advice: Advice, today: Day) -> List<Text> {
   }
 }
 
-fn left_out(state: Farm, prospect: Prospect, title: Str) -> Text {
+fn left_out(state: Farm, prospect: Prospect, title: Str, scope: Scope) -> Text {
   var shoots = Map<(Text, Text), List<Int>>()
   for batch in state.batches {
+    if not scope.shows(batch.id.variety) { continue }
     likely = state.likely(batch)
     if likely == 0 or state.prospect(batch) != prospect { continue }
     shoots.get_or_insert((batch.id.greenhouse, batch.id.variety), []).push(likely)
@@ -116,9 +121,9 @@ fn left_out(state: Farm, prospect: Prospect, title: Str) -> Text {
   section(title, rows)
 }
 
-fn estimated_days(state: Farm) -> Text {
+fn estimated_days(state: Farm, scope: Scope) -> Text {
   var rows = List<List<Text>>()
-  for greenhouse, gaps in outlook.missing_days(state) {
+  for greenhouse, gaps in outlook.missing_days(state, scope) {
     if gaps.is_empty() { continue }
     rows.push([greenhouse, gaps.map(((first, last)) => span_text(first, last)).join(", ")])
   }

@@ -1,6 +1,7 @@
 // Decides which orders to warn about, and which warnings are news.
 import ./allocation { Cover }
 import ./calendar { Day }
+import ./scope { Scope }
 
 // A short order stays listed this long after its date. If it did ship, its harvests haven't been
 // entered, and later orders are counting on stems that are gone.
@@ -9,7 +10,7 @@ const days_listed_after_shipping = 7
 // Each of an order's shipping days is warned about on its own.
 pub data Shipment { name: Text, variety: Text, ships: Day }
 
-// How short each threatened shipment was at the last update.
+// How short each threatened shipment was at the last update that showed it, or at its best since.
 pub type Warned = Map<Shipment, Size>
 
 pub type Status = new | worse | known
@@ -40,10 +41,12 @@ spec fn is_due(cover: Cover, warned: Warned, today: Day) -> Bool {
     and (today <= cover.order.ships + 7 or cover.short > (short_before(warned, cover) else 0))
 }
 
-pub fn to_give(covers: [Cover], warned: Warned, today: Day) -> List<Warning> {
-  // Every short order is listed, unless its date has passed and it was reported before.
+pub fn to_give(covers: [Cover], warned: Warned, today: Day, scope: Scope) -> List<Warning> {
+  // Every short order in scope is listed, unless its date has passed and it was reported before.
   claim every cover in covers {
-    if cover.short > 0 and (cover.order.ships >= today or not warned.has(key_of(cover))) {
+    if scope.shows(cover.order.variety)
+        and cover.short > 0
+        and (cover.order.ships >= today or not warned.has(key_of(cover))) {
       any warning in result { warning.cover == cover }
     }
   }
@@ -60,11 +63,12 @@ pub fn to_give(covers: [Cover], warned: Warned, today: Day) -> List<Warning> {
   }
 
   // Each is listed once, until a week after its date, and after that only if it's news.
-  claim result.map(warning => warning.cover) == covers.filter(cover => is_due(cover, warned, today))
+  claim result.map(warning => warning.cover)
+    == covers.filter(cover => scope.shows(cover.order.variety) and is_due(cover, warned, today))
 
   var listed = List<Warning>()
   for cover in covers {
-    if cover.short == 0 { continue }
+    if cover.short == 0 or not scope.shows(cover.order.variety) { continue }
     status: Status = match warned.get(key_of(cover)) {
       none => :new
       some(was) => if cover.short > was { :worse } else { :known }
@@ -77,35 +81,59 @@ pub fn to_give(covers: [Cover], warned: Warned, today: Day) -> List<Warning> {
   listed
 }
 
-// An order that has recovered is forgotten, so it's news if it falls short again.
-pub fn to_remember(covers: [Cover]) -> Warned {
+// How much of an order's shortfall the grower has been told of, once this scope has been shown.
+spec fn short_told(cover: Cover, warned: Warned, scope: Scope) -> Int {
+  if scope.shows(cover.order.variety) { return cover.short }
+  min(cover.short, short_before(warned, cover) else 0)
+}
+
+// An order that has recovered is forgotten, so it's news if it falls short again. Ground that a
+// hidden order has lost isn't remembered, so it's still news when its variety is shown.
+pub fn to_remember(covers: [Cover], warned: Warned, scope: Scope) -> Warned {
   proved require has_each_order_once(covers)
 
-  // It keeps the orders that are short, by how much each is, and nothing else.
+  // It keeps the orders that are known to be short, by how much each is, and nothing else.
   claim every cover in covers {
-    if cover.short > 0 { short_before(result, cover) is not none }
+    if short_told(cover, warned, scope) > 0 { short_before(result, cover) is not none }
   }
 
   claim every key, short in result {
-    short > 0 and any cover in covers { is_for(key, cover) and cover.short == short }
+    short > 0 and any cover in covers {
+      is_for(key, cover) and short_told(cover, warned, scope) == short
+    }
   }
 
-  Map.of(covers.filter(cover => cover.short > 0), cover => (key_of(cover), cover.short))
+  var told: Warned = Map()
+  for cover in covers {
+    if cover.short == 0 { continue }
+    key = key_of(cover)
+    if scope.shows(key.variety) {
+      told[key] = cover.short
+    } else if warned.get(key) is some(was) and was > 0 {
+      told[key] = min(was, cover.short)
+    }
+  }
+
+  told
 }
 
-// From one update to the next, a shipment that has lost ground is always news, and no other is.
+// From one update that shows a shipment to the next, it's news just when it has lost ground.
 pub proof fn lost_ground_is_news(
   earlier: [Cover],
   later: [Cover],
   was: Cover,
   now: Cover,
   today: Day,
+  older: Warned,
+  first: Scope,
+  second: Scope,
 ) {
   require has_each_order_once(earlier), earlier.has(was), later.has(now)
   require was.order.name == now.order.name and was.order.variety == now.order.variety
   require was.order.ships == now.order.ships
-  claim if to_remember(earlier) returns warned {
-    if to_give(later, warned, today) returns listed {
+  require first.shows(now.order.variety), second.shows(now.order.variety)
+  claim if to_remember(earlier, older, first) returns warned {
+    if to_give(later, warned, today, second) returns listed {
       (now.short > was.short)
         == any warning in listed { warning.cover == now and warning.status is not :known }
     }
@@ -113,16 +141,25 @@ pub proof fn lost_ground_is_news(
 }
 
 // A short shipment that the last update didn't have on that day is always listed as new.
-pub proof fn an_unseen_shipment_is_news(earlier: [Cover], later: [Cover], now: Cover, today: Day) {
+pub proof fn an_unseen_shipment_is_news(
+  earlier: [Cover],
+  later: [Cover],
+  now: Cover,
+  today: Day,
+  older: Warned,
+  first: Scope,
+  second: Scope,
+) {
   require has_each_order_once(earlier), later.has(now), now.short > 0
+  require second.shows(now.order.variety)
   require every was in earlier {
     was.order.name != now.order.name
       or was.order.variety != now.order.variety
       or was.order.ships != now.order.ships
   }
 
-  claim if to_remember(earlier) returns warned {
-    if to_give(later, warned, today) returns listed {
+  claim if to_remember(earlier, older, first) returns warned {
+    if to_give(later, warned, today, second) returns listed {
       any warning in listed { warning.cover == now and warning.status is :new }
     }
   }
