@@ -73,13 +73,13 @@ fn run(options: Options) {
   match options.command {
     :update(files, view) => update(folder, files.map(file => read_sheet(file)), today, view)
     :outlook(view) => {
-      saved = existing(folder)
+      saved = existing(folder, view.variety)
       scope = Scope.named(view.variety, saved.records)
       state = Farm.new(saved.records, today)
       io.write_stdout(report.text(state, Outlook.new(state), saved.warned, view.weeks, scope))
     }
     :batches(batches) => {
-      saved = existing(folder)
+      saved = existing(folder, batches.variety)
       scope = Scope.named(batches.variety, saved.records)
       io.write_stdout(listings.batches(Farm.new(saved.records, today), batches.all, scope))
     }
@@ -110,7 +110,7 @@ fn update(folder: Path, given: [Sheet], today: Date, view: OutlookOptions) {
   }
 
   // With nothing to start a farm from, don't make its folder.
-  if given.is_empty() and not store.exists(folder) { fail no_farm() }
+  if given.is_empty() and not store.exists(folder) { fail no_farm(view.variety) }
 
   _lock = store.lock(folder)
   loaded = store.load(folder)
@@ -119,7 +119,7 @@ fn update(folder: Path, given: [Sheet], today: Date, view: OutlookOptions) {
   receipt = intake.enter_sheets(edit saved.records, given, today)
 
   // In the wrong folder, a day's temperatures would otherwise start a farm that has no threats.
-  if is_new and saved.records.varieties.is_empty() { fail no_farm() }
+  if is_new and saved.records.varieties.is_empty() { fail no_farm(view.variety) }
 
   scope = Scope.named(view.variety, saved.records)
   state = Farm.new(saved.records, today)
@@ -130,10 +130,15 @@ fn update(folder: Path, given: [Sheet], today: Date, view: OutlookOptions) {
   io.write_stdout("\n{receipt}\n")
 }
 
-fn existing(folder: Path) -> Saved { store.load(folder) else fail no_farm() }
+fn existing(folder: Path, variety: Text? = none) -> Saved {
+  store.load(folder) else fail no_farm(variety)
+}
 
-fn no_farm() -> Problem {
-  Problem { message: "no farm is saved here; start one by an update with a sheet of varieties" }
+fn no_farm(variety: Text?) -> Problem {
+  unknown = variety.map(name => ", so {name} isn't known") else ""
+  Problem {
+    message: "no farm is saved here{unknown}; start one by an update with a sheet of varieties",
+  }
 }
 
 fn read_sheet(file: cli.File) -> Sheet {

@@ -923,6 +923,19 @@ test "a name that isn't a variety is refused, and nothing else is printed or sav
   })
 }
 
+test "with no farm, the error still names the variety that was asked for" with scenarios {
+  with_farm(() => {
+    write_file("today.csv", temperatures + "2027-01-03,GH1,10,20")
+    for command in ["batches", "outlook", "update", "update today.csv"] {
+      result = run_command(on(3, "--farm other {command} --variety Athena"))
+      expect (result.exit_code, result.stdout) == (1, "")
+      expect result.stderr.starts_with("roses: no farm is saved here, so Athena isn't known; ")
+    }
+
+    expect read_file("other/farm.json") is none
+  })
+}
+
 // Runs a command on the ledger's day.
 fn run_on(book: Ledger, command: Str) -> CommandResult {
   run_command("--today {date_of(book.today)} {command}")
