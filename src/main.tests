@@ -904,6 +904,39 @@ test "a shipment that gains ground while it's hidden is news just when it falls 
   })
 }
 
+test "an update is refused if it removes the variety that it's to show" with scenarios {
+  with_farm(() => {
+    _ = enter(2, "variety,warmth\nRhodos,300")
+    write_file("v.csv", "variety,warmth\nRhodos,")
+    expect run_command(on(2, "update v.csv --variety Rhodos")).exit_code == 1
+    expect has_row(roses(2, "varieties"), "Rhodos 300.00 300.00 0 batches, 0 stems")
+  })
+}
+
+test "whatever fails, an update that shows one variety saves all of its rows or none"
+    with scenarios {
+  with_farm(() => {
+    write_file("v.csv", "variety,warmth\nRhodos,300")
+    check_all_or_nothing(on(4, "update v.csv cuts.csv buds.csv --variety Rhodos"), reads: [
+      on(4, "batches"),
+      on(4, "varieties"),
+    ])
+  })
+}
+
+test "two updates at once that show different varieties act as if they took turns" with scenarios {
+  with_farm(() => {
+    _ = enter(2, "variety,warmth\nRhodos,300")
+    write_file("a.csv", orders + "A,Athena,2027-01-10,30")
+    write_file("r.csv", orders + "R,Rhodos,2027-01-10,30")
+    check_concurrent(
+      on(4, "update a.csv --variety Rhodos"),
+      on(4, "update r.csv --variety Athena"),
+      reads: [on(4, "outlook")],
+    )
+  })
+}
+
 test "a name that isn't a variety is refused, and nothing else is printed or saved" with scenarios {
   with_two_varieties(_ => {
     before = read_file("farm/farm.json")
@@ -956,7 +989,7 @@ fn update_with(rows: Rows, edit rng: Rng) -> Text {
 
 // Every cut stem is one shoot of its day's batch, which is growing, harvested or lost.
 fn check_batches(book: Ledger, plain: Model, printed: Str) {
-  expect rows_of(printed)[1..] == book.batches().map(id => {
+  expect rows_of(printed)[1..] == plain.shown_batches().map(id => {
     (shoots, growing) = (book.shoots(id), book.growing(id))
     harvested = book.harvested(id, book.today)
     counts = "{shoots} {growing} {harvested} {shoots - growing - harvested} {plain.likely(id)}"
@@ -980,8 +1013,10 @@ fn outlook_rows(printed: Str) -> List<Text> {
   rows_of(printed.cut_text("Records saved").0).filter(row => not row.starts_with("Variety "))
 }
 
-// Checks each of twenty drawn updates, and returns all that they printed.
-fn check_season(seed: u32) -> Text {
+// Checks each of twenty drawn updates, and returns all that they printed. Each shows one variety
+// with this chance in four.
+fn check_season(seed: u32, chance_of_one: Int = 0) -> Text {
+  var view_rng = random.new(~seed)
   var rng = random.new(seed), book = Ledger {}, warned: Shortfalls = Map(), printed = ""
   farm_file = "farm/farm.json"
   for turn in 0..20 {
@@ -992,11 +1027,19 @@ fn check_season(seed: u32) -> Text {
       ledger.draw_rows(book, edit rng)
     }
 
-    command = update_with(rows, edit rng)
+    only: Text? = if view_rng.below(4) < chance_of_one {
+      view_rng.choice(ledger.varieties)
+    } else {
+      none
+    }
+
+    option = only.map(name => " --variety {name.upper_ascii()}") else ""
+    command = update_with(rows, edit rng) + option
     before = read_file(farm_file)
     result = run_on(book, command)
     printed.add(result.stdout + result.stderr)
-    if not book.after(rows).can_be_true() {
+    is_unknown = only is some(name) and not book.after(rows).records.has(:guess(name))
+    if is_unknown or not book.after(rows).can_be_true() {
       expect (result.exit_code, result.stdout) == (1, "")
       expect read_file(farm_file) == before
       continue
@@ -1004,17 +1047,17 @@ fn check_season(seed: u32) -> Text {
 
     expect (result.exit_code, result.stderr) == (0, "")
     book = book.after(rows)
-    plain = Model.new(book)
+    plain = Model.new(book, only)
     check_expected_stems(book, plain, result.stdout)
     expect outlook_rows(result.stdout) == plain.outlook(warned)
-    warned = plain.shortfalls()
+    warned = plain.remembered(warned)
     if rng.below(4) == 0 {
       saved = read_file(farm_file)
       expect run_on(book, command).stdout.ends_with("0 new, 0 corrected, {rows.size} unchanged.\n")
       expect read_file(farm_file) == saved
     }
 
-    batches = run_on(book, "batches --all").stdout
+    batches = run_on(book, "batches --all{option}").stdout
     check_batches(book, plain, batches)
     listed = run_on(book, "varieties").stdout
     expect rows_of(listed.cut_text("\n\n").1 else "") == plain.losses_and_early_batches()
@@ -1030,7 +1073,13 @@ test "a drawn farm keeps the rules through late, corrected and removed records" 
   scenarios.run(main, autostart: false, () => { _ = check_season(seed) })
 }
 
-// Without this, a change to the draws could leave the test above passing on empty farms.
+test "a drawn farm keeps the rules when most of its updates show one variety" (seed: u32)
+    with scenarios {
+  set_time_limit(120s)
+  scenarios.run(main, autostart: false, () => { _ = check_season(seed, 3) })
+}
+
+// Without this, a change to the draws could leave the tests above passing on empty farms.
 test "the drawn farms reach each kind of warning, advice, correction and refusal" with scenarios {
   set_time_limit(120s)
   var printed = ""

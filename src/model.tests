@@ -14,17 +14,24 @@ pub type Model {
   warmth: Map<Text, List<Int>>,  // By greenhouse, for each day from first_day.
   needs: Map<Text, Int> = Map(),
   losses: Map<Text, Int> = Map(),
+  only: Text? = none,  // The one variety that's shown.
 }
 
-pub fn Model.new(book: Ledger) -> Model {
+pub fn Model.new(book: Ledger, only: Text?) -> Model {
   warmth = Map.of(ledger.greenhouses, greenhouse => (greenhouse, daily_warmth(book, greenhouse)))
-  model = Model { book, warmth }
+  model = Model { book, warmth, only }
   needs = Map.of(ledger.varieties.filter(variety => book.records.has(:guess(variety))), variety => {
     (variety, model.learned_need(variety))
   })
 
   losses = Map.of(needs.keys(), variety => (variety, model.learned_loss(variety)))
   Model { ..model, needs, losses }
+}
+
+fn Model.hides(self, variety: Str) -> Bool { @only is some(name) and name != variety }
+
+pub fn Model.shown_batches(self) -> List<Id> {
+  @book.batches().filter(id => not @hides(id.variety))
 }
 
 fn daily_warmth(book: Ledger, greenhouse: Str) -> List<Int> {
@@ -158,7 +165,7 @@ fn Model.orders(self) -> List<(Int, Text, Text, Int)> {
   orders.sorted()
 }
 
-pub fn Model.shortfalls(self) -> Shortfalls {
+fn Model.shortfalls(self) -> Shortfalls {
   var left = Map.of(@needs.keys(), variety => (variety, @stems(variety))), short: Shortfalls = Map()
   for (ships, name, variety, stems) in @orders() {
     for _ in 0..stems {
@@ -173,10 +180,21 @@ pub fn Model.shortfalls(self) -> Shortfalls {
   short
 }
 
+// What the next update goes by. This one counts, unless it hid a shipment that had gained no
+// ground.
+pub fn Model.remembered(self, warned: Shortfalls) -> Shortfalls {
+  Map.of_pairs(@shortfalls().filter_map((key, short) => {
+    if not @hides(key.2) { return (key, short) }
+    was = try warned.get(key)
+    (key, if short < was { short } else { was })
+  }))
+}
+
 // The words of each line of a four-week outlook, apart from the dates that head its tables.
 pub fn Model.outlook(self, warned: Shortfalls) -> List<Text> {
+  ending = @only.map(name => ", {name} only") else ""
   sections: List<List<Text>> = [
-    ["Rose harvest outlook for {date_of(@book.today)}", "Expected stems per day"],
+    ["Rose harvest outlook for {date_of(@book.today)}{ending}", "Expected stems per day"],
     @weeks(),
     @threats(warned),
     @cutbacks(),
@@ -193,7 +211,8 @@ fn titled(title: Str, rows: [Text]) -> List<Text> {
 }
 
 fn Model.weeks(self) -> List<Text> {
-  supplies = @needs.keys().map(variety => (variety, @stems(variety)))
+  supplies =
+    @needs.keys().filter(variety => not @hides(variety)).map(variety => (variety, @stems(variety)))
   span(0, 3).flat_map(week => supplies.map(((variety, stems)) => {
     start = @book.today + week * 7
     counts = span(start, start + 6).map(day => stems.count(each => each == day))
@@ -205,6 +224,7 @@ fn Model.threats(self, warned: Shortfalls) -> List<Text> {
   shortfalls = @shortfalls()
   var rows = List<Text>()
   for (ships, name, variety, stems) in @orders() {
+    if @hides(variety) { continue }
     short = shortfalls.get((ships, name, variety)) else continue
     was = warned.get((ships, name, variety)) else 0
     if short <= was and @book.today > ships + 7 { continue }
@@ -220,7 +240,7 @@ fn Model.threats(self, warned: Shortfalls) -> List<Text> {
 
 // One batch, started today, for each greenhouse and variety that has been cut.
 fn Model.plantings(self) -> List<Id> {
-  Set.of(@book.batches().map(id => Id { ..id, started: @book.today })).keys()
+  Set.of(@shown_batches().map(id => Id { ..id, started: @book.today })).keys()
 }
 
 fn Model.cutbacks(self) -> List<Text> {
@@ -253,7 +273,7 @@ fn Model.advice(self, cut_today: Id, peak: Int) -> Text {
   "{date_of(cut)} passed; a cut today peaks on {date_of(late)}"
 }
 
-fn Model.growing_batches(self) -> List<Id> { @book.batches().filter(id => @book.growing(id) > 0) }
+fn Model.growing_batches(self) -> List<Id> { @shown_batches().filter(id => @book.growing(id) > 0) }
 
 fn Model.left_out(self, days: List<Int>?) -> List<Text> {
   batches = @growing_batches().filter(id => @likely(id) > 0 and @ready_days(id) == days)
