@@ -44,6 +44,21 @@ test "$(wc -l < out)" -eq $((40 * 1826 + 1))
 roses varieties
 test "$(grep -c '600.00  649.72  20 batches' out)" -eq 40
 
+# Each of a variety's lines is the same alone as among the rest, apart from its padding.
+roses outlook --weeks 52
+grep -w V1 out | tr -s ' ' > among
+roses outlook --weeks 52 --variety v1
+sed 1d out | grep -w 'V[0-9][0-9]*' | tr -s ' ' | cmp - among
+roses batches --all --variety v40
+test "$(wc -l < out)" -eq $((1826 + 1))
+
+# An update that shows one variety saves them all, and leaves another's news for later.
+roses --farm narrow update ./*.csv --variety V40
+grep -q '^Threatened orders: none' out
+roses --farm narrow update
+grep -q '^Threatened orders: 1 (1 new)' out
+cmp farm/farm.json narrow/farm.json
+
 # In a second farm, a batch's last day gives 150 stems fewer. A cut-back starts those shoots
 # instead, so each batch loses 150 of its 900, and none is ever counted.
 awk -F, -v OFS=, 'NR > 1 && $4 != "" && !seen[$1, $2]++ { print $1, $2, $3, "", 150; $5 = 150 } 1' \
