@@ -164,3 +164,27 @@ pub proof fn an_unseen_shipment_is_news(
     }
   }
 }
+
+// An update never uses up news that it hides. A shipment that's shorter than was remembered before
+// that update, or than it was at that update, is news when it's next shown.
+pub proof fn hidden_news_is_kept(
+  earlier: [Cover],
+  later: [Cover],
+  was: Cover,
+  now: Cover,
+  today: Day,
+  older: Warned,
+  first: Scope,
+  second: Scope,
+) {
+  require has_each_order_once(earlier), earlier.has(was), later.has(now)
+  require was.order.name == now.order.name and was.order.variety == now.order.variety
+  require was.order.ships == now.order.ships
+  require not first.shows(now.order.variety), second.shows(now.order.variety)
+  claim if to_remember(earlier, older, first) returns warned {
+    if to_give(later, warned, today, second) returns listed {
+      (now.short > (short_before(older, now) else 0) or now.short > was.short)
+        == any warning in listed { warning.cover == now and warning.status is not :known }
+    }
+  }
+}
