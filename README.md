@@ -34,12 +34,20 @@ The second run adds three cold days, and prints:
 
 | Command | What it does |
 |-|-|
-| `update [SHEET...] [--weeks N]` | Saves the sheets and prints the outlook. Run it each day. |
-| `outlook [--weeks N]` | Prints the outlook, and saves nothing. |
-| `batches [--all]` | Lists the growing batches with their likely stems, or all of them. |
+| `update [SHEET...] [--weeks N] [--variety NAME]` | Saves the sheets and prints the outlook. Run it each day. |
+| `outlook [--weeks N] [--variety NAME]` | Prints the outlook, and saves nothing. |
+| `batches [--all] [--variety NAME]` | Lists the growing batches with their likely stems, or all of them. |
 | `varieties` | Lists the warmth that each variety needs, then its loss, and what each was learned from. Then it names every batch that was harvested too early to learn from. |
 
-The records are kept in the folder `farm`, or the one after `--farm`. A farm's first update has to include a variety. `--today DATE` replaces the machine's date. The exit code is 0 even if orders are threatened, 1 for refused records or a failed read or write, and 2 for a wrong command line.
+The records are kept in the folder `farm`, or the one after `--farm`. A farm's first update has to include a variety. `--today DATE` replaces the machine's date. The exit code is 0 even if orders are threatened, 1 for refused records, an unknown variety or a failed read or write, and 2 for a wrong command line.
+
+## One variety at a time
+
+With `--variety NAME`, the outlook and the list of batches have just that variety's lines, and the same figures. The outlook's first line then ends as in `, Athena only`, its "Threatened orders" heading counts the lines that are shown, and its days with no temperatures are just those that the variety's growing batches have been through.
+
+NAME is one variety, whatever its case, and may be one that the run's sheets add. If it isn't known once they've been entered, the run prints only an error, and saves nothing.
+
+`update` still saves every row, of whatever variety, and its "Records saved" lines cover them all. It says nothing of another variety's threatened orders. Those stay NEW or WORSE until an update shows them, so keep running one without the option.
 
 ## Sheets
 
@@ -85,13 +93,13 @@ A finished batch whose stems had, on average, under half of its variety's guess 
 Proved for all inputs, of the runs that don't crash or refuse their records:
 - **Records.** Entering a record replaces its value and leaves the others alone, so a repeat changes nothing, and one shipment never replaces or removes another. An update saves at most once, only records from which a farm could be built, and only after it has printed.
 - **Shoots.** Every shoot in a batch is growing, harvested or lost. Each saved cut is in its own day's batch once, and each saved harvest is taken from the batch that it names, once. Until a batch closes, what's growing is the latest bud count less the later harvests, and with no count nothing is lost. A batch closes just when the rule above says so, and loses just what was growing. It turns down a harvest or a count exactly when it hasn't that many unharvested shoots, whatever has been lost, and none closes until every record has been applied.
-- **Warmth.** Each day adds its warmth to a shoot exactly once. A day with temperatures gives their warmth to their own greenhouse, and just the days without are marked as estimated. The outlook's list has just the marked days, before today, that a growing batch has been through. A count of estimated days is exact for the days that it's asked about.
+- **Warmth.** Each day adds its warmth to a shoot exactly once. A day with temperatures gives their warmth to their own greenhouse, and just the days without are marked as estimated. The outlook's list has just the marked days, before today, that a growing batch of a shown variety has been through. A count of estimated days is exact for the days that it's asked about.
 - **Learning.** A batch is too early just when it's finished and its stems had, on average, under half of the guess. A variety's warmth is what it would be without those batches, and is never under half of its guess.
 - **Losses.** A batch's likely stems are what's growing less its allowance, never under 0, and a counted batch has no allowance. A variety's loss is the rounded-up share above, of 20 of its own finished batches that weren't too early and lost at most half, or of all of them if there are fewer. It's never over 50%, unless its guess is as high.
 - **Ready days.** A batch is expected on just those days to come from 90% to 110% of its variety's warmth, or up to 3 days after a bud count if that's later. It's too cold just when it won't reach 110% within a year, and otherwise overdue just when no such day is left. Its likely stems are spread evenly over those days.
 - **Stems.** A variety's stems on a day are those that its batches gave or are expected to give. From today on, they're never more than are likely or were harvested today.
 - **Orders.** Each saved shipment, past or to come, is served once, from fresh stems of its own variety, and in any one outlook the shipments together get no more of a day's stems than there are. A shipment is short only if all the stems that it could ship are taken.
-- **Warnings.** An update saves how short each short shipment is, and no other. Given those figures, a shipment is NEW just when it's short and wasn't, and WORSE just when it's short by more. Each short shipment is among the warnings once, until 7 days after its date, and after that only if it's news.
+- **Warnings.** Without `--variety`, every variety is shown. An update saves how short each short shipment of a shown variety is. For a hidden one, it saves the lesser of that and the last figure, if there was one, so it never uses up news that it hides. It saves no other. Given those figures, a shipment is NEW just when it's short and wasn't, and WORSE just when it's short by more. Each short shipment of a shown variety is among the warnings once, until 7 days after its date, and after that only if it's news. No other is.
 - **Cut-backs.** The day that's given, whether or not it has passed, is the last one that gives a shoot its warmth by the peak. One is advised whenever one is left in the year before the peak. Otherwise the answer is the first day that a cut today would peak on, or "too cold" just when that's over a year away or no day of that year would have done.
 
 Checked on every run: records that conflict aren't saved, numbers are in range, and a learned warmth isn't negative.
@@ -101,10 +109,11 @@ The proofs start from the records and stop at the figures that the report is giv
 - That an update enters every row, and keeps the records that were saved before.
 - That records which can all be true are accepted, and that a loss for an unknown variety isn't.
 - The receipt, and which rows it queries.
+- Which variety `--variety` finds, that the other lists have just its lines, and that its figures are the same as without the option.
 - The size of an estimate, the rest of learning, such as which 20 batches are the last, and which order goes first.
 - The printed text, including which figures go into it: the last update's shortfalls, the overdue and too-cold counts, the greenhouse, warmth and holiday behind each cut-back day, and the days behind a batch's Warmth column.
 - Reading back the saved farm, even from an earlier version, and saving under crashes, power cuts and simultaneous runs.
 
-One test takes drawn farms through twenty updates each, with late, corrected, removed and impossible records. A slow model that shares no code with the program says which updates must be refused, and what the outlook and the lists of batches, losses and early harvests must say after the others. Another checks the receipts of drawn cuts and shipments.
+One test takes drawn farms through twenty updates each, with late, corrected, removed and impossible records. A slow model that shares no code with the program says which updates must be refused, and what the outlook and the lists of batches, losses and early harvests must say after the others. A second does the same with `--variety` on most updates. Another checks the receipts of drawn cuts and shipments.
 
 The program isn't proved never to crash. The growth model hasn't been compared with a real farm's harvests; NOTES.md has its rules.
