@@ -90,28 +90,30 @@ A finished batch whose stems had, on average, under half of its variety's guess 
 
 ## What's proved, and what's tested
 
-Proved for all inputs, of the runs that don't crash or refuse their records:
-- **Records.** Entering a record replaces its value and leaves the others alone, so a repeat changes nothing, and one shipment never replaces or removes another. An update saves at most once, only records from which a farm could be built, and only after it has printed.
-- **Shoots.** Every shoot in a batch is growing, harvested or lost. Each saved cut is in its own day's batch once, and each saved harvest is taken from the batch that it names, once. Until a batch closes, what's growing is the latest bud count less the later harvests, and with no count nothing is lost. A batch closes just when the rule above says so, and loses just what was growing. It turns down a harvest or a count exactly when it hasn't that many unharvested shoots, whatever has been lost, and none closes until every record has been applied.
-- **Warmth.** Each day adds its warmth to a shoot exactly once. A day with temperatures gives their warmth to their own greenhouse, and just the days without are marked as estimated. The outlook's list has just the marked days, before today, that a growing batch of a shown variety has been through. A count of estimated days is exact for the days that it's asked about.
-- **Learning.** A batch is too early just when it's finished and its stems had, on average, under half of the guess. A variety's warmth is what it would be without those batches, and is never under half of its guess.
-- **Losses.** A batch's likely stems are what's growing less its allowance, never under 0, and a counted batch has no allowance. A variety's loss is the rounded-up share above, of 20 of its own finished batches that weren't too early and lost at most half, or of all of them if there are fewer. It's never over 50%, unless its guess is as high.
-- **Ready days.** A batch is expected on just those days to come from 90% to 110% of its variety's warmth, or up to 3 days after a bud count if that's later. It's too cold just when it won't reach 110% within a year, and otherwise overdue just when no such day is left. Its likely stems are spread evenly over those days.
-- **Stems.** A variety's stems on a day are those that its batches gave or are expected to give. From today on, they're never more than are likely or were harvested today.
-- **Orders.** Each saved shipment, past or to come, is served once, from fresh stems of its own variety, and in any one outlook the shipments together get no more of a day's stems than there are. A shipment is short only if all the stems that it could ship are taken.
-- **Warnings.** Without `--variety`, every variety is shown. An update saves how short each short shipment of a shown variety is. For a hidden one, it saves the lesser of that and the last figure, if there was one, so it never uses up news that it hides. It saves no other. Given those figures, a shipment is NEW just when it's short and wasn't, and WORSE just when it's short by more. Each short shipment of a shown variety is among the warnings once, until 7 days after its date, and after that only if it's news. No other is.
-- **Cut-backs.** The day that's given, whether or not it has passed, is the last one that gives a shoot its warmth by the peak. One is advised whenever one is left in the year before the peak. Otherwise the answer is the first day that a cut today would peak on, or "too cold" just when that's over a year away or no day of that year would have done.
+These rules are proved for every run that doesn't crash or refuse its records. They're about how the figures are worked out. Reading your sheets and printing those figures are only tested.
+- **Records.** Entering a record replaces its value and leaves the others alone, so a repeat changes nothing, and one shipment never replaces or removes another. An update saves at most once, and only after it has printed.
+- **Shoots.** Every shoot in a batch is growing, harvested or lost. Each saved cut is in its own day's batch once, and each saved harvest is taken once from the batch that it names. Until a batch closes, what's growing is the latest bud count less the later harvests, and with no count nothing is lost. A batch closes just when the rule above says so, and loses just what was growing. It has room for a harvest or a count just when it has that many unharvested shoots, even if they were taken for lost.
+- **Warmth.** Each day adds its warmth to a shoot exactly once. A day with temperatures gives their warmth to their own greenhouse, and just the days without are marked as estimated. The list of days with no temperatures has just those, before today, that a growing batch of a shown variety has been through.
+- **Learning.** A batch is too early just when it's finished and its stems had, on average, under half of the guess. A variety's warmth is what it would be without those batches, and is never under half of its guess. What it learns from the other batches is only tested.
+- **Losses.** A batch's likely stems are what's growing less its allowance, never under 0, and a counted batch has no allowance. A variety's loss is worked out as above, from up to 20 of its own finished batches that weren't too early and lost at most half. It uses 20 if it has them, but that they're the last 20 is only tested. The loss is never over 50%, or over your guess if that's higher.
+- **Ready days.** A batch is ready from 90% to 110% of its variety's warmth, or until 3 days after a bud count if that's later. Its likely stems are spread evenly over the ready days that are left. It's too cold just when it won't reach 110% within a year of its cut, and otherwise overdue just when no ready day is left.
+- **Stems.** A variety's stems on a day are those that its batches gave or are expected to give. From today on, they add up to no more than its likely stems and today's harvest.
+- **Orders.** Each saved shipment, past or to come, is served once, from fresh stems of its own variety. No stem in an outlook is counted toward two shipments, and a shipment is short only if all the stems that it could ship are taken. Which shipment gets them first is only tested. Stems that shipped without their harvest being entered still count as growing, so they can be promised again.
+- **Warnings.** A shipment is NEW just when it's short and had no saved shortfall, and WORSE just when it's short by more than that. Each short shipment of a shown variety is among the warnings once, until 7 days after its date, and after that only if it's NEW or WORSE. Nothing else is among them. An update saves the shortfalls of the varieties that it shows. It can lower or clear a hidden variety's, but never adds or raises one, so hidden news stays news. Without `--variety`, no variety is hidden.
+- **Cut-backs.** The day that's given is the last one that gives a shoot its warmth by the peak. If that day has passed, it comes with the first day that a cut today would peak on. The answer is "too cold" just when no day in the year before the peak would do, or the day has passed and a cut today wouldn't ripen within a year.
 
-Checked on every run: records that conflict aren't saved, numbers are in range, and a learned warmth isn't negative.
+Checked on every run: records that conflict aren't saved, and numbers are in range.
 
-The proofs start from the records and stop at the figures that the report is given. These are only tested:
-- Reading the sheets, matching names whatever their case, and refusing two values for a record in one run.
+These are only tested too:
+- Matching names whatever their case, including the one after `--variety`, and refusing two values for a record in one run.
 - That an update enters every row, and keeps the records that were saved before.
 - That records which can all be true are accepted, and that a loss for an unknown variety isn't.
-- The receipt, and which rows it queries.
-- Which variety `--variety` finds, that the other lists have just its lines, and that its figures are the same as without the option.
-- The size of an estimate, the rest of learning, such as which 20 batches are the last, and which order goes first.
-- The printed text, including which figures go into it: the last update's shortfalls, the overdue and too-cold counts, the greenhouse, warmth and holiday behind each cut-back day, and the days behind a batch's Warmth column.
+- The "Records saved" lines, and which rows they query.
+- How much warmth a missing or future day is given.
+- That the outlook prints the warnings and the days with no temperatures, and compares each shipment with what the last update saved.
+- That `--variety` prints all of that variety's lines and no others, with the same figures as without it.
+- Which greenhouses, varieties and holidays get a cut-back day, and that each day is worked out from the right ones.
+- The overdue and too-cold counts, and the lists that `batches` and `varieties` print.
 - Reading back the saved farm, even from an earlier version, and saving under crashes, power cuts and simultaneous runs.
 
 One test takes drawn farms through twenty updates each, with late, corrected, removed and impossible records. A slow model that shares no code with the program says which updates must be refused, and what the outlook and the lists of batches, losses and early harvests must say after the others. A second does the same with `--variety` on most updates. Another checks the receipts of drawn cuts and shipments.
