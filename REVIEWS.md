@@ -44,3 +44,40 @@ One slip or odd batch can move a variety's figures a long way. These cases have 
 11. **An early harvest can close a batch before it's ready.** 550 stems under the batch on 2026-12-24 close it today, its other 550 are lost, and Athena goes to 452 with a loss of 46%.
 12. **Losses.** A partial cut-back of 500, with its count, teaches a loss of 42%. A batch that really lost 600 teaches none.
 13. **A cuts sheet with a `loss` column and no `batch` column is read as losses.** `date,greenhouse,variety,stems,loss` with `2027-01-08,GH1,Athena,500,40` saves no cut, sets Athena's loss to 40%, and says "1 new". README.md rules that column out, but this sheet isn't refused.
+
+## 2027-01-08, a second review, of commit 326b92d
+
+No new bug was found. The code hasn't changed since the review above, so its bug and its gaps are still open.
+
+### What was tried
+- 300 drawn farms, each saved by builds of three earlier commits (layouts 1, 2 and 3) and then opened by this one. Every figure was right, and so was every NEW, WORSE and known. Those builds refuse today's farm.
+- The same farms entered in another order over three updates, with other records added and then removed. The outlook and both lists were the same.
+- 6,000 drawn sheets with commas, semicolons or tabs, shuffled and extra columns, awkward names and temperatures below zero, each saved and read back. None was misread. 23 with semicolons or tabs were refused for their header, and each of the 16 that I looked at had an ignored heading with four commas in it.
+- Sheets from a pipe, joined end to end, or not in UTF-8. A save that runs out of room, a farm inside a farm, and a farm.json that's from a later version, has a record twice or is a link out of its folder. Each worked, or was refused with the farm left as it was.
+- An update that's held up by a slow reader. Another update waits its turn, but a backup that's copied in meanwhile is saved over.
+- Seven simulated years of daily updates, comparing each forecast with what was then harvested. The loss was learned to within a point, and the warmth to within 3%. But see gap 19.
+- 3,000 varieties with 300,000 cuts and 200,000 shipments, a reading a century too early in each of 500 greenhouses, and sheets of 16,000 columns or a million empty rows. No command took 10 s.
+
+### For the owner to decide
+These follow the written rules, but each could hurt. Each was seen, and all but gap 19 start from the first review's farm.
+
+An order can look covered when it isn't:
+
+14. **A shipment with last year's date can be saved and never shown.** Add a year of readings, and a harvest of 1,000 on 2026-01-11 that no order took. `Oslo,Athena,2026-01-11,900`, meant for 2027, is covered by those stems, so it prints "Threatened orders: none". With the right year it's 412 short. No command lists the covered shipments, so nothing shows the slip.
+15. **A mistyped greenhouse starts a new one.** With 480 promised for 11 January, correct 6 to 8 January to `2,14` under `GH 1`. It says "3 new" and "Threatened orders: none", and `GH 1` isn't printed anywhere. Under `GH1` the order is 228 short.
+16. **Ditto marks in an ignored column hide a row.** In this sheet, CSV takes all that's between the two marks for one cell. So Riga isn't saved, and it prints "2 new" and "Threatened orders: none", though 750 are promised where there are 488. Under the same header, `Oslo,Athena,2027-01-11,1,500` is saved as 1 stem.
+
+        order,variety,ships,stems,notes
+        Oslo,Athena,2027-01-11,400,50cm
+        Dubai,Athena,2027-01-11,50,"
+        Riga,Athena,2027-01-11,300,"
+
+17. **A warning clears itself while nothing is harvested.** 1,100 for 16 January are 610 short today. With daily readings and no harvest, the batch's stems crowd into its last ready days, and on the 13th no order is threatened. By the 16th, all 1,100 are expected on one day. If the stems were cut on time and not yet entered, most are too old to ship. Unlike gap 2, this needs no earlier shipment.
+18. **An update in the wrong folder starts a second farm, if it has the varieties sheet.** That sheet and the temperatures print "Threatened orders: none" and "70 new", while the real farm has a short order. Nothing says that a farm was started.
+
+A figure or a warning can mislead:
+
+19. **The nearest days are forecast too low.** A simulated greenhouse cut about 200 stems a day, lost none, and had shoots that ripened evenly from 90% to 110% of 650, just as the program assumes. Every record was entered on its day. Over 150 days, tomorrow's figure was 23% under the harvest, the coming week's 9% under, and the week after's within 1%, on each of three runs. So a tight order could be called short just before it ships. With shoots that ripened from 80% to 120%, and 15% lost, tomorrow's figure was 11% over.
+20. **An update with a later `--today` uses up a warning.** 480 for 11 January are covered. `update --today 2027-02-08` has them as missed, and saves that. If the next real update has the cold days of gap 15, the order is "known" and the heading says "0 new", where it would have been NEW. `outlook` is the safe way to look ahead.
+21. **A cut-back that was made on time is shown as passed.** For a peak on 2027-02-27, the advice is TODAY. Enter that cut-back, and tomorrow it says "passed; a cut today peaks on 2027-02-28", just as it says of one that was missed. Someone could cut the plants again.
+22. **Names that look the same can be two orders.** 400 for `Oslo 7`, corrected to 900 under `Oslo 7` with a no-break space, are saved as two shipments with no query. The order is shown as 812 short, and not 412.
