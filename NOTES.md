@@ -1,8 +1,5 @@
 # Notes
 
-## Open questions
-- Should `update --variety` say when another variety has a NEW or WORSE shipment? The ticket asks for that variety alone, so it doesn't. The news waits for an update that shows its variety, however long that takes.
-
 ## Rules that must always hold
 1. Every shoot in a batch is growing, harvested or lost, in whole numbers.
 2. Each day's warmth is credited once, and a day with no temperatures is marked as estimated.
@@ -14,6 +11,7 @@
 8. No loss is taken off twice: a batch that I've counted gets no allowance, and an allowance never makes a shoot lost.
 9. Neither an allowance nor a closing ever causes a harvest or a count to be refused.
 10. A variety's stems, shortfalls and cut-back days are the same with `--variety` as without it.
+11. The list of batches with no harvest or count for 3 days, and the query of a shipment that's over 30 days old, change no figure and refuse nothing.
 
 ## Other rules
 - Shoots grow above 5 °C, a batch is ready between 90% and 110% of its variety's warmth, and a cut stem can be shipped for 3 more days.
@@ -22,6 +20,7 @@
 - A day's mean is halfway between its min and max. The day of the cut gives a shoot no warmth.
 - A missing or future day gets the average warmth of the greenhouse's last 14 readings before it, or of its first 14 if none is earlier. Seasons aren't foreseen. Today doesn't count as missing.
 - A batch's likely stems are spread evenly over what's left of its ready days, from tomorrow if it was harvested or counted today. Today's column includes today's harvest.
+- Estimated days count toward the 90% after which a batch is listed for having no harvest or count.
 - Shoots past their ready days are overdue, and cover no order. A bud count keeps them expected for 3 more days.
 - A batch closes even if it has ready days left. One with more growing than harvested never closes by itself, even if it has no likely stems.
 - A batch that won't have 110% of its warmth within a year of its cut is too cold, and covers no order.
