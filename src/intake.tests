@@ -33,6 +33,20 @@ test "two equal cuts in one run are refused" {
   expect enter(edit saved, [Sheet { name: "a", text }]) fails Refusal { place: "a:3", .. }
 }
 
+test "two equal lines of a shipment in one run are refused, even from different sheets" {
+  var saved = Records {}
+  header = "order,variety,ships,stems,length\n"
+  (short, long) = ("Riga,Athena,2027-01-14,200,50cm\n", "riga,Athena,2027-01-14,200,60cm\n")
+  expect enter(edit saved, [Sheet { name: "a", text: header + short + long }]) fails Refusal {
+    place: "a:3",
+    reason: "a:2 has this record too; make them one row",
+  }
+
+  saved = Records {}
+  apart = [Sheet { name: "a", text: header + short }, Sheet { name: "b", text: header + long }]
+  expect enter(edit saved, apart) fails Refusal { place: "b:2", .. }
+}
+
 test "a shipment is replaced or removed alone" {
   var saved = Records {}
   header = "order,variety,ships,stems\n"
