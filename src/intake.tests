@@ -47,6 +47,46 @@ test "two equal lines of a shipment in one run are refused, even from different 
   expect enter(edit saved, apart) fails Refusal { place: "b:2", .. }
 }
 
+type Few = Int where 0 <= it <= 2
+
+data DrawnRow { day: Few, stems: Few, is_shouted: Bool, starts_sheet: Bool }
+
+// Sheets of shipments or of cuts, whose rows are for the same record if they have the same day.
+fn sheets_of(rows: [DrawnRow], is_order: Bool) -> List<Sheet> {
+  header = if is_order { orders } else { "date,greenhouse,variety,batch,stems\n" }
+  var given = List<Sheet>()
+  for row in rows {
+    if row.starts_sheet or given.is_empty() { given.push(Sheet { name: "a", text: header }) }
+    day = "2027-01-1{row.day}"
+    key = if is_order { "Riga,Athena,{day}" } else { "{day},GH1,Athena," }
+    spelled = if row.is_shouted { key.upper_ascii() } else { key }
+    given[given.size - 1].text.add("{spelled},{row.stems}\n")
+  }
+
+  given
+}
+
+test "a run saves the stems of every row, or is refused for naming a record twice" (
+  earlier: Few,
+  drawn: List<DrawnRow>,
+) {
+  is_order = each(true, false)
+  rows = drawn.first_items(each(2, 3, 5))
+  var saved = Records {}
+  reading = Sheet { name: "t", text: "date,greenhouse,min,max\n2027-01-02,GH1,10,20" }
+  _ = enter(edit saved, [varieties("v", "Athena,600"), reading])
+  first = DrawnRow { day: 0, stems: earlier, is_shouted: false, starts_sheet: true }
+  _ = enter(edit saved, sheets_of([first], is_order))
+  _ = enter(edit saved, sheets_of(rows, is_order)) catch _ {
+    expect rows.any(row => row.stems > 0 and rows.count(other => other.day == row.day) > 1)
+    return
+  }
+
+  untouched = if rows.any(row => row.day == 0) { 0 } else { earlier }
+  kept = saved.orders.values() + saved.cuts.values()
+  expect kept.sum(stems => Int(stems)) == untouched + rows.sum(row => Int(row.stems))
+}
+
 test "a shipment is replaced or removed alone" {
   var saved = Records {}
   header = "order,variety,ships,stems\n"
