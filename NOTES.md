@@ -12,6 +12,7 @@
 9. Neither an allowance nor a closing ever causes a harvest or a count to be refused.
 10. A variety's stems, shortfalls and cut-back days are the same with `--variety` as without it.
 11. The list of batches with no harvest or count for 3 days, and the query of a shipment that's over 30 days old, change no figure and refuse nothing.
+12. In a run that's accepted, no row's promised stems are lost to another row.
 
 ## Other rules
 - Shoots grow above 5 °C, a batch is ready between 90% and 110% of its variety's warmth, and a cut stem can be shipped for 3 more days.
@@ -34,7 +35,7 @@
 - A shipment that's more than a crop away is threatened, since none of its shoots is growing yet. It's NEW when it's entered, and nothing marks the last day on which a cut could still cover it.
 - Cut-back days are given for each greenhouse and variety that was cut in the past year.
 - A cut needs a known variety and a greenhouse with at least one reading. Temperatures, cuts and counts can't be dated after today, so `--today` can't go back before the latest of them.
-- One run can't give a record two values, or list the same cut twice. A cut of 0 stems removes it. Any other row that has only some of its values is refused.
+- One run can't give a record two values, or list the same cut or shipment twice, unless both rows have 0 stems. A cut of 0 stems removes it. Any other row that has only some of its values is refused.
 - Names match whatever their case, and keep their first spelling. So does the name after `--variety`, which has to be a variety that's known once the run's sheets have been entered.
 - Years run from 1900 to 2999, temperatures from -50 to 70 °C with up to two decimal places, a guess from 1 to 25,000, and a row's stems to a billion.
 - An update whose outlook can't be printed saves nothing. If only its closing "Records saved" lines can't be, it has saved, though it exits with 1.
