@@ -64,6 +64,19 @@ test "a mistake gives its line and what was expected" {
     == `2: stems must be from 0 to a billion, not "-1"`
 }
 
+const swallowed = "a quote may have swallowed a row; check for ditto marks"
+
+test "ditto marks on two lines are refused at the first" {
+  rows = [
+    "order,variety,ships,stems,notes",
+    "Bern,Athena,2027-01-11,200,50cm",
+    `Dubai,Athena,2027-01-11,50,"`,
+    `Riga,Athena,2027-01-11,300,"`,
+  ]
+
+  expect mistake(rows.join("\n")) == "3: {swallowed}"
+}
+
 test "a damaged sheet is read or refused without a panic" (position: u8, byte: u8, is_cuts: Bool) {
   sheet = if is_cuts {
     cuts + "2027-01-02,GH1,\"Athena\",2026-11-10,250\n"
