@@ -101,6 +101,56 @@ const samples: List<(Text, Text, Int)> = [
   ("variety,loss", "Athena,10", 1),
 ]
 
+// Each kind of sheet, under each separator and line ending, with a column of notes in each place.
+// `scene` gets its header and three rows, the notes' column, and the separator and ending.
+fn with_each_sheet(scene: fn(List<List<Text>>, Int, Str, Str)) {
+  (header, row, _) = samples[each(0..samples.size)]
+  var lines = [header, row, row, row].map(line => line.split(',').map(cell => "{cell}"))
+  notes = each(0..=lines[0].size)
+  for edit cells in lines { cells.insert(notes, "note") }
+  scene(lines, notes, each(",", ";", "\t", "|"), each("\n", "\r\n"))
+}
+
+fn sheet_of(lines: [List<Text>], separator: Str, ending: Str) -> Text {
+  lines.map(cells => cells.join(separator)).join(ending)
+}
+
+test "wherever two quotes stand, a sheet gives an entry for each row or is refused" (
+  drawn: [(u8, u8); 2],
+) {
+  with_each_sheet((lines, _, separator, ending) => {
+    var marked = copy lines
+    for (line, column) in drawn {
+      marked[Int(line) % lines.size][Int(column) % lines[0].size] = `"`
+    }
+
+    found = entries(sheet_of(marked, separator, ending)) catch _ { return }
+    expect found.size == 3
+  })
+}
+
+test "a note on several lines is refused just when it has a row's separators" {
+  with_each_sheet((lines, notes, separator, ending) => {
+    at = each(0, 2)
+    needed = lines[0].size - 1
+    other = if separator == "," { ";" } else { "," }
+    var noted = copy lines
+    for note in [
+      "a{separator.repeat(needed - 1)}{ending}b",
+      "a{separator.repeat(needed)}b",
+      "a{other.repeat(needed)}{ending}b",
+    ] {
+      noted[at][notes] = "\"{note}\""
+      expect entries(sheet_of(noted, separator, ending)) == entries(sheet_of(lines, ",", "\n"))
+    }
+
+    for line_break in [ending, "\r"] {
+      noted[at][notes] = "\"a{separator}{line_break}b{separator.repeat(needed - 1)}\""
+      expect mistake(sheet_of(noted, separator, ending)) == "{at + 1}: {swallowed}"
+    }
+  })
+}
+
 test "a row removes its record only by 0 stems or, unless it's an order, by blank values" {
   (header, row, value_count) = samples[each(0..samples.size)]
   columns = header.split(',').list()
