@@ -67,6 +67,8 @@ The bold columns identify a record. Entering it again changes nothing, entering 
 
 A run that lists a cut or a shipment twice is refused, even with equal stems or in different sheets, so add them up in one row. Two rows of 0 stems are accepted.
 
+CSV takes all that's between two ditto marks (`"`) for one cell. So a sheet is refused if a cell, even in its header, runs over several lines and holds at least as many of the sheet's separators as a row needs: four commas, for five columns. That refuses a real note with so many, too. A cell with fewer is read as a note, so a swallowed line that was short of cells isn't noticed.
+
 To move a shipment, enter 0 stems for the old date and the stems for the new one. In case you forget the 0, a row that adds a shipment gets the query `also ships on DATE` if its order and variety has a saved shipment, dated today or later, that no row of the run names. DATE is the nearest of those, and the earlier on a tie.
 
 To correct a cut's `batch`, enter 0 stems under the old one too, or its new shoots are counted twice. A row that adds a cut gets the query `the same cut is saved under BATCH` if a saved cut that no row of the run names has the same date, greenhouse, variety and stems. BATCH is the blank one, or else the earliest. A saved cut with any other number of stems isn't noticed.
@@ -109,6 +111,7 @@ Checked on every run: records that conflict aren't saved, and numbers are in ran
 These are only tested too:
 - Matching names whatever their case, including the one after `--variety`, and refusing two values for a record in one run.
 - That an update enters every row, loses no row's stems to another, and keeps the records that were saved before.
+- That ditto marks can't swallow a whole row.
 - That records which can all be true are accepted, and that a loss for an unknown variety isn't.
 - The "Records saved" lines, and which rows they query.
 - How much warmth a missing or future day is given.

@@ -37,12 +37,15 @@ pub fn parse(text: Str, edit spellings: Spellings) -> List<Line> {
 }
 
 fn parse_rows(text: Str, edit spellings: Spellings) -> List<Line> {
-  var reader = csv.reader(text, csv.guess_separator(text))
+  separator = csv.guess_separator(text)
+  var reader = csv.reader(text, separator)
   _ = reader.next()
+  check_no_row_swallowed(reader, separator, reader.row.size)
   header = reader.row.map(name => name.trim().lower_ascii())
   kind = kind_of(header, reader.line)
   var lines = List<Line>()
   while reader.next() {
+    check_no_row_swallowed(reader, separator, header.size)
     if reader.row.size != header.size {
       fail csv.ParseError { line: reader.line, kind: :wrong_cell_count }
     }
@@ -53,6 +56,17 @@ fn parse_rows(text: Str, edit spellings: Spellings) -> List<Line> {
   }
 
   lines
+}
+
+// CSV takes all that's between two ditto marks for one cell, even if that's a row.
+fn check_no_row_swallowed(reader: csv.Reader, separator: csv.Separator, columns: Size) {
+  for cell in reader.row {
+    if (cell.has('\n') or cell.has('\r'))
+        and cell.bytes.count(byte => byte == separator) >= columns - 1 {
+      message = "a quote may have swallowed a row; check for ditto marks"
+      fail Mistake { line: reader.line, message }
+    }
+  }
 }
 
 // Only the kind's own columns are read, so the others may share a name.

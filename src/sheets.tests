@@ -115,17 +115,14 @@ fn sheet_of(lines: [List<Text>], separator: Str, ending: Str) -> Text {
   lines.map(cells => cells.join(separator)).join(ending)
 }
 
-test "wherever two quotes stand, a sheet gives an entry for each row or is refused" (
-  drawn: [(u8, u8); 2],
-) {
+test "wherever two lone quotes stand, the sheet is refused" (drawn: [(u8, u8); 2]) {
   with_each_sheet((lines, _, separator, ending) => {
     var marked = copy lines
     for (line, column) in drawn {
       marked[Int(line) % lines.size][Int(column) % lines[0].size] = `"`
     }
 
-    found = entries(sheet_of(marked, separator, ending)) catch _ { return }
-    expect found.size == 3
+    expect entries(sheet_of(marked, separator, ending)) fails Mistake { .. }
   })
 }
 
