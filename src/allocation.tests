@@ -11,6 +11,12 @@ test "stems go to the order that ships first, and on a tie to the first name" {
   expect shortfalls([(10, 100)], [order("b", 10, 70), order("a", 10, 70)]) == "a 0, b 40"
 }
 
+test "on a tie, names go as if they were in lower case" {
+  name = each("de Ruiter", "De Ruiter")
+  expect shortfalls([(10, 200)], [order("Oslo", 10, 150), order(name, 10, 150)])
+    == "{name} 0, Oslo 100"
+}
+
 test "stems that are too old or not yet ready don't count" {
   expect shortfalls([(6, 50), (7, 1), (10, 2), (11, 50)], [order("a", 10, 10)]) == "a 7"
   expect shortfalls([], [order("a", 300_000, 10)]) == "a 10"

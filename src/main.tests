@@ -168,6 +168,23 @@ test "a harvest under a batch that's two days old leaves its variety's warmth al
   })
 }
 
+test "on a tie for the last 20 batches, greenhouses go as if in lower case" with scenarios {
+  east = each("east", "East")
+  scenarios.run(main, autostart: false, () => {
+    houses = [east, "West"] + List.filled_by(19, at => "Zone {at}")
+    readings = houses.map(house => "2027-01-01,{house},10,20\n")
+    rows = houses.map(house => {
+      picked = if house == "West" { 50 } else { 100 }
+      "2027-01-01,{house},Athena,,100\n2027-01-11,{house},Athena,2027-01-01,{picked}\n"
+    })
+
+    _ = enter(11, "variety,warmth\nAthena,100")
+    _ = enter(11, temperatures + readings.join(""))
+    _ = enter(11, cuts + rows.join(""))
+    expect has_row(roses(25, "varieties"), "Athena 0% 3% 20 batches, 2,000 shoots")
+  })
+}
+
 test "the outlook gives stems per day, and marks the estimated days" with scenarios {
   with_farm(() => {
     _ = enter(18, temperatures + "2027-01-04,GH1,10,20")
