@@ -1,4 +1,5 @@
 // Shares one variety's stems among its orders.
+import unicode
 import ./batch { Lot }
 import ./calendar { Day }
 
@@ -19,6 +20,16 @@ pub spec fn counted(covers: [Cover], day: Int) -> Int {
   covers.sum(cover => stems_of_day(cover.lots, day))
 }
 
+// It ships first, or on the same day and its name is first, whatever its case.
+spec fn is_ahead(order: Order, other: Order) -> Bool {
+  order.ships < other.ships
+    or (order.ships == other.ships and unicode.name_key(order.name) < unicode.name_key(other.name))
+}
+
+spec fn takes_stems_from(taker: Cover, cover: Cover) -> Bool {
+  cover.short > 0 and any lot in taker.lots { lot.stems > 0 and is_fresh(lot.day, cover.order) }
+}
+
 // Serves the orders by shipping date, and then by name.
 pub fn allocate(supply: Map<Day, Size>, orders: [Order]) -> List<Cover> {
   // No stem is counted twice: all the orders together get no more from a day than it has.
@@ -34,6 +45,13 @@ pub fn allocate(supply: Map<Day, Size>, orders: [Order]) -> List<Cover> {
       if cover.short > 0 and is_fresh(day, cover.order) {
         counted(result, day) == (supply.get(day) else 0)
       }
+    }
+  }
+
+  // No order goes short while one that's behind it has a stem that it could ship.
+  claim every cover in result {
+    every other in result {
+      if is_ahead(cover.order, other.order) { not takes_stems_from(other, cover) }
     }
   }
 

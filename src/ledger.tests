@@ -191,7 +191,7 @@ fn draw_row(ledger: Ledger, edit rng: Rng) -> (Subject, Value?)? {
       (:count(id, day), Value { amount: max(between(edit rng, -left / 3, left), 0) })
     }
     8..=10 => {
-      name = one_of(edit rng, ["Bern", "Kiel", "Lyon", "Oslo", "Riga"])
+      name = one_of(edit rng, ["Bern", "de Ruiter", "Lyon", "oslo", "Riga"])
       (:shipment(name, variety, day + rng.below(14)), Value { amount: stems })
     }
     11 => (:holiday("Genna"), Value { amount: 0, due: day + rng.below(25) })

@@ -162,7 +162,7 @@ fn Model.orders(self) -> List<(Int, Text, Text, Int)> {
     if subject is :shipment(name, variety, day) { orders.push((day, name, variety, value.amount)) }
   }
 
-  orders.sorted()
+  orders.sorted_by(((day, name, variety, _)) => (day, name.lower_ascii(), variety[..]))
 }
 
 fn Model.shortfalls(self) -> Shortfalls {
