@@ -13,11 +13,12 @@
 10. A variety's stems, shortfalls and cut-back days are the same with `--variety` as without it.
 11. The list of batches with no harvest or count for 3 days, and the query of a shipment that's over 30 days old, change no figure and refuse nothing.
 12. In a run that's accepted, no row's promised stems are lost to another row.
+13. Which shipment goes short never depends on the case of a name.
 
 ## Other rules
 - Shoots grow above 5 °C, a batch is ready between 90% and 110% of its variety's warmth, and a cut stem can be shipped for 3 more days.
 - A harvest names the day its batch started, and the batch is never guessed.
-- The last 20 batches, for warmth and for loss, go by their last harvest, and then by greenhouse and start.
+- The last 20 batches, for warmth and for loss, go by their last harvest, and then by greenhouse, whatever its case, and start.
 - A day's mean is halfway between its min and max. The day of the cut gives a shoot no warmth.
 - A missing or future day gets the average warmth of the greenhouse's last 14 readings before it, or of its first 14 if none is earlier. Seasons aren't foreseen. Today doesn't count as missing.
 - A batch's likely stems are spread evenly over what's left of its ready days, from tomorrow if it was harvested or counted today. Today's column includes today's harvest.
@@ -29,7 +30,7 @@
 - A cut-back gives no stems to ship, and takes none from other batches. Shoots that it destroys need a bud count.
 - A variety's warmth is the average at harvest of the stems in its last 20 finished batches, with the guess counted as 100 stems. A batch that was harvested too early, or has over a quarter of its days estimated, isn't among the 20.
 - `varieties` names a batch that was harvested too early however old it is, and however many of its days are estimated.
-- When two shipments want the same stems, the later one goes short, and those on the same day go by name. Each takes the oldest fresh stems first. A short shipment keeps the stems that it has, and past shipments keep theirs.
+- When two shipments want the same stems, the later one goes short, and those on the same day are served and listed by name, as if in lower case (and with ß as ss, as in capitals). Each takes the oldest fresh stems first. A short shipment keeps the stems that it has, and past shipments keep theirs.
 - A shipment is NEW if it wasn't short at the last update, and WORSE if it's shorter now. A short one stays listed for 7 days after its date, or until it has been reported. If it did ship and its harvest was never entered, later shipments then count on those stems with no warning.
 - An update that hides a shipment's variety counts as its last update only if the shipment has gained ground. So a hidden one that recovers, wholly or partly, is news when it falls back.
 - A shipment that's more than a crop away is threatened, since none of its shoots is growing yet. It's NEW when it's entered, and nothing marks the last day on which a cut could still cover it.

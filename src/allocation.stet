@@ -9,6 +9,9 @@ const shelf_days = 3
 // One shipment of an order.
 pub data Order { name: Text, variety: Text, ships: Day, stems: Size }
 
+// Shipments are served and listed by date, and then by name, whatever its case.
+pub fn Order.turn(self) -> (Day, Text) { (@ships, unicode.name_key(@name)) }
+
 // The stems that are counted toward an order, and how many more it needs.
 pub data Cover { order: Order, lots: List<Lot>, short: Size }
 
@@ -30,7 +33,7 @@ spec fn takes_stems_from(taker: Cover, cover: Cover) -> Bool {
   cover.short > 0 and any lot in taker.lots { lot.stems > 0 and is_fresh(lot.day, cover.order) }
 }
 
-// Serves the orders by shipping date, and then by name.
+// Serves the orders in turn.
 pub fn allocate(supply: Map<Day, Size>, orders: [Order]) -> List<Cover> {
   // No stem is counted twice: all the orders together get no more from a day than it has.
   claim every day: Day { counted(result, day) <= (supply.get(day) else 0) }
@@ -55,7 +58,7 @@ pub fn allocate(supply: Map<Day, Size>, orders: [Order]) -> List<Cover> {
     }
   }
 
-  queue = orders.sorted_by(order => (order.ships, order.name[..]))
+  queue = orders.sorted_by(order => order.turn())
   var left = copy supply, covers = List<Cover>()
   for order in queue {
     invariant every day: Day {

@@ -1,4 +1,5 @@
 // Refines the warmth that a variety needs and the share that it loses, from its finished batches.
+import unicode
 import ./batch { Batch }
 import ./calendar { Day }
 import ./records { LossPercent }
@@ -11,8 +12,13 @@ const guess_weight = 100
 // Only this many of the latest batches count, so that the figure follows the season.
 const lessons_kept = 20
 
+// Which batches are the latest mustn't depend on the case of a greenhouse's name.
+fn recency(last_harvest: Day, greenhouse: Str) -> (Day, Text) {
+  (last_harvest, unicode.name_key(greenhouse))
+}
+
 // What one finished batch showed: its stems had this much warmth at harvest, on average.
-pub data Lesson { last_harvest: Day, stems: Size, warmth: Warmth }
+pub data Lesson { last_harvest: Day, greenhouse: Text, stems: Size, warmth: Warmth }
 
 // The forecast's claims are about a warmth that isn't negative.
 pub data Need { guess: Warmth, warmth: Warmth, lessons: List<Lesson> } where warmth >= 0
@@ -26,7 +32,12 @@ pub fn lesson_from(batch: Batch, climate: Climate) -> Lesson? {
   started = batch.id.started
   last_harvest = batch.last_harvest() else panic("stems were harvested")
   if climate.estimated_days(started, last_harvest) * 4 > last_harvest - started { return none }
-  Lesson { last_harvest, stems: batch.harvested, warmth: warmth_at_harvest(batch, climate) }
+  Lesson {
+    last_harvest,
+    greenhouse: batch.id.greenhouse,
+    stems: batch.harvested,
+    warmth: warmth_at_harvest(batch, climate),
+  }
 }
 
 // All the warmth that the batch's stems had when they were harvested.
@@ -64,7 +75,7 @@ pub fn refine(guess: Warmth, all: [Lesson]) -> Need {
     if 0 <= low <= guess and every lesson in all { lesson.warmth >= low } { result.warmth >= low }
   }
 
-  by_date = all.sorted_by(lesson => lesson.last_harvest)
+  by_date = all.sorted_by(lesson => recency(lesson.last_harvest, lesson.greenhouse))
   lessons = by_date.last_items(lessons_kept)
   total = i128(guess) * guess_weight + lessons.sum(lesson => i128(lesson.stems) * lesson.warmth)
   weight = guess_weight + lessons.sum(lesson => lesson.stems)
@@ -78,7 +89,8 @@ pub fn refine(guess: Warmth, all: [Lesson]) -> Need {
 }
 
 // What one finished batch showed of its variety's loss.
-pub data LossLesson { last_harvest: Day, shoots: Size, lost: Size } where lost * 2 <= shoots
+pub data LossLesson { last_harvest: Day, greenhouse: Text, shoots: Size, lost: Size }
+  where lost * 2 <= shoots
 
 pub data Loss { guess: LossPercent, percent: LossPercent, lessons: List<LossLesson> }
 
@@ -91,7 +103,12 @@ pub fn loss_lesson_from(batch: Batch) -> LossLesson? {
   }
 
   if not batch.is_finished() or batch.lost * 2 > batch.shoots { return none }
-  LossLesson { last_harvest: try batch.last_harvest(), shoots: batch.shoots, lost: batch.lost }
+  LossLesson {
+    last_harvest: try batch.last_harvest(),
+    greenhouse: batch.id.greenhouse,
+    shoots: batch.shoots,
+    lost: batch.lost,
+  }
 }
 
 pub fn refine_loss(guess: LossPercent, all: [LossLesson]) -> Loss {
@@ -105,7 +122,7 @@ pub fn refine_loss(guess: LossPercent, all: [LossLesson]) -> Loss {
   // No run of bad batches can write off more than half of a variety, unless the guess does.
   claim result.percent <= max(guess, 50)
 
-  by_date = all.sorted_by(lesson => lesson.last_harvest)
+  by_date = all.sorted_by(lesson => recency(lesson.last_harvest, lesson.greenhouse))
   lessons = by_date.last_items(lessons_kept)
   total = guess * guess_weight + 100 * lessons.sum(lesson => lesson.lost)
   weight = guess_weight + lessons.sum(lesson => lesson.shoots)

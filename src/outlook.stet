@@ -109,7 +109,7 @@ pub fn Outlook.new(state: Farm) -> Outlook {
 
   // Past orders take their share too, or stems that have shipped would be offered again.
   var covers = serve_each_variety(supplies, state.orders)
-  covers.sort_by(cover => (cover.order.ships, cover.order.name[..]))
+  covers.sort_by(cover => cover.order.turn())
   Outlook { supplies, covers }
 }
 
