@@ -71,6 +71,8 @@ CSV takes all that's between two ditto marks (`"`) for one cell. So a sheet is r
 
 To move a shipment, enter 0 stems for the old date and the stems for the new one. In case you forget the 0, a row that adds a shipment gets the query `also ships on DATE` if its order and variety has a saved shipment, dated today or later, that no row of the run names. DATE is the nearest of those, and the earlier on a tie.
 
+A shipment with last year's date can be covered by last year's stems, and so never be shown. So a row that adds one dated over 30 days before today gets the query `this date is over 30 days ago` instead. A row that repeats, corrects or removes a saved shipment isn't queried.
+
 To correct a cut's `batch`, enter 0 stems under the old one too, or its new shoots are counted twice. A row that adds a cut gets the query `the same cut is saved under BATCH` if a saved cut that no row of the run names has the same date, greenhouse, variety and stems. BATCH is the blank one, or else the earliest. A saved cut with any other number of stems isn't noticed.
 
 Queries are printed under "Records saved", among the replacements and in row order. A queried row is still saved, and isn't counted as corrected.

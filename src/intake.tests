@@ -142,3 +142,17 @@ test "a new shipment is queried with the nearest date to come, and the earlier o
   expect enter(edit saved, [Sheet { name: "b", text: orders + row }]).remarks
     == ["b:2: also ships on 2027-01-{nearest}; if it has moved, enter 0 stems for that date"]
 }
+
+test "a new shipment over 30 days old is saved, and queried for that alone" {
+  (ships, query) = each(
+    ("2026-12-13", "also ships on 2027-01-20; if it has moved, enter 0 stems for that date"),
+    ("2026-12-12", "this date is over 30 days ago; if it's a slip, enter 0 stems for it"),
+    ("1900-01-01", "this date is over 30 days ago; if it's a slip, enter 0 stems for it"),
+  )
+
+  var saved = Records {}
+  _ = enter(edit saved, [Sheet { name: "a", text: orders + "A,Athena,2027-01-20,5" }])
+  expect enter(edit saved, [Sheet { name: "b", text: orders + "A,Athena,{ships},7" }])
+    == Receipt { added: 1, remarks: ["b:2: {query}"] }
+  expect saved.orders.values() == [5, 7]
+}

@@ -1,10 +1,14 @@
-// Queries a new record that may have been meant to take the place of a saved one. Both could be
-// true, so both are kept.
+// Queries a new record that may have a mistyped date, or have been meant to take the place of a
+// saved one. It could be true, so it's kept.
 import ./calendar { Date }
 import ./records { CutKey, Entry, OrderKey, Records, Stems }
 
+// A new shipment that's older than this may have the wrong year, and old stems could cover it.
+const days_until_old = 30
+
 // The saved records that a row may have been meant to correct.
 pub type Queries {
+  today: Date,
   ship_dates: Map<(Text, Text), List<Date>>,  // By order and variety, in date order.
   batches: Map<Cut, Date?>,                   // The blank one, or else the earliest.
 }
@@ -33,7 +37,7 @@ pub fn Queries.new(saved: Records, today: Date, is_named: fn(Entry) -> Bool) -> 
     if first is some(earliest) { first = key.batch.map(batch => min(batch, earliest)) }
   }
 
-  Queries { ship_dates, batches }
+  Queries { today, ship_dates, batches }
 }
 
 pub fn Queries.about(self, added: Entry) -> Text? {
@@ -51,6 +55,10 @@ fn Queries.about_cut(self, cut: Cut) -> Text? {
 }
 
 fn Queries.about_shipment(self, key: OrderKey) -> Text? {
+  if @today.day_number() - key.ships.day_number() > days_until_old {
+    return "this date is over {days_until_old} days ago; if it's a slip, enter 0 stems for it"
+  }
+
   other = try nearest(try @ship_dates.get((key.name, key.variety)), key.ships)
   "also ships on {other}; if it has moved, enter 0 stems for that date"
 }

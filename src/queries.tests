@@ -10,7 +10,8 @@ fn draw_subject(edit rng: Rng) -> Subject {
   variety = ledger.varieties[rng.below(2)]
   is_rare = rng.below(4) == 0
   if rng.below(2) == 0 {
-    return :shipment(if is_rare { "Bern" } else { "Oslo" }, variety, rng.below(10))
+    day = if rng.below(4) == 0 { today - 29 - rng.below(4) } else { rng.below(10) }
+    return :shipment(if is_rare { "Bern" } else { "Oslo" }, variety, day)
   }
 
   id = Id { greenhouse: if is_rare { "GH2" } else { "GH1" }, variety, started: rng.below(2) }
@@ -33,7 +34,7 @@ fn draw_rows(edit rng: Rng) -> Rows {
 }
 
 fn other_date(unnamed: Ledger, name: Str, variety: Str, day: Int) -> Text? {
-  for distance in 1..10 {
+  for distance in 1..50 {
     for other in [day - distance, day + distance] {
       if other >= today and unnamed.records.has(:shipment(name, variety, other)) {
         return "also ships on {date_of(other)}; if it has moved, enter 0 stems for that date"
@@ -62,6 +63,9 @@ fn expected_query(book: Ledger, rows: Rows, added: Subject) -> Text? {
   var unnamed = copy book
   unnamed.records.retain((subject, _) => not rows.has(subject))
   match added {
+    :shipment(_, _, day) if day + 30 < today => {
+      "this date is over 30 days ago; if it's a slip, enter 0 stems for it"
+    }
     :shipment(name, variety, day) => other_date(unnamed, name, variety, day)
     :cut_back(id) => same_cut(unnamed, id, stems)
     :harvest(id, day) => same_cut(unnamed, Id { ..id, started: day }, stems)
@@ -113,6 +117,8 @@ test "a receipt has just the replacements and queries that are due, in row order
 
 test "the drawn runs reach each kind of remark" {
   printed = List.filled_by(20, seed => check_receipts(u32(seed))).join("")
-  wanted: List<Text> = ["replaced", "removed", "also ships", "under a blank", "under 2027"]
+  wanted: List<Text> = [
+    "replaced", "removed", "also ships", "under a blank", "under 2027", "days ago",
+  ]
   expect wanted.filter(words => not printed.contains(words)) == []
 }
