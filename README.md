@@ -90,6 +90,15 @@ This has limits:
 - A bad spell that takes over half of a batch isn't learned.
 - A partial cut-back, or harvests that you haven't entered, can raise the loss.
 
+## Harvests that haven't been entered
+
+A batch's likely stems are spread over the ready days that it has left. So **a warning can clear just because your harvests aren't entered**: stems that were cut days ago, and will be too old to ship, are taken to be still growing. The program can't know that, so it keeps the figures and prints this before the overdue list:
+
+    Still expected, but no harvest or count for 3 days
+      GH1  Athena  700 shoots in 1 batch
+
+It counts the likely stems of each batch that has some, is neither overdue nor too cold, reached 90% of its warmth 3 or more days ago, and has no harvest or count dated today or in the 2 days before. These batches need their harvests or a bud count before you trust an order that they cover.
+
 ## Harvests that come too early
 
 A finished batch whose stems had, on average, under half of its variety's guess was probably named by mistake. It teaches nothing, though its harvests still count as stems. Exactly half does teach. That's the only check, so smaller slips are still learned from, and a guess that's over twice the truth has to be corrected by hand.
@@ -120,7 +129,7 @@ These are only tested too:
 - That the outlook prints the warnings and the days with no temperatures, and compares each shipment with what the last update saved.
 - That `--variety` prints all of that variety's lines and no others, with the same figures as without it.
 - Which greenhouses, varieties and holidays get a cut-back day, and that each day is worked out from the right ones.
-- The overdue and too-cold counts, and the lists that `batches` and `varieties` print.
+- The still-expected, overdue and too-cold counts, and the lists that `batches` and `varieties` print.
 - Reading back the saved farm, even from an earlier version, and saving under crashes, power cuts and simultaneous runs.
 
 One test takes drawn farms through twenty updates each, with late, corrected, removed and impossible records. A slow model that shares no code with the program says which updates must be refused, and what the outlook and the lists of batches, losses and early harvests must say after the others. A second does the same with `--variety` on most updates. Another checks the receipts of drawn cuts and shipments.

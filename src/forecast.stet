@@ -9,6 +9,9 @@ const spread_percent = 10
 // Buds that were counted on a late batch are expected within this many days of the count.
 const days_after_count = 3
 
+// A batch that's being cut should have a harvest or a count within this many days.
+const days_between_visits = 3
+
 pub data Window { first: Day, last: Day } where first <= last
 
 pub type Prospect =
@@ -81,6 +84,25 @@ pub fn prospect(batch: Batch, climate: Climate, need: Warmth, today: Day) -> Pro
   }
 
   if first <= last { :ready(Window { first, last }) } else { :overdue }
+}
+
+// Whether a batch has been ready for some days with no harvest or count. Its stems may have been
+// cut and not entered, and so be older than they seem.
+pub fn is_unvisited(batch: Batch, climate: Climate, need: Warmth, today: Day) -> Bool {
+  claim if need > 0 {
+    result
+      == ((any day in batch.id.started + 1..today - 2 {
+        climate.gathered(batch.id.started, day) * 10 >= need * 9
+      })
+        and (every lot in batch.harvests { lot.day < today - 2 })
+        and (if batch.last_counted is some(day) { day < today - 2 }))
+  }
+
+  since = today - days_between_visits
+  if since <= batch.id.started { return false }
+  if batch.last_counted is some(day) and day > since { return false }
+  if batch.harvests.any(lot => lot.day > since) { return false }
+  climate.gathered(batch.id.started, since) >= need - need * spread_percent / 100
 }
 
 // Shares a batch's likely stems evenly among the window's days.

@@ -29,6 +29,15 @@ test "a bud count brings an overdue batch back for three days" {
   expect on(64, batch) == :overdue
 }
 
+test "a batch is unvisited from 3 days after it's ready, and after its last harvest or count" {
+  var batch = new_batch(0, 100)
+  expect not is_unvisited(batch, steady_climate(), 50_000, each(0, 47))
+  expect is_unvisited(batch, steady_climate(), 50_000, 48)
+  expect if each(true, false) { batch.harvest(48, 10) } else { batch.count_buds(48, 90) }
+  expect not is_unvisited(batch, steady_climate(), 50_000, each(48, 49, 50))
+  expect is_unvisited(batch, steady_climate(), 50_000, 51)
+}
+
 test "odd stems are expected late" {
   lots = expected_lots(11, Window { first: 4, last: 6 })
   expect lots == [Lot { day: 4, stems: 3 }, Lot { day: 5, stems: 4 }, Lot { day: 6, stems: 4 }]

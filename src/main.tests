@@ -221,6 +221,24 @@ test "overdue and stalled shoots are named, and not expected" with scenarios {
   })
 }
 
+const unvisited = "Still expected, but no harvest or count for 3 days"
+
+test "a ready batch with no harvest or count is listed, just before the overdue ones"
+    with scenarios {
+  with_farm(() => {
+    _ = enter(22, "variety,warmth\nRhodos,100")
+    _ = enter(22, "variety,loss\nAthena,10")
+    _ = enter(22, cuts + "2027-01-01,GH1,Rhodos,,7\n2027-01-02,GH1,Athena,,40")
+    expect roses(22, "outlook")
+      .contains("{unvisited}\n  GH1  Athena  90 shoots in 1 batch\n\nOverdue")
+    expect roses(23, "outlook --variety Athena")
+      .contains("{unvisited}\n  GH1  Athena  126 shoots in 2 batches\n")
+    expect not roses(23, "outlook --variety Rhodos").contains(unvisited)
+    expect roses(24, "outlook").contains("{unvisited}\n  GH1  Athena  36 shoots in 1 batch\n")
+    expect not roses(25, "outlook").contains(unvisited)
+  })
+}
+
 test "a higher loss threatens an order, until the batch is counted" with scenarios {
   with_farm(() => {
     expect has_row(enter(2, orders + "A,Athena,2027-01-22,70"), "Threatened orders: none")
@@ -1107,7 +1125,7 @@ test "the drawn farms reach each kind of warning, advice, correction and refusal
   wanted: List<Text> = [
     "NEW", "WORSE", "known", "missed", "TODAY", "passed", "too cold", "Overdue", "Too cold",
     "is estimated", ": replaced", ": removed", "shoots left", "no cuts started", "after today",
-    "too early", "closed",
+    "too early", "closed", "Still expected",
   ]
 
   expect wanted.filter(words => not printed.contains(words)) == []

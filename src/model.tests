@@ -198,6 +198,7 @@ pub fn Model.outlook(self, warned: Shortfalls) -> List<Text> {
     @weeks(),
     @threats(warned),
     @cutbacks(),
+    titled("Still expected, but no harvest or count for 3 days", @unvisited()),
     titled("Overdue, and left out until their buds are counted", @left_out(List<Int>())),
     titled("Too cold to ripen within a year, and left out", @left_out(none)),
     titled("Days with no temperatures, whose warmth is estimated", @missing_days()),
@@ -276,7 +277,20 @@ fn Model.advice(self, cut_today: Id, peak: Int) -> Text {
 fn Model.growing_batches(self) -> List<Id> { @shown_batches().filter(id => @book.growing(id) > 0) }
 
 fn Model.left_out(self, days: List<Int>?) -> List<Text> {
-  batches = @growing_batches().filter(id => @likely(id) > 0 and @ready_days(id) == days)
+  @likely_shoots(@growing_batches().filter(id => @likely(id) > 0 and @ready_days(id) == days))
+}
+
+fn Model.unvisited(self) -> List<Text> {
+  @likely_shoots(@growing_batches().filter(id => {
+    if @likely(id) == 0 or @ready_days(id) is none | some([]) { return false }
+    opened = @day_reaching(id, (@needs[id.variety] * 9).ceil_div(10)) else panic("it ripens")
+    @book.today - opened >= 3 and span(@book.today - 2, @book.today).all(day => {
+      not @book.records.has(:harvest(id, day)) and not @book.records.has(:count(id, day))
+    })
+  }))
+}
+
+fn Model.likely_shoots(self, batches: [Id]) -> List<Text> {
   batches.group_by(id => "{id.greenhouse} {id.variety}").map((planting, ids) => {
     shoots = ids.sum(id => @likely(id))
     "{planting} {shoots.with_noun("shoot")} in {ids.size.with_noun("batch", "batches")}"

@@ -1,9 +1,9 @@
 // Puts the outlook into words and tables.
 import unicode
+import ./batch { Batch }
 import ./calendar { Day, date_text, short_text, span_text }
 import ./cutback { Advice }
 import ./farm { Farm, Holiday }
-import ./forecast { Prospect }
 import ./outlook { Outlook }
 import ./scope { Scope }
 import ./warnings { Status, Warned, Warning }
@@ -15,8 +15,18 @@ pub fn text(state: Farm, ahead: Outlook, warned: Warned, weeks: Int, scope: Scop
     expected_stems(ahead, state.today, weeks, scope),
     threatened_orders(warnings.to_give(ahead.covers, warned, state.today, scope), state.today),
     state.holidays.map(holiday => cutbacks(state, holiday, scope)).join("\n"),
-    left_out(state, :overdue, "Overdue, and left out until their buds are counted", scope),
-    left_out(state, :stalled, "Too cold to ripen within a year, and left out", scope),
+    section(
+      "Still expected, but no harvest or count for 3 days",
+      likely_shoots(state, scope, batch => state.is_unvisited(batch)),
+    ),
+    section(
+      "Overdue, and left out until their buds are counted",
+      likely_shoots(state, scope, batch => state.prospect(batch) is :overdue),
+    ),
+    section(
+      "Too cold to ripen within a year, and left out",
+      likely_shoots(state, scope, batch => state.prospect(batch) is :stalled),
+    ),
     estimated_days(state, scope),
   ]
 
@@ -103,12 +113,13 @@ fn advice_cells(advice: Advice, today: Day) -> List<Text> {
   }
 }
 
-fn left_out(state: Farm, prospect: Prospect, title: Str, scope: Scope) -> Text {
+// A row for each greenhouse and variety, which counts the listed batches that have likely stems.
+fn likely_shoots(state: Farm, scope: Scope, is_listed: fn(Batch) -> Bool) -> List<List<Text>> {
   var shoots = Map<(Text, Text), List<Int>>()
   for batch in state.batches {
     if not scope.shows(batch.id.variety) { continue }
     likely = state.likely(batch)
-    if likely == 0 or state.prospect(batch) != prospect { continue }
+    if likely == 0 or not is_listed(batch) { continue }
     shoots.get_or_insert((batch.id.greenhouse, batch.id.variety), []).push(likely)
   }
 
@@ -118,7 +129,7 @@ fn left_out(state: Farm, prospect: Prospect, title: Str, scope: Scope) -> Text {
     rows.push([greenhouse, variety, "{counts.sum().with_noun("shoot")} in {batches}"])
   }
 
-  section(title, rows)
+  rows
 }
 
 fn estimated_days(state: Farm, scope: Scope) -> Text {
