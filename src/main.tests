@@ -1004,6 +1004,161 @@ test "with no farm, the error still names the variety that was asked for" with s
   })
 }
 
+// Starts a farm on this day with these orders, and 700 shoots that are ready from 8 to 14 January.
+fn with_ripe_batch(day: Int, promised: Str, scene: fn([Text])) {
+  december = List.filled_by(20, at => "2026-12-{at + 12},GH1,10,20\n")
+  scenarios.run(main, autostart: false, () => scene(week_with(day, [
+    ("varieties.csv", "variety,warmth\nAthena,300\n"),
+    ("cuts.csv", cuts + "2026-12-12,GH1,Athena,,700\n"),
+    ("temps.csv", steady_days(1, day) + december.join("")),
+    ("orders.csv", promised),
+  ])))
+}
+
+const oslo = orders + "Oslo,Athena,2027-01-14,700\n"
+
+const late_harvests =
+  cuts + "2027-01-08,GH1,Athena,2026-12-12,100\n2027-01-09,GH1,Athena,2026-12-12,100\n"
+
+const week_after_late_harvests: List<Text> = [
+  "Rose harvest outlook for 2027-01-11",
+  "",
+  "Expected stems per day",
+  "  Variety  Jan 11  Jan 12  Jan 13  Jan 14  Jan 15  Jan 16  Jan 17  Total",
+  "  Athena      125     125     125     125       0       0       0    500",
+  "",
+]
+
+test "when a warning clears for want of harvests, the batch is listed until they're entered"
+    with scenarios {
+  with_ripe_batch(10, oslo, printed => {
+    expect printed == [
+      "Rose harvest outlook for 2027-01-10",
+      "",
+      "Expected stems per day",
+      "  Variety  Jan 10  Jan 11  Jan 12  Jan 13  Jan 14  Jan 15  Jan 16  Total",
+      "  Athena      140     140     140     140     140       0       0    700",
+      "",
+      "Threatened orders: 1 (1 new)",
+      "       Ships       Order  Variety  Promised  Covered  Short",
+      "  NEW  2027-01-14  Oslo   Athena        700      560    140",
+      "",
+      "Records saved: 33 new, 0 corrected, 0 unchanged.",
+    ]
+
+    expect week_after(11, "temps.csv", steady_days(11, 11)) == [
+      "Rose harvest outlook for 2027-01-11",
+      "",
+      "Expected stems per day",
+      "  Variety  Jan 11  Jan 12  Jan 13  Jan 14  Jan 15  Jan 16  Jan 17  Total",
+      "  Athena      175     175     175     175       0       0       0    700",
+      "",
+      "Threatened orders: none",
+      "",
+      "Still expected, but no harvest or count for 3 days",
+      "  GH1  Athena  700 shoots in 1 batch",
+      "",
+      "Records saved: 1 new, 0 corrected, 0 unchanged.",
+    ]
+
+    expect week_after(11, "cuts.csv", late_harvests)
+      == week_after_late_harvests + [
+        "Threatened orders: 1 (1 new)",
+        "       Ships       Order  Variety  Promised  Covered  Short",
+        "  NEW  2027-01-14  Oslo   Athena        700      500    200",
+        "",
+        "Records saved: 2 new, 0 corrected, 0 unchanged.",
+      ]
+  })
+}
+
+test "a run in which one row would lose another's stems saves nothing" with scenarios {
+  (rows, message) = each(
+    (
+      "Riga,Athena,2027-01-11,200,50cm\nriga,Athena,2027-01-11,200,60cm\n",
+      "orders.csv:2 has this record too; make them one row",
+    ),
+    (
+      "Bern,Athena,2027-01-11,200,50cm\nDubai,Athena,2027-01-11,50,\"\nRiga,Athena,2027-01-11,300,\"\n",
+      "a quote may have swallowed a row; check for ditto marks",
+    ),
+  )
+
+  with_ripe_batch(10, oslo, _ => {
+    before = read_file("farm/farm.json")
+    write_file("orders.csv", "order,variety,ships,stems,notes\n{rows}")
+    expect run_command(on(11, "update orders.csv --weeks 1"))
+      == CommandResult { exit_code: 1, stderr: "roses: orders.csv:3: {message}\n" }
+    expect read_file("farm/farm.json") == before
+  })
+}
+
+test "a shipment that last year's stems cover is queried, but only when it's added" with scenarios {
+  with_ripe_batch(10, oslo, _ => {
+    _ = enter(11, steady_days(11, 11))
+    _ = enter(11, late_harvests)
+    slips = "Oslo,Athena,2026-01-15,900\nDubai,Athena,2026-12-12,10\nRiga,Athena,2026-12-11,20\n"
+    printed = week_with(11, [
+      ("cuts.csv", cuts + "2025-12-15,GH1,Athena,,900\n2026-01-14,GH1,Athena,2025-12-15,900\n"),
+      ("buds.csv", buds + "2026-03-01,GH1,Athena,2026-01-14,0\n"),
+      ("orders.csv", orders + slips),
+    ])
+
+    expect printed
+      == week_after_late_harvests + [
+        "Threatened orders: 3 (2 new)",
+        "         Ships       Order  Variety  Promised  Covered  Short",
+        "  NEW    2026-12-11  Riga   Athena         20        0     20  missed, or harvests not entered",
+        "  NEW    2026-12-12  Dubai  Athena         10        0     10  missed, or harvests not entered",
+        "  known  2027-01-14  Oslo   Athena        700      500    200",
+        "",
+        "Records saved: 6 new, 0 corrected, 0 unchanged.",
+        "  orders.csv:2: this date is over 30 days ago; if it's a slip, enter 0 stems for it",
+        "  orders.csv:4: this date is over 30 days ago; if it's a slip, enter 0 stems for it",
+      ]
+
+    again = "Oslo,Athena,2026-01-15,900\n" + "Riga,Athena,2026-12-11,0\n".repeat(2)
+    expect week_after(11, "orders.csv", orders + again)
+      == week_after_late_harvests + [
+        "Threatened orders: 1 (0 new)",
+        "         Ships       Order  Variety  Promised  Covered  Short",
+        "  known  2027-01-14  Oslo   Athena        700      500    200",
+        "",
+        "Records saved: 0 new, 1 corrected, 2 unchanged.",
+        "  orders.csv:3: removed 20",
+      ]
+  })
+}
+
+test "a day's shipments go as if in lower case, and a note may run over two lines" with scenarios {
+  rows = [
+    "order,variety,ships,stems,notes",
+    "Zug,Athena,2027-01-09,30,",
+    `Oslo,Athena,2027-01-09,150,"50cm, sleeved,`,
+    `boxes of 50, dry"`,
+    "de Ruiter,Athena,2027-01-09,150,",
+    "van Dam,Athena,2027-01-09,40,",
+  ]
+
+  with_ripe_batch(8, rows.join("\n"), printed => {
+    expect printed == [
+      "Rose harvest outlook for 2027-01-08",
+      "",
+      "Expected stems per day",
+      "  Variety  Jan 08  Jan 09  Jan 10  Jan 11  Jan 12  Jan 13  Jan 14  Total",
+      "  Athena      100     100     100     100     100     100     100    700",
+      "",
+      "Threatened orders: 3 (3 new)",
+      "       Ships       Order    Variety  Promised  Covered  Short",
+      "  NEW  2027-01-09  Oslo     Athena        150       50    100",
+      "  NEW  2027-01-09  van Dam  Athena         40        0     40",
+      "  NEW  2027-01-09  Zug      Athena         30        0     30",
+      "",
+      "Records saved: 34 new, 0 corrected, 0 unchanged.",
+    ]
+  })
+}
+
 // Runs a command on the ledger's day.
 fn run_on(book: Ledger, command: Str) -> CommandResult {
   run_command("--today {date_of(book.today)} {command}")
