@@ -98,3 +98,27 @@ awk -F, -v OFS=, 'NR == 1 { print } NR > 1 && $4 != "" && !seen[$1, $2]++ { $4 =
   cuts.csv > again
 roses update again
 test "$(grep -c 'the same cut is saved under 20' out)" -eq $((40 * 1775))
+
+# Every shipment of the first farm that's over 30 days old is queried when it's added.
+roses --farm dated update varieties.csv orders.csv
+test "$(grep -c 'over 30 days ago' out)" -eq $((40 * (1775 - 31)))
+
+# With no harvests, the batches that had 90% of 600 between 3 and 9 days ago are still expected.
+awk -F, -v OFS=, 'NR > 1 && $4 != "" { $4 = ""; $5 = 900 } !seen[$1, $2]++' cuts.csv > uncut
+roses --farm dated update temperatures.csv uncut
+test "$(sed -n '/^Still expected/,/^$/p' out | grep -c '6,300 shoots in 7 batches')" -eq 40
+
+# 200,000 orders ship on one day, and every other name is in lower case.
+awk 'BEGIN {
+  print "order,variety,ships,stems"
+  for (at = 200000; at > 0; at--) printf "%s %06d,V2,2028-01-01,5\n", at % 2 ? "Buyer" : "buyer", at
+}' > crowd
+roses --farm crowded update varieties.csv crowd
+grep -io 'buyer [0-9]*' out > listed
+test "$(wc -l < listed)" -eq 200000
+LC_ALL=C sort -cf listed
+
+# A pair of ditto marks swallows all of those rows.
+sed -e '1s/$/,notes/' -e '2s/$/,"/' -e '$s/$/,"/' crowd > ditto
+if roses --farm crowded update ditto 2> error; then exit 1; fi
+grep -q 'ditto:2: a quote may have swallowed a row' error
