@@ -111,16 +111,17 @@ These rules are proved for every run that doesn't crash or refuse its records. T
 - **Warmth.** Each day adds its warmth to a shoot exactly once. A day with temperatures gives their warmth to their own greenhouse, and just the days without are marked as estimated. The list of days with no temperatures has just those, before today, that a growing batch of a shown variety has been through.
 - **Learning.** A batch is too early just when it's finished and its stems had, on average, under half of the guess. A variety's warmth is what it would be without those batches, and is never under half of its guess. What it learns from the other batches is only tested.
 - **Losses.** A batch's likely stems are what's growing less its allowance, never under 0, and a counted batch has no allowance. A variety's loss is worked out as above, from up to 20 of its own finished batches that weren't too early and lost at most half. It uses 20 if it has them, but that they're the last 20 is only tested. The loss is never over 50%, or over your guess if that's higher.
-- **Ready days.** A batch is ready from 90% to 110% of its variety's warmth, or until 3 days after a bud count if that's later. Its likely stems are spread evenly over the ready days that are left. It's too cold just when it won't reach 110% within a year of its cut, and otherwise overdue just when no ready day is left.
+- **Ready days.** A batch is ready from 90% to 110% of its variety's warmth, or until 3 days after a bud count if that's later. Its likely stems are spread evenly over the ready days that are left. It's too cold just when it won't reach 110% within a year of its cut, and otherwise overdue just when no ready day is left. The check behind the still-expected list passes just when a batch reached 90% of its warmth 3 or more days ago, and has no harvest or count dated today or in the 2 days before. Making the list from that check is only tested.
 - **Stems.** A variety's stems on a day are those that its batches gave or are expected to give. From today on, they add up to no more than its likely stems and today's harvest.
-- **Orders.** Each saved shipment, past or to come, is served once, from fresh stems of its own variety. No stem in an outlook is counted toward two shipments, and a shipment is short only if all the stems that it could ship are taken. Which shipment gets them first is only tested. Stems that shipped without their harvest being entered still count as growing, so they can be promised again.
+- **Orders.** Each saved shipment, past or to come, is served once, from fresh stems of its own variety. No stem in an outlook is counted toward two shipments, and a shipment is short only if all the stems that it could ship are taken. None goes short while one that ships later, or on the same day under a later name, has a stem that it could ship. Names are compared whatever their case. That rule is proved of how one variety's stems are shared out, and the order in which the outlook lists shipments is only tested. Stems that shipped without their harvest being entered still count as growing, so they can be promised again.
 - **Warnings.** A shipment is NEW just when it's short and had no saved shortfall, and WORSE just when it's short by more than that. Each short shipment of a shown variety is among the warnings once, until 7 days after its date, and after that only if it's NEW or WORSE. Nothing else is among them. An update saves the shortfalls of the varieties that it shows. It can lower or clear a hidden variety's, but never adds or raises one, so hidden news stays news. Without `--variety`, no variety is hidden.
 - **Cut-backs.** The day that's given is the last one that gives a shoot its warmth by the peak. If that day has passed, it comes with the first day that a cut today would peak on. The answer is "too cold" just when no day in the year before the peak would do, or the day has passed and a cut today wouldn't ripen within a year.
 
 Checked on every run: records that conflict aren't saved, and numbers are in range.
 
 These are only tested too:
-- Matching names whatever their case, including the one after `--variety`, and refusing two values for a record in one run.
+- Matching names whatever their case, including the one after `--variety`, and that no shortfall in a whole farm depends on the case of any name.
+- Refusing two values for a record in one run, or a cut or a shipment that's listed twice.
 - That an update enters every row, loses no row's stems to another, and keeps the records that were saved before.
 - That ditto marks can't swallow a whole row.
 - That records which can all be true are accepted, and that a loss for an unknown variety isn't.
@@ -132,6 +133,6 @@ These are only tested too:
 - The still-expected, overdue and too-cold counts, and the lists that `batches` and `varieties` print.
 - Reading back the saved farm, even from an earlier version, and saving under crashes, power cuts and simultaneous runs.
 
-One test takes drawn farms through twenty updates each, with late, corrected, removed and impossible records. A slow model that shares no code with the program says which updates must be refused, and what the outlook and the lists of batches, losses and early harvests must say after the others. A second does the same with `--variety` on most updates. Another checks the receipts of drawn cuts and shipments.
+One test takes drawn farms through twenty updates each, with late, corrected, removed and impossible records. A slow model that shares no code with the program says which updates must be refused, and what the outlook and the lists of batches, losses and early harvests must say after the others. A second does the same with `--variety` on most updates. Another checks the receipts of drawn cuts and shipments, and another enters each drawn farm twice, with its names in different cases.
 
 The program isn't proved never to crash. The growth model hasn't been compared with a real farm's harvests; NOTES.md has its rules.
