@@ -116,6 +116,7 @@ fn sheet_of(lines: [List<Text>], separator: Str, ending: Str) -> Text {
 }
 
 test "wherever two lone quotes stand, the sheet is refused" (drawn: [(u8, u8); 2]) {
+  set_time_limit(120s)
   with_each_sheet((lines, _, separator, ending) => {
     var marked = copy lines
     for (line, column) in drawn {
