@@ -3,17 +3,13 @@
 ## Rules that must always hold
 1. Every shoot in a batch is growing, harvested or lost, in whole numbers.
 2. Each day's warmth is credited once, and a day with no temperatures is marked as estimated.
-3. The same stem is never counted toward two shipments, and entering one shipment never replaces or removes another.
-4. I'm never told to expect more stems than are likely, and no more are likely than are growing.
-5. When an order falls out of reach, I'm told. An update that hides a warning never counts it as given.
+3. Each shipment stands alone. No stem is counted toward two, entering one never replaces or removes another, and no row of an accepted run loses its promised stems to another row.
+4. I'm never told to expect more stems than are likely, and no more are likely than are growing. But no loss is taken off twice: a counted batch gets no allowance, an allowance never makes a shoot lost, and neither an allowance nor a closing gets a harvest or a count refused.
+5. When a shipment falls out of reach, I'm told. An update that hides a warning never counts it as given.
 6. A run saves all of my records or none, whichever variety it shows, and running it again counts nothing twice.
 7. A batch harvested at under half of my guess never changes the warmth that its variety needs.
-8. No loss is taken off twice: a batch that I've counted gets no allowance, and an allowance never makes a shoot lost.
-9. Neither an allowance nor a closing ever causes a harvest or a count to be refused.
-10. A variety's stems, shortfalls and cut-back days are the same with `--variety` as without it.
-11. The list of batches with no harvest or count for 3 days, and the query of a shipment that's over 30 days old, change no figure and refuse nothing.
-12. In a run that's accepted, no row's promised stems are lost to another row.
-13. Which shipment goes short never depends on the case of a name.
+8. A variety's stems, shortfalls and cut-back days are the same with `--variety` as without it.
+9. Which shipment goes short never depends on the case of a name.
 
 ## Other rules
 - Shoots grow above 5 °C, a batch is ready between 90% and 110% of its variety's warmth, and a cut stem can be shipped for 3 more days.
