@@ -1,15 +1,16 @@
 import ./helpers { date }
+import ./sample_sheets { Sample, cuts, orders, samples, temperatures, varieties }
 
 fn enter(edit saved: Records, given: [Sheet]) -> Receipt {
   enter_sheets(edit saved, given, date("2027-01-12"))
 }
 
-fn varieties(name: Str, rows: Str) -> Sheet { Sheet { name, text: "variety,warmth\n{rows}" } }
+fn guesses(name: Str, rows: Str) -> Sheet { Sheet { name, text: varieties + rows } }
 
 test "the receipt shows each value that was replaced, whatever the name's case" {
   var saved = Records {}
-  _ = enter(edit saved, [varieties("a", "Athena,600\nRhodos,700\nUpper Class,650")])
-  receipt = enter(edit saved, [varieties("b", "ATHENA,610\nRhodos,\nUpper Class,650\nAqua,5")])
+  _ = enter(edit saved, [guesses("a", "Athena,600\nRhodos,700\nUpper Class,650")])
+  receipt = enter(edit saved, [guesses("b", "ATHENA,610\nRhodos,\nUpper Class,650\nAqua,5")])
   expect receipt.text().lines() == [
     "Records saved: 1 new, 2 corrected, 1 unchanged.",
     "  b:2: replaced 600 with 610",
@@ -19,17 +20,17 @@ test "the receipt shows each value that was replaced, whatever the name's case" 
 
 test "one run may repeat a record, but not give it two values" {
   var saved = Records {}
-  expect enter(edit saved, [varieties("a", "Athena,600\nAthena,600")])
+  expect enter(edit saved, [guesses("a", "Athena,600\nAthena,600")])
     == Receipt { added: 1, unchanged: 1 }
-  expect enter(edit saved, [
-    varieties("a", "Athena,600"),
-    varieties("b", "Athena,610"),
-  ]) fails Refusal { place: "b:2", reason: "a:2 has this record too; make them one row" }
+  expect enter(edit saved, [guesses("a", "Athena,600"), guesses("b", "Athena,610")]) fails Refusal {
+    place: "b:2",
+    reason: "a:2 has this record too; make them one row",
+  }
 }
 
 test "two equal cuts in one run are refused" {
   var saved = Records {}
-  text = "date,greenhouse,variety,batch,stems\n" + "2027-01-02,GH1,Athena,,50\n".repeat(2)
+  text = cuts + "2027-01-02,GH1,Athena,,50\n".repeat(2)
   expect enter(edit saved, [Sheet { name: "a", text }]) fails Refusal { place: "a:3", .. }
 }
 
@@ -53,7 +54,7 @@ data DrawnRow { day: Few, stems: Few, is_shouted: Bool, starts_sheet: Bool }
 
 // Sheets of shipments or of cuts, whose rows are for the same record if they have the same day.
 fn sheets_of(rows: [DrawnRow], is_order: Bool) -> List<Sheet> {
-  header = if is_order { orders } else { "date,greenhouse,variety,batch,stems\n" }
+  header = if is_order { orders } else { cuts }
   var given = List<Sheet>()
   for row in rows {
     if row.starts_sheet or given.is_empty() { given.push(Sheet { name: "a", text: header }) }
@@ -73,8 +74,8 @@ test "a run saves the stems of every row, or is refused for naming a record twic
   is_order = each(true, false)
   rows = drawn.first_items(each(2, 3, 5))
   var saved = Records {}
-  reading = Sheet { name: "t", text: "date,greenhouse,min,max\n2027-01-02,GH1,10,20" }
-  _ = enter(edit saved, [varieties("v", "Athena,600"), reading])
+  reading = Sheet { name: "t", text: temperatures + "2027-01-02,GH1,10,20" }
+  _ = enter(edit saved, [guesses("v", "Athena,600"), reading])
   first = DrawnRow { day: 0, stems: earlier, is_shouted: false, starts_sheet: true }
   _ = enter(edit saved, sheets_of([first], is_order))
   _ = enter(edit saved, sheets_of(rows, is_order)) catch _ {
@@ -89,11 +90,10 @@ test "a run saves the stems of every row, or is refused for naming a record twic
 
 test "a shipment is replaced or removed alone" {
   var saved = Records {}
-  header = "order,variety,ships,stems\n"
   weekly = "Oslo,Athena,2027-01-14,100\nOslo,Athena,2027-01-21,100\nOslo,Athena,2027-01-28,100"
-  expect enter(edit saved, [Sheet { name: "a", text: header + weekly }]).added == 3
+  expect enter(edit saved, [Sheet { name: "a", text: orders + weekly }]).added == 3
   changes = "Oslo,Athena,2027-01-14,0\nOslo,Athena,2027-01-21,70"
-  expect enter(edit saved, [Sheet { name: "b", text: header + changes }]).text().lines() == [
+  expect enter(edit saved, [Sheet { name: "b", text: orders + changes }]).text().lines() == [
     "Records saved: 0 new, 2 corrected, 0 unchanged.",
     "  b:2: removed 100",
     "  b:3: replaced 100 with 70",
@@ -103,41 +103,24 @@ test "a shipment is replaced or removed alone" {
     == ["2027-01-21 70", "2027-01-28 100"]
 }
 
-// Each kind of sheet, with a row, and another that gives its record a new value in another case.
-const corrections: List<(Text, Text, Text)> = [
-  ("variety,warmth", "Athena,600", "ATHENA,610"),
-  ("date,greenhouse,min,max", "2027-01-02,GH1,10,20", "2027-01-02,gh1,10,21"),
-  ("date,greenhouse,variety,batch,stems", "2027-01-02,GH1,Athena,,5", "2027-01-02,gh1,athena,,6"),
-  (
-    "date,greenhouse,variety,batch,buds",
-    "2027-01-03,GH1,Athena,2027-01-02,4",
-    "2027-01-03,gh1,athena,2027-01-02,3",
-  ),
-  ("order,variety,ships,stems", "Oslo,Athena,2027-02-01,5", "oslo,athena,2027-02-01,6"),
-  ("holiday,peak", "Genna,2027-01-07", "GENNA,2028-01-08"),
-  ("variety,loss", "Athena,10", "athena,20"),
-]
-
 test "any kind of record is corrected by a later run, but not within one" {
-  (header, row, correction) = corrections[each(0..corrections.size)]
+  Sample { header, row, correction, .. } = samples[each(0..samples.size)]
   var saved = Records {}
   both = Sheet { name: "a", text: "{header}\n{row}\n{correction}" }
   expect enter(edit saved, [both]) fails Refusal { place: "a:3", .. }
 
   saved = Records {}
-  firsts = corrections.map(((columns, first, _)) => Sheet { name: "b", text: "{columns}\n{first}" })
+  firsts = samples.map(sample => Sheet { name: "b", text: "{sample.header}\n{sample.row}" })
   _ = enter(edit saved, firsts)
   receipt = enter(edit saved, [Sheet { name: "c", text: "{header}\n{correction}" }])
   expect (receipt.added, receipt.corrected, receipt.remarks.size) == (0, 1, 1)
 }
 
-const orders = "order,variety,ships,stems\n"
-
 test "a new shipment is queried with the nearest date to come, and the earlier on a tie" {
   (day, nearest) = each((2, 12), (16, 12), (17, 20), (31, 20))
   var saved = Records {}
   dates = "A,Athena,2027-01-20,5\nA,Athena,2027-01-11,5\nA,Athena,2027-01-12,5"
-  _ = enter(edit saved, [varieties("v", "Athena,600"), Sheet { name: "a", text: orders + dates }])
+  _ = enter(edit saved, [guesses("v", "Athena,600"), Sheet { name: "a", text: orders + dates }])
   row = "a,athena,2027-01-{day.zero_pad(2)},5"
   expect enter(edit saved, [Sheet { name: "b", text: orders + row }]).remarks
     == ["b:2: also ships on 2027-01-{nearest}; if it has moved, enter 0 stems for that date"]

@@ -2,6 +2,7 @@
 // program's modules, so that a slip in one of them can't be in both.
 import random { Rng }
 import time
+import ./sample_sheets { buds, cuts, holidays, losses, orders, temperatures }
 
 pub const greenhouses: List<Text> = ["GH1", "GH2"]
 pub const varieties: List<Text> = ["Athena", "Rhodos"]
@@ -113,21 +114,20 @@ pub fn Ledger.can_be_true(self) -> Bool {
 pub fn sheet_of(subject: Subject, value: Value?) -> Text {
   amount = value.map(given => "{given.amount}") else ""
   due = value.map(given => "{date_of(given.due)}") else ""
-  cuts = "date,greenhouse,variety,batch,stems\n"
   match subject {
-    :guess(variety) => "variety,warmth\n{variety},{amount}"
-    :loss(variety) => "variety,loss\n{variety},{amount}"
+    :guess(variety) => sample_sheets.varieties + "{variety},{amount}"
+    :loss(variety) => losses + "{variety},{amount}"
     :mean(greenhouse, day) => {
       range = value.map(given => "{given.amount - 4},{given.amount + 4}") else ","
-      "date,greenhouse,min,max\n{date_of(day)},{greenhouse},{range}"
+      temperatures + "{date_of(day)},{greenhouse},{range}"
     }
     :cut_back(id) => cuts + "{date_of(id.started)},{id.greenhouse},{id.variety},,{amount}"
     :harvest(id, day) => cuts + "{date_of(day)},{cells_of(id)},{amount}"
-    :count(id, day) => "date,greenhouse,variety,batch,buds\n{date_of(day)},{cells_of(id)},{amount}"
+    :count(id, day) => buds + "{date_of(day)},{cells_of(id)},{amount}"
     :shipment(name, variety, day) => {
-      "order,variety,ships,stems\n{name},{variety},{date_of(day)},{value?.amount else 0}"
+      orders + "{name},{variety},{date_of(day)},{value?.amount else 0}"
     }
-    :holiday(name) => "holiday,peak\n{name},{due}"
+    :holiday(name) => holidays + "{name},{due}"
   }
 }
 

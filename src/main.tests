@@ -6,11 +6,7 @@ import server/scenarios {
 }
 import ./ledger { Ledger, Rows, date_of }
 import ./model { Model, Shortfalls }
-
-const temperatures = "date,greenhouse,min,max\n"
-const cuts = "date,greenhouse,variety,batch,stems\n"
-const orders = "order,variety,ships,stems\n"
-const buds = "date,greenhouse,variety,batch,buds\n"
+import ./sample_sheets { buds, cuts, holidays, losses, orders, temperatures, varieties }
 
 fn on(day: Int, command: Str) -> Text { "--today 2027-01-{day.zero_pad(2)} {command}" }
 
@@ -36,7 +32,7 @@ fn has_row(output: Str, row: Str) -> Bool { rows_of(output).has(row) }
 // 100 shoots start on 1 January. They need 200 degree-days, and get 10 a day.
 fn with_farm(scene: fn()) {
   scenarios.run(main, autostart: false, () => {
-    _ = enter(2, "variety,warmth\nAthena,200")
+    _ = enter(2, varieties + "Athena,200")
     _ = enter(2, temperatures + "2027-01-02,GH1,10,20")
     _ = enter(2, cuts + "2027-01-01,GH1,Athena,,100")
     write_file("cuts.csv", cuts + "2027-01-03,GH1,Athena,,40")
@@ -145,7 +141,7 @@ test "two commands at once act as if one ran after the other" with scenarios {
 
 test "a finished harvest refines only its own variety, and removing it undoes that" with scenarios {
   with_farm(() => {
-    _ = enter(2, "variety,warmth\nRhodos,300")
+    _ = enter(2, varieties + "Rhodos,300")
     for day in 3..=17 {
       _ = enter(day, temperatures + "2027-01-{day.zero_pad(2)},GH1,10,20")
     }
@@ -178,7 +174,7 @@ test "on a tie for the last 20 batches, greenhouses go as if in lower case" with
       "2027-01-01,{house},Athena,,100\n2027-01-11,{house},Athena,2027-01-01,{picked}\n"
     })
 
-    _ = enter(11, "variety,warmth\nAthena,100")
+    _ = enter(11, varieties + "Athena,100")
     _ = enter(11, temperatures + readings.join(""))
     _ = enter(11, cuts + rows.join(""))
     expect has_row(roses(25, "varieties"), "Athena 0% 3% 20 batches, 2,000 shoots")
@@ -226,8 +222,8 @@ const unvisited = "Still expected, but no harvest or count for 3 days"
 test "a ready batch with no harvest or count is listed, just before the overdue ones"
     with scenarios {
   with_farm(() => {
-    _ = enter(22, "variety,warmth\nRhodos,100")
-    _ = enter(22, "variety,loss\nAthena,10")
+    _ = enter(22, varieties + "Rhodos,100")
+    _ = enter(22, losses + "Athena,10")
     _ = enter(22, cuts + "2027-01-01,GH1,Rhodos,,7\n2027-01-02,GH1,Athena,,40")
     expect roses(22, "outlook")
       .contains("{unvisited}\n  GH1  Athena  90 shoots in 1 batch\n\nOverdue")
@@ -242,7 +238,7 @@ test "a ready batch with no harvest or count is listed, just before the overdue 
 test "a higher loss threatens an order, until the batch is counted" with scenarios {
   with_farm(() => {
     expect has_row(enter(2, orders + "A,Athena,2027-01-22,70"), "Threatened orders: none")
-    expect has_row(enter(2, "variety,loss\nAthena,25"), "NEW 2027-01-22 A Athena 70 60 10")
+    expect has_row(enter(2, losses + "Athena,25"), "NEW 2027-01-22 A Athena 70 60 10")
     expect has_row(
       enter(2, buds + "2027-01-02,GH1,Athena,2027-01-01,90"),
       "Threatened orders: none",
@@ -253,7 +249,7 @@ test "a higher loss threatens an order, until the batch is counted" with scenari
 test "the overdue and too-cold lists count likely stems, and skip a batch with none"
     with scenarios {
   with_farm(() => {
-    _ = enter(24, "variety,loss\nAthena,30")
+    _ = enter(24, losses + "Athena,30")
     _ = enter(24, temperatures + "2027-01-02,Shed,2,8")
     printed = enter(24, cuts + "2027-01-01,Shed,Athena,,7")
     expect printed.contains("buds are counted\n  GH1  Athena  70 shoots in 1 batch\n")
@@ -280,7 +276,7 @@ test "a cold spell threatens an order, which is news once, and again after it re
 
 test "orders share a variety's stems, and a canceled one frees its own" with scenarios {
   with_farm(() => {
-    _ = enter(2, "variety,warmth\nRhodos,200")
+    _ = enter(2, varieties + "Rhodos,200")
     printed =
       enter(2, orders + "B,Athena,2027-01-23,60\nA,Athena,2027-01-22,60\nA,Rhodos,2027-01-20,5")
     expect has_row(printed, "NEW 2027-01-23 B Athena 60 40 20")
@@ -301,7 +297,7 @@ test "stems that have shipped aren't offered to the next order" with scenarios {
 // Starts a farm on 11 January from these cuts. They need 100 degree-days, and have had 10 a day.
 fn with_quick_farm(cut_rows: [Text], other_sheets: Str, scene: fn(Text)) {
   scenarios.run(main, autostart: false, () => {
-    write_file("v.csv", "variety,warmth\nAthena,100\n")
+    write_file("v.csv", varieties + "Athena,100\n")
     write_file("t.csv", steady_days(1, 11))
     write_file("c.csv", cuts + cut_rows.join("\n"))
     write_file("o.csv", orders + "Oslo,Athena,2027-01-11,100\n")
@@ -430,7 +426,7 @@ test "a batch that had under half of the guess gives stems and is named, and hal
     ]
 
     // A lower guess makes it believable.
-    _ = enter(11, "variety,warmth\nAthena,80")
+    _ = enter(11, varieties + "Athena,80")
     expect roses(11, "varieties").lines() == [
       "Variety  Guess  Needs  Learned from",
       "Athena   80.00  44.54  2 batches, 1,000 stems",
@@ -484,8 +480,8 @@ fn plant_three_batches() -> List<Text> {
     "2027-01-01,GH1,Athena,,205", "2027-01-02,GH1,Athena,,100", "2027-01-03,GH1,Athena,,100",
   ]
   week_with(8, [
-    ("v.csv", "variety,warmth\nAthena,100\n"),
-    ("loss.csv", "variety,loss\nAthena,10\n"),
+    ("v.csv", varieties + "Athena,100\n"),
+    ("loss.csv", losses + "Athena,10\n"),
     ("t.csv", steady_days(1, 8)),
     ("c.csv", cuts + started.join("\n")),
     ("b.csv", buds + "2027-01-06,GH1,Athena,2027-01-02,90\n"),
@@ -565,7 +561,7 @@ test "a late harvest reopens a batch, and one that lost over half teaches only w
     _ = plant_three_batches()
     _ = harvest_three_batches()
     printed = week_with(27, [
-      ("loss.csv", "variety,loss\nathena,20\n"),
+      ("loss.csv", losses + "athena,20\n"),
       ("t.csv", steady_days(25, 27)),
       ("c.csv", cuts + "2027-01-20,GH1,Athena,,1000\n2027-01-26,GH1,Athena,2027-01-01,1\n"),
       ("b.csv", buds + "2027-01-26,GH1,Athena,2027-01-02,0\n"),
@@ -595,7 +591,7 @@ test "a late harvest reopens a batch, and one that lost over half teaches only w
       "Athena     20%    13%  1 batch, 100 shoots",
     ]
 
-    write_file("loss.csv", "variety,loss\nAthena,91\n")
+    write_file("loss.csv", losses + "Athena,91\n")
     refused = run_command(on(27, "update loss.csv --weeks 1"))
     expect (refused.exit_code, refused.stdout) == (1, "")
     expect refused.stderr.starts_with("roses: loss.csv:2: ")
@@ -611,7 +607,7 @@ test "with no guess, a batch that closes having lost exactly half teaches its lo
     ]
 
     printed = week_with(25, [
-      ("v.csv", "variety,warmth\nAthena,100\n"),
+      ("v.csv", varieties + "Athena,100\n"),
       ("t.csv", steady_days(1, 25)),
       ("c.csv", cuts + rows.join("\n")),
     ])
@@ -685,7 +681,7 @@ test "a farm that was saved with one date for each order keeps its records and w
   with_farm(() => {
     _ = enter(2, buds + "2027-01-02,GH1,Athena,2027-01-01,70")
     _ = enter(2, orders + "A,Athena,2027-01-10,30\nB,Athena,2027-01-22,10")
-    _ = enter(2, "holiday,peak\nGenna,2027-01-30")
+    _ = enter(2, holidays + "Genna,2027-01-30")
     entered_afresh = read_file("farm/farm.json")
     write_file("farm/farm.json", farm_of_version_2.join(""))
     expect has_row(roses(2, "update"), "known 2027-01-10 A Athena 30 0 30")
@@ -754,7 +750,7 @@ test "each greenhouse gets its own cut-back day, until the holiday is over" with
   with_farm(() => {
     _ = enter(2, temperatures + "2027-01-02,GH2,20,30")
     _ = enter(2, cuts + "2027-01-01,GH2,Athena,,5")
-    _ = enter(2, "holiday,peak\nValentine's Day,2027-02-08\nGenna,2027-01-07")
+    _ = enter(2, holidays + "Valentine's Day,2027-02-08\nGenna,2027-01-07")
     expect roses(20, "outlook").contains(
       [
         "When to cut back for Valentine's Day, to peak on 2027-02-08",
@@ -791,11 +787,11 @@ fn with_two_varieties(scene: fn([Text])) {
   ]
 
   scenarios.run(main, autostart: false, () => scene(week_with(11, [
-    ("v.csv", "variety,warmth\nAthena,100\nRed Naomi,100\n"),
+    ("v.csv", varieties + "Athena,100\nRed Naomi,100\n"),
     ("t.csv", temperatures + readings.join("\n")),
     ("c.csv", cuts + started.join("\n")),
     ("o.csv", orders + "Oslo,Athena,2027-01-13,250\nBergen,Red Naomi,2027-01-12,500\n"),
-    ("h.csv", "holiday,peak\nValentine's Day,2027-02-07\n"),
+    ("h.csv", holidays + "Valentine's Day,2027-02-07\n"),
   ])))
 }
 
@@ -895,7 +891,7 @@ test "an update that shows one variety saves every row, and may add that variety
       "  o.csv:2: replaced 500 with 550",
     ]
 
-    write_file("v.csv", "variety,warmth\nAvalanche,120\n")
+    write_file("v.csv", varieties + "Avalanche,120\n")
     write_file("b.csv", buds + "2027-01-11,GH2,Red Naomi,2026-12-29,0\n")
     expect roses(11, "update v.csv b.csv --variety AVALANCHE --weeks 1").lines() == [
       "Rose harvest outlook for 2027-01-11, Avalanche only",
@@ -941,8 +937,8 @@ test "a shipment that gains ground while it's hidden is news just when it falls 
 
 test "an update is refused if it removes the variety that it's to show" with scenarios {
   with_farm(() => {
-    _ = enter(2, "variety,warmth\nRhodos,300")
-    write_file("v.csv", "variety,warmth\nRhodos,")
+    _ = enter(2, varieties + "Rhodos,300")
+    write_file("v.csv", varieties + "Rhodos,")
     expect run_command(on(2, "update v.csv --variety Rhodos")).exit_code == 1
     expect has_row(roses(2, "varieties"), "Rhodos 300.00 300.00 0 batches, 0 stems")
   })
@@ -951,7 +947,7 @@ test "an update is refused if it removes the variety that it's to show" with sce
 test "whatever fails, an update that shows one variety saves all of its rows or none"
     with scenarios {
   with_farm(() => {
-    write_file("v.csv", "variety,warmth\nRhodos,300")
+    write_file("v.csv", varieties + "Rhodos,300")
     check_all_or_nothing(on(4, "update v.csv cuts.csv buds.csv --variety Rhodos"), reads: [
       on(4, "batches"),
       on(4, "varieties"),
@@ -961,7 +957,7 @@ test "whatever fails, an update that shows one variety saves all of its rows or 
 
 test "two updates at once that show different varieties act as if they took turns" with scenarios {
   with_farm(() => {
-    _ = enter(2, "variety,warmth\nRhodos,300")
+    _ = enter(2, varieties + "Rhodos,300")
     write_file("a.csv", orders + "A,Athena,2027-01-10,30")
     write_file("r.csv", orders + "R,Rhodos,2027-01-10,30")
     check_concurrent(
@@ -1008,7 +1004,7 @@ test "with no farm, the error still names the variety that was asked for" with s
 fn with_ripe_batch(day: Int, promised: Str, scene: fn([Text])) {
   december = List.filled_by(20, at => "2026-12-{at + 12},GH1,10,20\n")
   scenarios.run(main, autostart: false, () => scene(week_with(day, [
-    ("varieties.csv", "variety,warmth\nAthena,300\n"),
+    ("varieties.csv", varieties + "Athena,300\n"),
     ("cuts.csv", cuts + "2026-12-12,GH1,Athena,,700\n"),
     ("temps.csv", steady_days(1, day) + december.join("")),
     ("orders.csv", promised),

@@ -1,4 +1,5 @@
 import ./helpers { date }
+import ./sample_sheets { Sample, buds, cuts, losses, samples, temperatures, varieties }
 
 fn entries(text: Str) -> List<Entry> {
   var spellings = Spellings.new(["GH1"])
@@ -10,15 +11,12 @@ fn mistake(text: Str) -> Text {
   "no mistake"
 }
 
-const temperatures = "date,greenhouse,min,max\n"
-const cuts = "date,greenhouse,variety,batch,stems\n"
-
 test "a sheet is read as a spreadsheet exports it, and a name keeps its first spelling" {
   key = ReadingKey { date: date("2027-01-02"), greenhouse: "GH1" }
   expect entries(
     "\u{feff}Max; MIN ;Note;Date;Greenhouse\r\n26.5; 9 ;fog;2027-01-02;gh1\r\n;;;;\r\n"
   ) == [:reading(key, Reading { min: 9, max: 26.5 })]
-  expect entries("variety,warmth\nጽጌረዳ,600") == [:variety("ጽጌረዳ", 600)]
+  expect entries(varieties + "ጽጌረዳ,600") == [:variety("ጽጌረዳ", 600)]
 }
 
 test "a logger's sheet may have a unit column after each temperature" {
@@ -29,26 +27,25 @@ test "a logger's sheet may have a unit column after each temperature" {
 test "a cut of no stems is a removal, but a count of no buds is a count" {
   expect entries(cuts + "2027-01-02,GH1,Athena,,0") is [:cut(_, none)]
   expect entries(temperatures + "2027-01-02,GH1,,") is [:reading(_, none)]
-  expect entries("date,greenhouse,variety,batch,buds\n2027-01-02,GH1,Athena,2026-12-01,0")
-    is [:bud_count(_, some(0))]
+  expect entries(buds + "2027-01-02,GH1,Athena,2026-12-01,0") is [:bud_count(_, some(0))]
 }
 
 test "a loss is a whole percent from 0 to 90, on a sheet of its own" {
-  expect entries("variety,loss\nAthena,0\nRhodos,90") == [:loss("Athena", 0), :loss("Rhodos", 90)]
+  expect entries(losses + "Athena,0\nRhodos,90") == [:loss("Athena", 0), :loss("Rhodos", 90)]
   for cell in ["-1", "91"] {
-    expect mistake("variety,loss\nAthena,{cell}") == "2: loss must be from 0 to 90, not \"{cell}\""
+    expect mistake(losses + "Athena,{cell}") == "2: loss must be from 0 to 90, not \"{cell}\""
   }
 
-  expect mistake("variety,loss\nAthena,7.5") == `2: loss must be a whole number, not "7.5"`
+  expect mistake(losses + "Athena,7.5") == `2: loss must be a whole number, not "7.5"`
   expect mistake("variety,warmth,loss\nAthena,600,10").starts_with("1: the header must fit")
 }
 
 test "a mistake gives its line and what was expected" {
   expect mistake("").starts_with("1: the header must fit just one kind of sheet: varieties (")
   expect mistake("date,greenhouse,variety,batch,stems,buds").starts_with("1: the header must fit")
-  expect mistake("variety,warmth\nAthena,0") == `2: warmth must be from 1 to 25,000, not "0"`
-  expect mistake("variety,warmth\n\n ,5") == `3: variety must be a name on one line, not ""`
-  expect mistake("variety,warmth\n\"Athena,5") == "2: a quote isn't closed"
+  expect mistake(varieties + "Athena,0") == `2: warmth must be from 1 to 25,000, not "0"`
+  expect mistake(varieties + "\n ,5") == `3: variety must be a name on one line, not ""`
+  expect mistake(varieties + "\"Athena,5") == "2: a quote isn't closed"
   expect mistake(temperatures + "2027-02-30,GH1,9,20")
     == `2: date must be a date such as 2027-02-14, not "2027-02-30"`
   expect mistake(temperatures + "0227-01-02,GH1,9,20")
@@ -89,22 +86,10 @@ test "a damaged sheet is read or refused without a panic" (position: u8, byte: u
   _ = mistake(damaged.utf8_lossy())
 }
 
-// Each kind of sheet, with a good row, and how many of its last cells the next test garbles. Those
-// are the record's values, and an order's date.
-const samples: List<(Text, Text, Int)> = [
-  ("variety,warmth", "Athena,600", 1),
-  ("date,greenhouse,min,max", "2027-01-02,GH1,10,20", 2),
-  ("date,greenhouse,variety,batch,stems", "2027-01-02,GH1,Athena,2026-12-01,5", 1),
-  ("date,greenhouse,variety,batch,buds", "2027-01-02,GH1,Athena,2026-12-01,5", 1),
-  ("order,variety,ships,stems", "Oslo,Athena,2027-02-01,5", 2),
-  ("holiday,peak", "Genna,2027-01-07", 1),
-  ("variety,loss", "Athena,10", 1),
-]
-
 // Each kind of sheet, under each separator and line ending, with a column of notes in each place.
 // `scene` gets its header and three rows, the notes' column, and the separator and ending.
 fn with_each_sheet(scene: fn(List<List<Text>>, Int, Str, Str)) {
-  (header, row, _) = samples[each(0..samples.size)]
+  Sample { header, row, .. } = samples[each(0..samples.size)]
   var lines = [header, row, row, row].map(line => line.split(',').map(cell => "{cell}"))
   notes = each(0..=lines[0].size)
   for edit cells in lines { cells.insert(notes, "note") }
@@ -150,7 +135,7 @@ test "a note on several lines is refused just when it has a row's separators" {
 }
 
 test "a row removes its record only by 0 stems or, unless it's an order, by blank values" {
-  (header, row, value_count) = samples[each(0..samples.size)]
+  Sample { header, row, value_count, .. } = samples[each(0..samples.size)]
   columns = header.split(',').list()
   good = row.split(',').list()
   var cells = List<Text>(), blanks = 0, is_unreadable = false, has_no_stems = false
@@ -179,7 +164,7 @@ test "a row removes its record only by 0 stems or, unless it's an order, by blan
 }
 
 test "other columns change nothing, whatever they're called" (extras: List<(u8, u8)>) {
-  (header, row, _) = samples[each(0..samples.size)]
+  Sample { header, row, .. } = samples[each(0..samples.size)]
   names: List<Text> = ["note", "Note", " note", "unit", "", " "]
   var columns = header.split(',').map(name => "{name}")
   var cells = row.split(',').map(cell => "{cell}")
@@ -193,7 +178,7 @@ test "other columns change nothing, whatever they're called" (extras: List<(u8, 
 }
 
 test "a sheet is refused if it's unclear which cell holds a value" {
-  (header, row, _) = samples[each(0..samples.size)]
+  Sample { header, row, .. } = samples[each(0..samples.size)]
   columns = header.split(',').list()
   again = columns[each(0..columns.size)].upper_ascii()
   expect entries("{header},{again}\n{row},7") fails Mistake { line: 1, .. }

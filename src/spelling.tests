@@ -7,6 +7,7 @@ import ./helpers { date }
 import ./intake { Sheet }
 import ./outlook { Outlook }
 import ./records { Records }
+import ./sample_sheets
 
 // In the order that they're served. In capitals, ß is SS.
 const customers: List<Text> = ["a_b", "ab", "de ruiter", "straße", "strauss", "zug", "åre", "ørje"]
@@ -18,8 +19,8 @@ fn spelled(name: Str, edit rng: Rng) -> Text {
 // Each shipment's day, name, variety and shortfall, as they're listed.
 fn shortfalls(farm_seed: u32, case_seed: u32) -> List<(Int, Text, Text, Int)> {
   var rng = random.new(farm_seed), cases = random.new(case_seed)
-  var guesses = "variety,warmth\n", readings = "date,greenhouse,min,max\n"
-  var cuts = "date,greenhouse,variety,batch,stems\n", orders = "order,variety,ships,stems\n"
+  var guesses: Text = sample_sheets.varieties, readings: Text = sample_sheets.temperatures
+  var cuts: Text = sample_sheets.cuts, orders: Text = sample_sheets.orders
   for at in 0..24 {
     house = spelled("house {at}", edit cases)
     for day in 1..=12 { readings.add("2027-01-{day.zero_pad(2)},{house},10,20\n") }
