@@ -1,45 +1,15 @@
 // These tests run the real main on a simulated machine.
-import random { Rng }
 import server/scenarios {
   CommandResult, check_all_or_nothing, check_concurrent, read_file, run_command, start_command,
   write_file,
 }
-import ./ledger { Ledger, Rows, date_of }
-import ./model { Model, Shortfalls }
+import ./end_to_end/grower {
+  enter, has_row, on, roses, steady_days, week_with, with_farm, with_quick_farm, with_ripe_batch,
+}
 import ./sample_sheets { buds, cuts, holidays, losses, orders, temperatures, varieties }
 
-fn on(day: Int, command: Str) -> Text { "--today 2027-01-{day.zero_pad(2)} {command}" }
-
-// Runs a command that should succeed on this day of January, and returns what it printed.
-fn roses(day: Int, command: Str) -> Text {
-  result = run_command(on(day, command))
-  expect (result.exit_code, result.stderr) == (0, "")
-  result.stdout
-}
-
-fn enter(day: Int, sheet: Str) -> Text {
-  write_file("new.csv", sheet)
-  roses(day, "update new.csv")
-}
-
-// The lines that aren't blank, without the padding between their columns.
-fn rows_of(output: Str) -> List<Text> {
-  output.lines().map(line => line.words().list().join(" ")).filter(row => not row.is_empty())
-}
-
-fn has_row(output: Str, row: Str) -> Bool { rows_of(output).has(row) }
-
-// 100 shoots start on 1 January. They need 200 degree-days, and get 10 a day.
-fn with_farm(scene: fn()) {
-  scenarios.run(main, autostart: false, () => {
-    _ = enter(2, varieties + "Athena,200")
-    _ = enter(2, temperatures + "2027-01-02,GH1,10,20")
-    _ = enter(2, cuts + "2027-01-01,GH1,Athena,,100")
-    write_file("cuts.csv", cuts + "2027-01-03,GH1,Athena,,40")
-    write_file("buds.csv", buds + "2027-01-04,GH1,Athena,2027-01-01,70")
-    scene()
-  })
-}
+// Gives `scene` a simulated machine, on which each command that it runs is the real main.
+pub fn with_no_farm(scene: fn()) { scenarios.run(main, autostart: false, scene) }
 
 test "each run adds to the saved batches, and a repeat changes nothing" with scenarios {
   with_farm(() => {
@@ -166,7 +136,7 @@ test "a harvest under a batch that's two days old leaves its variety's warmth al
 
 test "on a tie for the last 20 batches, greenhouses go as if in lower case" with scenarios {
   east = each("east", "East")
-  scenarios.run(main, autostart: false, () => {
+  with_no_farm(() => {
     houses = [east, "West"] + List.filled_by(19, at => "Zone {at}")
     readings = houses.map(house => "2027-01-01,{house},10,20\n")
     rows = houses.map(house => {
@@ -294,20 +264,6 @@ test "stems that have shipped aren't offered to the next order" with scenarios {
   })
 }
 
-// Starts a farm on 11 January from these cuts. They need 100 degree-days, and have had 10 a day.
-fn with_quick_farm(cut_rows: [Text], other_sheets: Str, scene: fn(Text)) {
-  scenarios.run(main, autostart: false, () => {
-    write_file("v.csv", varieties + "Athena,100\n")
-    write_file("t.csv", steady_days(1, 11))
-    write_file("c.csv", cuts + cut_rows.join("\n"))
-    write_file("o.csv", orders + "Oslo,Athena,2027-01-11,100\n")
-    scene(roses(11, "update v.csv t.csv c.csv {other_sheets} --weeks 1"))
-  })
-}
-
-// The lines that an update prints for one week.
-fn week_after(day: Int, name: Str, sheet: Str) -> List<Text> { week_with(day, [(name, sheet)]) }
-
 const shipped_harvest: List<Text> = [
   "2027-01-01,GH1,Athena,,100",
   "2027-01-11,GH1,Athena,2027-01-01,100",
@@ -336,7 +292,7 @@ test "a standing order isn't promised the stems that it has just shipped" with s
       "Records saved: 15 new, 0 corrected, 0 unchanged.",
     ]
 
-    expect week_after(12, "next.csv", orders + "Oslo,Athena,2027-01-14,100\n")
+    expect week_with(12, [("next.csv", orders + "Oslo,Athena,2027-01-14,100\n")])
       == empty_week + [
         "Threatened orders: 1 (1 new)",
         "       Ships       Order  Variety  Promised  Covered  Short",
@@ -351,7 +307,7 @@ test "an order's dates are listed, moved and queried one by one" with scenarios 
   with_quick_farm(shipped_harvest, "o.csv", _ => {
     _ = enter(12, orders + "Oslo,Athena,2027-01-14,100")
     weekly = "Oslo,Athena,2027-01-22,100\noslo,Athena,2027-01-29,100\n"
-    expect week_after(12, "weekly.csv", orders + weekly)
+    expect week_with(12, [("weekly.csv", orders + weekly)])
       == empty_week + [
         "Threatened orders: 2 (1 new)",
         "         Ships       Order  Variety  Promised  Covered  Short",
@@ -370,7 +326,7 @@ test "an order's dates are listed, moved and queried one by one" with scenarios 
       "Oslo,Athena,2027-01-29,100",
     ]
 
-    expect week_after(12, "moved.csv", orders + moved.join("\n"))
+    expect week_with(12, [("moved.csv", orders + moved.join("\n"))])
       == empty_week + [
         "Threatened orders: 2 (1 new)",
         "         Ships       Order  Variety  Promised  Covered  Short",
@@ -439,7 +395,7 @@ test "a batch that had under half of the guess gives stems and is named, and hal
 
 test "a harvest that's entered again with its batch filled in is saved and queried" with scenarios {
   with_quick_farm(hasty_harvests, "", _ => {
-    expect week_after(11, "again.csv", cuts + "2027-01-11,GH1,Athena,2027-01-03,60\n") == [
+    expect week_with(11, [("again.csv", cuts + "2027-01-11,GH1,Athena,2027-01-03,60\n")]) == [
       "Rose harvest outlook for 2027-01-11",
       "",
       "Expected stems per day",
@@ -459,19 +415,6 @@ test "a batch that was harvested too early is named though its days are estimate
     _ = enter(6, cuts + "2027-01-06,GH1,Athena,2027-01-01,100")
     expect roses(6, "varieties").ends_with("or the guess\n  GH1  Athena  2027-01-01\n")
   })
-}
-
-// A sheet in which GH1 gets 10 degree-days on each of these days of January.
-fn steady_days(first: Int, last: Int) -> Text {
-  days = List.filled_by(last + 1 - first, at => "2027-01-{(first + at).zero_pad(2)},GH1,10,20\n")
-  temperatures + days.join("")
-}
-
-// The lines that an update of these named sheets prints for one week.
-fn week_with(day: Int, sheets: [(Text, Text)]) -> List<Text> {
-  for (name, sheet) in sheets { write_file(name, sheet) }
-  names = sheets.map(((name, _)) => name).join(" ")
-  roses(day, "update {names} --weeks 1").lines().map(line => "{line}")
 }
 
 // Three batches start with a guessed loss of 10%, and the second is counted.
@@ -504,7 +447,7 @@ fn harvest_three_batches() -> List<Text> {
 }
 
 test "a guessed loss is allowed for, and then learned from a batch that closes" with scenarios {
-  scenarios.run(main, autostart: false, () => {
+  with_no_farm(() => {
     expect plant_three_batches() == [
       "Rose harvest outlook for 2027-01-08",
       "",
@@ -557,7 +500,7 @@ test "a guessed loss is allowed for, and then learned from a batch that closes" 
 
 test "a late harvest reopens a batch, and one that lost over half teaches only warmth"
     with scenarios {
-  scenarios.run(main, autostart: false, () => {
+  with_no_farm(() => {
     _ = plant_three_batches()
     _ = harvest_three_batches()
     printed = week_with(27, [
@@ -599,7 +542,7 @@ test "a late harvest reopens a batch, and one that lost over half teaches only w
 }
 
 test "with no guess, a batch that closes having lost exactly half teaches its loss" with scenarios {
-  scenarios.run(main, autostart: false, () => {
+  with_no_farm(() => {
     rows = [
       "2027-01-01,GH1,Athena,,100",
       "2027-01-11,GH1,Athena,2027-01-01,50",
@@ -652,7 +595,7 @@ test "an order that's short for a new date is news, though it was short before" 
 }
 
 test "a farm that was saved without its warnings' dates keeps those warnings" with scenarios {
-  scenarios.run(main, autostart: false, () => {
+  with_no_farm(() => {
     key = `{"name":"A","variety":"Athena"}`
     records =
       `{"varieties":{"Athena":200},"orders":[[` + key + `,{"ships":"2027-01-10","stems":30}]]}`
@@ -700,7 +643,7 @@ const farm_without_losses: List<Text> = [
 
 test "a farm that was saved before losses learns one from its batches, though days are estimated"
     with scenarios {
-  scenarios.run(main, autostart: false, () => {
+  with_no_farm(() => {
     write_file("farm/farm.json", farm_without_losses.join(""))
     expect has_row(roses(25, "varieties"), "Athena 100.00 100.00 0 batches, 0 stems")
     expect has_row(roses(25, "varieties"), "Athena 0% 10% 1 batch, 100 shoots")
@@ -786,7 +729,7 @@ fn with_two_varieties(scene: fn([Text])) {
     "2027-01-06,GH2,Athena,,30",
   ]
 
-  scenarios.run(main, autostart: false, () => scene(week_with(11, [
+  with_no_farm(() => scene(week_with(11, [
     ("v.csv", varieties + "Athena,100\nRed Naomi,100\n"),
     ("t.csv", temperatures + readings.join("\n")),
     ("c.csv", cuts + started.join("\n")),
@@ -1000,17 +943,6 @@ test "with no farm, the error still names the variety that was asked for" with s
   })
 }
 
-// Starts a farm on this day with these orders, and 700 shoots that are ready from 8 to 14 January.
-fn with_ripe_batch(day: Int, promised: Str, scene: fn([Text])) {
-  december = List.filled_by(20, at => "2026-12-{at + 12},GH1,10,20\n")
-  scenarios.run(main, autostart: false, () => scene(week_with(day, [
-    ("varieties.csv", varieties + "Athena,300\n"),
-    ("cuts.csv", cuts + "2026-12-12,GH1,Athena,,700\n"),
-    ("temps.csv", steady_days(1, day) + december.join("")),
-    ("orders.csv", promised),
-  ])))
-}
-
 const oslo = orders + "Oslo,Athena,2027-01-14,700\n"
 
 const late_harvests =
@@ -1042,7 +974,7 @@ test "when a warning clears for want of harvests, the batch is listed until they
       "Records saved: 33 new, 0 corrected, 0 unchanged.",
     ]
 
-    expect week_after(11, "temps.csv", steady_days(11, 11)) == [
+    expect week_with(11, [("temps.csv", steady_days(11, 11))]) == [
       "Rose harvest outlook for 2027-01-11",
       "",
       "Expected stems per day",
@@ -1057,7 +989,7 @@ test "when a warning clears for want of harvests, the batch is listed until they
       "Records saved: 1 new, 0 corrected, 0 unchanged.",
     ]
 
-    expect week_after(11, "cuts.csv", late_harvests)
+    expect week_with(11, [("cuts.csv", late_harvests)])
       == week_after_late_harvests + [
         "Threatened orders: 1 (1 new)",
         "       Ships       Order  Variety  Promised  Covered  Short",
@@ -1114,7 +1046,7 @@ test "a shipment that last year's stems cover is queried, but only when it's add
       ]
 
     again = "Oslo,Athena,2026-01-15,900\n" + "Riga,Athena,2026-12-11,0\n".repeat(2)
-    expect week_after(11, "orders.csv", orders + again)
+    expect week_with(11, [("orders.csv", orders + again)])
       == week_after_late_harvests + [
         "Threatened orders: 1 (0 new)",
         "         Ships       Order  Variety  Promised  Covered  Short",
@@ -1153,131 +1085,4 @@ test "a day's shipments go as if in lower case, and a note may run over two line
       "Records saved: 34 new, 0 corrected, 0 unchanged.",
     ]
   })
-}
-
-// Runs a command on the ledger's day.
-fn run_on(book: Ledger, command: Str) -> CommandResult {
-  run_command("--today {date_of(book.today)} {command}")
-}
-
-// Writes a sheet for each row, and returns the command that enters them in a drawn order.
-fn update_with(rows: Rows, edit rng: Rng) -> Text {
-  var sheets = rows.map((subject, value) => ledger.sheet_of(subject, value))
-  rng.shuffle(edit sheets)
-  var command = "update --weeks 4"
-  for at, sheet in sheets {
-    write_file("{at}.csv", sheet)
-    command.add(" {at}.csv")
-  }
-
-  command
-}
-
-// Every cut stem is one shoot of its day's batch, which is growing, harvested or lost.
-fn check_batches(book: Ledger, plain: Model, printed: Str) {
-  expect rows_of(printed)[1..] == plain.shown_batches().map(id => {
-    (shoots, growing) = (book.shoots(id), book.growing(id))
-    harvested = book.harvested(id, book.today)
-    counts = "{shoots} {growing} {harvested} {shoots - growing - harvested} {plain.likely(id)}"
-    "{id.greenhouse} {id.variety} {date_of(id.started)} {counts}{plain.progress(id)}"
-  })
-}
-
-// The weeks' totals never come to more than is likely, or was harvested today.
-fn check_expected_stems(book: Ledger, plain: Model, printed: Str) {
-  for variety in ledger.varieties {
-    weeks = rows_of(printed).filter(row => row.starts_with("{variety} "))
-    promised = weeks.sum(row => row.words().last()?.to_int() else panic("it ends with a total"))
-    own = book.batches().filter(id => id.variety == variety)
-    expect promised
-      <= own.sum(id => plain.likely(id) + (book.amount(:harvest(id, book.today)) else 0))
-  }
-}
-
-// The rows of an update's outlook, without the dates above each week.
-fn outlook_rows(printed: Str) -> List<Text> {
-  rows_of(printed.cut_text("Records saved").0).filter(row => not row.starts_with("Variety "))
-}
-
-// Checks each of twenty drawn updates, and returns all that they printed. Each shows one variety
-// with this chance in four.
-fn check_season(seed: u32, chance_of_one: Int = 0) -> Text {
-  var view_rng = random.new(~seed)
-  var rng = random.new(seed), book = Ledger {}, warned: Shortfalls = Map(), printed = ""
-  farm_file = "farm/farm.json"
-  for turn in 0..20 {
-    book.today += rng.below(7)
-    rows = if turn == 0 {
-      ledger.draw_first_rows(edit rng)
-    } else {
-      ledger.draw_rows(book, edit rng)
-    }
-
-    only: Text? = if view_rng.below(4) < chance_of_one {
-      view_rng.choice(ledger.varieties)
-    } else {
-      none
-    }
-
-    option = only.map(name => " --variety {name.upper_ascii()}") else ""
-    command = update_with(rows, edit rng) + option
-    before = read_file(farm_file)
-    result = run_on(book, command)
-    printed.add(result.stdout + result.stderr)
-    is_unknown = only is some(name) and not book.after(rows).records.has(:guess(name))
-    if is_unknown or not book.after(rows).can_be_true() {
-      expect (result.exit_code, result.stdout) == (1, "")
-      expect read_file(farm_file) == before
-      continue
-    }
-
-    expect (result.exit_code, result.stderr) == (0, "")
-    book = book.after(rows)
-    plain = Model.new(book, only)
-    check_expected_stems(book, plain, result.stdout)
-    expect outlook_rows(result.stdout) == plain.outlook(warned)
-    warned = plain.remembered(warned)
-    if rng.below(4) == 0 {
-      saved = read_file(farm_file)
-      expect run_on(book, command).stdout.ends_with("0 new, 0 corrected, {rows.size} unchanged.\n")
-      expect read_file(farm_file) == saved
-    }
-
-    batches = run_on(book, "batches --all{option}").stdout
-    check_batches(book, plain, batches)
-    listed = run_on(book, "varieties").stdout
-    expect rows_of(listed.cut_text("\n\n").1 else "") == plain.losses_and_early_batches()
-    printed.add(batches + listed)
-  }
-
-  printed
-}
-
-test "a drawn farm keeps the rules through late, corrected and removed records" (seed: u32)
-    with scenarios {
-  set_time_limit(120s)
-  scenarios.run(main, autostart: false, () => { _ = check_season(seed) })
-}
-
-test "a drawn farm keeps the rules when most of its updates show one variety" (seed: u32)
-    with scenarios {
-  set_time_limit(120s)
-  scenarios.run(main, autostart: false, () => { _ = check_season(seed, 3) })
-}
-
-// Without this, a change to the draws could leave the tests above passing on empty farms.
-test "the drawn farms reach each kind of warning, advice, correction and refusal" with scenarios {
-  set_time_limit(120s)
-  var printed = ""
-  for seed in 0..8 {
-    scenarios.run(main, autostart: false, () => printed.add(check_season(u32(seed))))
-  }
-
-  wanted: List<Text> = [
-    "NEW", "WORSE", "known", "missed", "TODAY", "passed", "too cold", "Overdue", "Too cold",
-    "is estimated", ": replaced", ": removed", "shoots left", "no cuts started", "after today",
-    "too early", "closed", "Still expected",
-  ]
-
-  expect wanted.filter(words => not printed.contains(words)) == []
 }
