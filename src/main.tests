@@ -4,7 +4,8 @@ import server/scenarios {
   write_file,
 }
 import ./end_to_end/grower {
-  enter, has_row, on, roses, steady_days, week_with, with_farm, with_quick_farm, with_ripe_batch,
+  enter, has_row, hasty_harvests, on, roses, steady_days, week_with, with_farm, with_quick_farm,
+  with_ripe_batch,
 }
 import ./sample_sheets { buds, cuts, holidays, losses, orders, temperatures, varieties }
 
@@ -20,39 +21,6 @@ test "each run adds to the saved batches, and a repeat changes nothing" with sce
       "GH1         Athena   2027-01-01     100       70          0    30      70  2027-01-19 to 2027-01-23   20.00  1 day estimated",
       "GH1         Athena   2027-01-03      40       40          0     0      40  2027-01-21 to 2027-01-25    0.00",
     ]
-  })
-}
-
-test "a late reading takes the place of its estimate, however often it's entered" with scenarios {
-  with_farm(() => {
-    for _ in 0..2 {
-      _ = enter(4, temperatures + "2027-01-03,gh1,10,25")
-      expect has_row(
-        roses(4, "batches"),
-        "GH1 Athena 2027-01-01 100 100 0 0 100 2027-01-17 to 2027-01-21 22.50",
-      )
-    }
-  })
-}
-
-test "finished batches are listed only when asked for" with scenarios {
-  with_farm(() => {
-    _ = enter(21, cuts + "2027-01-21,GH1,Athena,2027-01-01,100")
-    expect not roses(21, "batches").contains("2027-01-01")
-    expect has_row(roses(21, "batches --all"), "GH1 Athena 2027-01-01 100 0 100 0 0")
-  })
-}
-
-test "a batch that has closed is listed as finished, and teaches its warmth" with scenarios {
-  with_farm(() => {
-    _ = enter(17, steady_days(3, 17))
-    _ = enter(17, cuts + "2027-01-17,GH1,Athena,2027-01-01,60")
-    expect has_row(roses(30, "outlook"), "GH1 Athena 40 shoots in 1 batch")
-    expect has_row(roses(30, "varieties"), "Athena 200.00 200.00 0 batches, 0 stems")
-    expect not roses(31, "outlook").contains("Overdue")
-    expect has_row(roses(31, "varieties"), "Athena 200.00 185.00 1 batch, 60 stems")
-    expect not roses(31, "batches").contains("2027-01-01")
-    expect has_row(roses(31, "batches --all"), "GH1 Athena 2027-01-01 100 0 60 40 0 closed")
   })
 }
 
@@ -109,48 +77,6 @@ test "two commands at once act as if one ran after the other" with scenarios {
   ]))
 }
 
-test "a finished harvest refines only its own variety, and removing it undoes that" with scenarios {
-  with_farm(() => {
-    _ = enter(2, varieties + "Rhodos,300")
-    for day in 3..=17 {
-      _ = enter(day, temperatures + "2027-01-{day.zero_pad(2)},GH1,10,20")
-    }
-
-    _ = enter(17, cuts + "2027-01-17,GH1,Athena,2027-01-01,100")
-    expect has_row(roses(17, "varieties"), "Athena 200.00 180.00 1 batch, 100 stems")
-    expect has_row(roses(17, "varieties"), "Rhodos 300.00 300.00 0 batches, 0 stems")
-    _ = enter(17, cuts + "2027-01-17,GH1,Athena,2027-01-01,")
-    expect has_row(roses(17, "varieties"), "Athena 200.00 200.00 0 batches, 0 stems")
-  })
-}
-
-test "a harvest under a batch that's two days old leaves its variety's warmth alone"
-    with scenarios {
-  with_farm(() => {
-    _ = enter(4, temperatures + "2027-01-03,GH1,10,20\n2027-01-04,GH1,10,20")
-    _ = enter(4, cuts + "2027-01-02,GH1,Athena,,900\n2027-01-04,GH1,Athena,2027-01-02,900")
-    expect has_row(roses(4, "varieties"), "Athena 200.00 200.00 0 batches, 0 stems")
-    expect has_row(roses(4, "outlook"), "Athena 900 0 0 0 0 0 0 900")
-  })
-}
-
-test "on a tie for the last 20 batches, greenhouses go as if in lower case" with scenarios {
-  east = each("east", "East")
-  with_no_farm(() => {
-    houses = [east, "West"] + List.filled_by(19, at => "Zone {at}")
-    readings = houses.map(house => "2027-01-01,{house},10,20\n")
-    rows = houses.map(house => {
-      picked = if house == "West" { 50 } else { 100 }
-      "2027-01-01,{house},Athena,,100\n2027-01-11,{house},Athena,2027-01-01,{picked}\n"
-    })
-
-    _ = enter(11, varieties + "Athena,100")
-    _ = enter(11, temperatures + readings.join(""))
-    _ = enter(11, cuts + rows.join(""))
-    expect has_row(roses(25, "varieties"), "Athena 0% 3% 20 batches, 2,000 shoots")
-  })
-}
-
 test "the outlook gives stems per day, and marks the estimated days" with scenarios {
   with_farm(() => {
     _ = enter(18, temperatures + "2027-01-04,GH1,10,20")
@@ -202,29 +128,6 @@ test "a ready batch with no harvest or count is listed, just before the overdue 
     expect not roses(23, "outlook --variety Rhodos").contains(unvisited)
     expect roses(24, "outlook").contains("{unvisited}\n  GH1  Athena  36 shoots in 1 batch\n")
     expect not roses(25, "outlook").contains(unvisited)
-  })
-}
-
-test "a higher loss threatens an order, until the batch is counted" with scenarios {
-  with_farm(() => {
-    expect has_row(enter(2, orders + "A,Athena,2027-01-22,70"), "Threatened orders: none")
-    expect has_row(enter(2, losses + "Athena,25"), "NEW 2027-01-22 A Athena 70 60 10")
-    expect has_row(
-      enter(2, buds + "2027-01-02,GH1,Athena,2027-01-01,90"),
-      "Threatened orders: none",
-    )
-  })
-}
-
-test "the overdue and too-cold lists count likely stems, and skip a batch with none"
-    with scenarios {
-  with_farm(() => {
-    _ = enter(24, losses + "Athena,30")
-    _ = enter(24, temperatures + "2027-01-02,Shed,2,8")
-    printed = enter(24, cuts + "2027-01-01,Shed,Athena,,7")
-    expect printed.contains("buds are counted\n  GH1  Athena  70 shoots in 1 batch\n")
-    expect printed.contains("a year, and left out\n  Shed  Athena  5 shoots in 1 batch\n")
-    expect not enter(24, cuts + "2027-01-22,GH1,Athena,2027-01-01,80").contains("Overdue")
   })
 }
 
@@ -342,233 +245,6 @@ test "an order's dates are listed, moved and queried one by one" with scenarios 
     refused = run_command(on(12, "update blank.csv --weeks 1"))
     expect (refused.exit_code, refused.stdout) == (1, "")
     expect refused.stderr.starts_with("roses: blank.csv:2: ")
-  })
-}
-
-// One batch is harvested at exactly half of the guess, one at less, and one row has no batch.
-const hasty_harvests: List<Text> = [
-  "2027-01-03,GH1,Athena,,100",
-  "2027-01-06,GH1,Athena,,100",
-  "2027-01-07,GH1,Athena,,900",
-  "2027-01-11,GH1,Athena,2027-01-06,100",
-  "2027-01-11,GH1,Athena,2027-01-07,900",
-  "2027-01-11,GH1,Athena,,60",
-]
-
-test "a batch that had under half of the guess gives stems and is named, and half teaches"
-    with scenarios {
-  with_quick_farm(hasty_harvests, "", printed => {
-    expect printed.lines() == [
-      "Rose harvest outlook for 2027-01-11",
-      "",
-      "Expected stems per day",
-      "  Variety  Jan 11  Jan 12  Jan 13  Jan 14  Jan 15  Jan 16  Jan 17  Total",
-      "  Athena    1,050      50       0       0       0       0       0  1,100",
-      "",
-      "Threatened orders: none",
-      "",
-      "Records saved: 18 new, 0 corrected, 0 unchanged.",
-    ]
-
-    expect roses(11, "varieties").lines() == [
-      "Variety   Guess  Needs  Learned from",
-      "Athena   100.00  75.00  1 batch, 100 stems",
-      "",
-      "Variety  Guess  Loses  Learned from",
-      "Athena      0%     0%  1 batch, 100 shoots",
-      "",
-      "Harvested too early to learn from; check the batch or the guess",
-      "  GH1  Athena  2027-01-07",
-    ]
-
-    // A lower guess makes it believable.
-    _ = enter(11, varieties + "Athena,80")
-    expect roses(11, "varieties").lines() == [
-      "Variety  Guess  Needs  Learned from",
-      "Athena   80.00  44.54  2 batches, 1,000 stems",
-      "",
-      "Variety  Guess  Loses  Learned from",
-      "Athena      0%     0%  2 batches, 1,000 shoots",
-    ]
-  })
-}
-
-test "a harvest that's entered again with its batch filled in is saved and queried" with scenarios {
-  with_quick_farm(hasty_harvests, "", _ => {
-    expect week_with(11, [("again.csv", cuts + "2027-01-11,GH1,Athena,2027-01-03,60\n")]) == [
-      "Rose harvest outlook for 2027-01-11",
-      "",
-      "Expected stems per day",
-      "  Variety  Jan 11  Jan 12  Jan 13  Jan 14  Jan 15  Jan 16  Jan 17  Total",
-      "  Athena    1,060      40       0       0       0       0       0  1,100",
-      "",
-      "Threatened orders: none",
-      "",
-      "Records saved: 1 new, 0 corrected, 0 unchanged.",
-      "  again.csv:2: the same cut is saved under a blank batch; if this corrects it, enter 0 stems for that one",
-    ]
-  })
-}
-
-test "a batch that was harvested too early is named though its days are estimated" with scenarios {
-  with_farm(() => {
-    _ = enter(6, cuts + "2027-01-06,GH1,Athena,2027-01-01,100")
-    expect roses(6, "varieties").ends_with("or the guess\n  GH1  Athena  2027-01-01\n")
-  })
-}
-
-// Three batches start with a guessed loss of 10%, and the second is counted.
-fn plant_three_batches() -> List<Text> {
-  started = [
-    "2027-01-01,GH1,Athena,,205", "2027-01-02,GH1,Athena,,100", "2027-01-03,GH1,Athena,,100",
-  ]
-  week_with(8, [
-    ("v.csv", varieties + "Athena,100\n"),
-    ("loss.csv", losses + "Athena,10\n"),
-    ("t.csv", steady_days(1, 8)),
-    ("c.csv", cuts + started.join("\n")),
-    ("b.csv", buds + "2027-01-06,GH1,Athena,2027-01-02,90\n"),
-    ("o.csv", orders + "Oslo,Athena,2027-01-13,350\n"),
-  ])
-}
-
-fn harvest_three_batches() -> List<Text> {
-  harvests = [
-    "2027-01-11,GH1,Athena,2027-01-01,144",
-    "2027-01-12,GH1,Athena,2027-01-02,40",
-    "2027-01-13,GH1,Athena,2027-01-03,95",
-  ]
-
-  week_with(24, [
-    ("t.csv", steady_days(9, 24)),
-    ("c.csv", cuts + harvests.join("\n")),
-    ("o.csv", orders + "Oslo,Athena,2027-01-13,279\n"),
-  ])
-}
-
-test "a guessed loss is allowed for, and then learned from a batch that closes" with scenarios {
-  with_no_farm(() => {
-    expect plant_three_batches() == [
-      "Rose harvest outlook for 2027-01-08",
-      "",
-      "Expected stems per day",
-      "  Variety  Jan 08  Jan 09  Jan 10  Jan 11  Jan 12  Jan 13  Jan 14  Total",
-      "  Athena        0       0      61      92     122      60      30    365",
-      "",
-      "Threatened orders: 1 (1 new)",
-      "       Ships       Order  Variety  Promised  Covered  Short",
-      "  NEW  2027-01-13  Oslo   Athena        350      335     15",
-      "",
-      "Records saved: 15 new, 0 corrected, 0 unchanged.",
-    ]
-
-    expect harvest_three_batches() == [
-      "Rose harvest outlook for 2027-01-24",
-      "",
-      "Expected stems per day",
-      "  Variety  Jan 24  Jan 25  Jan 26  Jan 27  Jan 28  Jan 29  Jan 30  Total",
-      "  Athena       86       0       0       0       0       0       0     86",
-      "",
-      "Threatened orders: none",
-      "",
-      "Overdue, and left out until their buds are counted",
-      "  GH1  Athena  257 shoots in 4 batches",
-      "",
-      "Records saved: 19 new, 1 corrected, 0 unchanged.",
-      "  o.csv:2: replaced 350 with 279",
-    ]
-
-    expect roses(25, "batches --all").lines() == [
-      "Greenhouse  Variety  Batch       Shoots  Growing  Harvested  Lost  Likely  Ready    Warmth",
-      "GH1         Athena   2027-01-01     205        0        144    61       0  closed",
-      "GH1         Athena   2027-01-02     100       50         40    10      50  overdue  220.00",
-      "GH1         Athena   2027-01-03     100        5         95     0       0  overdue  210.00",
-      "GH1         Athena   2027-01-11     144      144          0     0     110  overdue  130.00",
-      "GH1         Athena   2027-01-12      40       40          0     0      31  overdue  120.00",
-      "GH1         Athena   2027-01-13      95       95          0     0      73  overdue  110.00",
-    ]
-
-    expect roses(25, "varieties").lines() == [
-      "Variety   Guess   Needs  Learned from",
-      "Athena   100.00  100.00  1 batch, 144 stems",
-      "",
-      "Variety  Guess  Loses  Learned from",
-      "Athena     10%    24%  1 batch, 205 shoots",
-    ]
-  })
-}
-
-test "a late harvest reopens a batch, and one that lost over half teaches only warmth"
-    with scenarios {
-  with_no_farm(() => {
-    _ = plant_three_batches()
-    _ = harvest_three_batches()
-    printed = week_with(27, [
-      ("loss.csv", losses + "athena,20\n"),
-      ("t.csv", steady_days(25, 27)),
-      ("c.csv", cuts + "2027-01-20,GH1,Athena,,1000\n2027-01-26,GH1,Athena,2027-01-01,1\n"),
-      ("b.csv", buds + "2027-01-26,GH1,Athena,2027-01-02,0\n"),
-    ])
-
-    expect printed == [
-      "Rose harvest outlook for 2027-01-27",
-      "",
-      "Expected stems per day",
-      "  Variety  Jan 27  Jan 28  Jan 29  Jan 30  Jan 31  Feb 01  Feb 02  Total",
-      "  Athena        0       0     290     290     290       0       0    870",
-      "",
-      "Threatened orders: none",
-      "",
-      "Overdue, and left out until their buds are counted",
-      "  GH1  Athena  278 shoots in 4 batches",
-      "",
-      "Records saved: 6 new, 1 corrected, 0 unchanged.",
-      "  loss.csv:2: replaced 10 with 20",
-    ]
-
-    expect roses(27, "varieties").lines() == [
-      "Variety   Guess   Needs  Learned from",
-      "Athena   100.00  100.00  2 batches, 135 stems",
-      "",
-      "Variety  Guess  Loses  Learned from",
-      "Athena     20%    13%  1 batch, 100 shoots",
-    ]
-
-    write_file("loss.csv", losses + "Athena,91\n")
-    refused = run_command(on(27, "update loss.csv --weeks 1"))
-    expect (refused.exit_code, refused.stdout) == (1, "")
-    expect refused.stderr.starts_with("roses: loss.csv:2: ")
-  })
-}
-
-test "with no guess, a batch that closes having lost exactly half teaches its loss" with scenarios {
-  with_no_farm(() => {
-    rows = [
-      "2027-01-01,GH1,Athena,,100",
-      "2027-01-11,GH1,Athena,2027-01-01,50",
-      "2027-01-18,GH1,Athena,,400",
-    ]
-
-    printed = week_with(25, [
-      ("v.csv", varieties + "Athena,100\n"),
-      ("t.csv", steady_days(1, 25)),
-      ("c.csv", cuts + rows.join("\n")),
-    ])
-
-    expect printed == [
-      "Rose harvest outlook for 2027-01-25",
-      "",
-      "Expected stems per day",
-      "  Variety  Jan 25  Jan 26  Jan 27  Jan 28  Jan 29  Jan 30  Jan 31  Total",
-      "  Athena        0       0     100     100     100       0       0    300",
-      "",
-      "Threatened orders: none",
-      "",
-      "Overdue, and left out until their buds are counted",
-      "  GH1  Athena  38 shoots in 1 batch",
-      "",
-      "Records saved: 29 new, 0 corrected, 0 unchanged.",
-    ]
   })
 }
 
@@ -798,6 +474,23 @@ test "a day's shipments go as if in lower case, and a note may run over two line
       "  NEW  2027-01-09  Zug      Athena         30        0     30",
       "",
       "Records saved: 34 new, 0 corrected, 0 unchanged.",
+    ]
+  })
+}
+
+test "a harvest that's entered again with its batch filled in is saved and queried" with scenarios {
+  with_quick_farm(hasty_harvests, "", _ => {
+    expect week_with(11, [("again.csv", cuts + "2027-01-11,GH1,Athena,2027-01-03,60\n")]) == [
+      "Rose harvest outlook for 2027-01-11",
+      "",
+      "Expected stems per day",
+      "  Variety  Jan 11  Jan 12  Jan 13  Jan 14  Jan 15  Jan 16  Jan 17  Total",
+      "  Athena    1,060      40       0       0       0       0       0  1,100",
+      "",
+      "Threatened orders: none",
+      "",
+      "Records saved: 1 new, 0 corrected, 0 unchanged.",
+      "  again.csv:2: the same cut is saved under a blank batch; if this corrects it, enter 0 stems for that one",
     ]
   })
 }

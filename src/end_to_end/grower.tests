@@ -61,6 +61,16 @@ pub fn with_quick_farm(cut_rows: [Text], other_sheets: Str, scene: fn(Text)) {
   })
 }
 
+// One batch is harvested at exactly half of the guess, one at less, and one row has no batch.
+pub const hasty_harvests: List<Text> = [
+  "2027-01-03,GH1,Athena,,100",
+  "2027-01-06,GH1,Athena,,100",
+  "2027-01-07,GH1,Athena,,900",
+  "2027-01-11,GH1,Athena,2027-01-06,100",
+  "2027-01-11,GH1,Athena,2027-01-07,900",
+  "2027-01-11,GH1,Athena,,60",
+]
+
 // Starts a farm on this day with these orders, and 700 shoots that are ready from 8 to 14 January.
 pub fn with_ripe_batch(day: Int, promised: Str, scene: fn([Text])) {
   december = List.filled_by(20, at => "2026-12-{at + 12},GH1,10,20\n")
