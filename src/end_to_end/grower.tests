@@ -81,3 +81,20 @@ pub fn with_ripe_batch(day: Int, promised: Str, scene: fn([Text])) {
     ("orders.csv", promised),
   ])))
 }
+
+// An order for all of that batch.
+pub const oslo = orders + "Oslo,Athena,2027-01-14,700\n"
+
+// Its first two harvests, which are entered on 11 January.
+pub const late_harvests =
+  cuts + "2027-01-08,GH1,Athena,2026-12-12,100\n2027-01-09,GH1,Athena,2026-12-12,100\n"
+
+// How the outlook then begins.
+pub const week_after_late_harvests: List<Text> = [
+  "Rose harvest outlook for 2027-01-11",
+  "",
+  "Expected stems per day",
+  "  Variety  Jan 11  Jan 12  Jan 13  Jan 14  Jan 15  Jan 16  Jan 17  Total",
+  "  Athena      125     125     125     125       0       0       0    500",
+  "",
+]
