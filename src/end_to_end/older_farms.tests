@@ -60,3 +60,21 @@ test "a farm that was saved before losses learns one from its batches, though da
     expect has_row(roses(25, "update"), "GH1 Athena 72 shoots in 1 batch")
   })
 }
+
+// As this version saves it. A shipment has a date among the records, and a day's number among the
+// warnings.
+const farm_with_losses: List<Text> = [
+  `{"stet_version":3,"records":{"varieties":{"Athena":200},"readings":[],"cuts":[],`,
+  `"bud_counts":[],"orders":[[{"name":"A","variety":"Athena","ships":"2027-01-10"},30]],`,
+  `"holidays":{},"losses":{"Athena":10}},`,
+  `"warned":[[{"name":"A","variety":"Athena","ships":20828},30]]}`,
+]
+
+test "a farm that was saved with losses keeps its warnings, and is saved just as it was"
+    with scenarios {
+  with_no_farm(() => {
+    write_file("farm/farm.json", farm_with_losses.join(""))
+    expect has_row(roses(2, "update"), "known 2027-01-10 A Athena 30 0 30")
+    expect read_file("farm/farm.json") == farm_with_losses.join("")
+  })
+}
