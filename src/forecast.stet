@@ -16,8 +16,8 @@ pub data Window { first: Day, last: Day } where first <= last
 
 pub type Prospect =
   | ready(Window)
-  | overdue  // Its time has passed, so the shoots may be gone. Nothing is expected of it.
-  | stalled  // It won't have its warmth within a year.
+  | overdue   // Its time has passed, so the shoots may be gone. Nothing is expected of it.
+  | too_cold  // It won't have its warmth within a year.
 
 // Today is over for a batch that has been harvested or counted today.
 spec fn is_to_come(batch: Batch, today: Day, day: Day) -> Bool {
@@ -49,11 +49,11 @@ pub fn prospect(batch: Batch, climate: Climate, need: Warmth, today: Day) -> Pro
   }
 
   claim if need >= 0 {
-    (result is :stalled) == not ripens(climate, batch.id.started, need * 11 / 10)
+    (result is :too_cold) == not ripens(climate, batch.id.started, need * 11 / 10)
   }
 
   // The window has all of the ready days that are to come, so a batch is overdue only if none is.
-  claim if need >= 0 and result is not :stalled {
+  claim if need >= 0 and result is not :too_cold {
     every day: Day {
       (result is :ready(window) and window.first <= day <= window.last)
         == (is_to_come(batch, today, day) and is_ready_on(batch, climate, need, day))
@@ -61,8 +61,8 @@ pub fn prospect(batch: Batch, climate: Climate, need: Warmth, today: Day) -> Pro
   }
 
   margin = need * spread_percent / 100
-  opens = climate.day_reaching(batch.id.started, need - margin) else return :stalled
-  closes = climate.day_reaching(batch.id.started, need + margin) else return :stalled
+  opens = climate.day_reaching(batch.id.started, need - margin) else return :too_cold
+  closes = climate.day_reaching(batch.id.started, need + margin) else return :too_cold
   prove every day: Day {
     if day >= opens { climate.gathered(batch.id.started, day) >= need - margin }
   } by {

@@ -10,9 +10,9 @@ test "a batch is ready from 90% to 110% of its warmth, and then overdue" {
   expect on(56, batch) == :overdue
 }
 
-test "a cooler greenhouse delays a batch, and a cold one stalls it" {
+test "a cooler greenhouse delays a batch, or is too cold for it" {
   expect prospect(new_batch(0, 100), climate_of([(0, 10)]), 50_000, 0) == ready(90, 110)
-  expect prospect(new_batch(0, 100), climate_of([(0, 5)]), 50_000, 0) == :stalled
+  expect prospect(new_batch(0, 100), climate_of([(0, 5)]), 50_000, 0) == :too_cold
 }
 
 test "after today's harvest or count, the rest are expected from tomorrow" {

@@ -58,7 +58,7 @@ fn prospect_text(prospect: Prospect) -> Text {
   match prospect {
     :ready(window) => span_text(window.first, window.last)
     :overdue => "overdue"
-    :stalled => "too cold"
+    :too_cold => "too cold"
   }
 }
 

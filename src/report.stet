@@ -25,7 +25,7 @@ pub fn text(state: Farm, ahead: Outlook, warned: Warned, weeks: Int, scope: Scop
     ),
     section(
       "Too cold to ripen within a year, and left out",
-      likely_shoots(state, scope, batch => state.prospect(batch) is :stalled),
+      likely_shoots(state, scope, batch => state.prospect(batch) is :too_cold),
     ),
     estimated_days(state, scope),
   ]

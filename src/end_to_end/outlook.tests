@@ -29,7 +29,7 @@ test "today's harvest takes the place of today's estimate" with scenarios {
   })
 }
 
-test "overdue and stalled shoots are named, and not expected" with scenarios {
+test "overdue and too-cold shoots are named, and not expected" with scenarios {
   with_farm(() => {
     _ = enter(24, temperatures + "2027-01-02,Shed,2,8")
     printed = enter(24, cuts + "2027-01-01,Shed,Athena,,7")
