@@ -278,12 +278,12 @@ fn orders_of(records: Records) -> List<Order> {
     every order in result { records.varieties.has(order.variety) }
   }
 
-  records.orders.map((key, stems) => {
+  records.shipments.map((key, stems) => {
     if not records.varieties.has(key.variety) {
-      fail Conflict { message: "order {key.name}: {key.variety} isn't among the varieties" }
+      fail Conflict { message: "order {key.order}: {key.variety} isn't among the varieties" }
     }
 
-    Order { name: key.name, variety: key.variety, ships: key.ships.day_number(), stems }
+    Order { name: key.order, variety: key.variety, ships: key.ships.day_number(), stems }
   })
 }
 

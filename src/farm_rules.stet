@@ -145,8 +145,8 @@ spec fn needs_half_of_each_guess(needs: Map<Text, Need>, records: Records) -> Bo
 }
 
 spec fn has_just_the_orders(orders: [Order], records: Records) -> Bool {
-  orders.size == records.orders.size and every at, saved in records.orders.entry_list() {
-    orders[at].name == saved.key.name
+  orders.size == records.shipments.size and every at, saved in records.shipments.entry_list() {
+    orders[at].name == saved.key.order
       and orders[at].variety == saved.key.variety
       and orders[at].ships == saved.key.ships.day_number()
       and orders[at].stems == saved.value

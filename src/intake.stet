@@ -61,7 +61,7 @@ pub fn enter_sheets(edit saved: Records, given: [Sheet], today: Date) -> Receipt
 // Two equal cuts may be a morning's and an afternoon's, and two equal lines of an order may be for
 // two lengths, so keeping just one could lose stems.
 fn clashes(earlier: Entry, later: Entry) -> Bool {
-  earlier != later or later is :cut(_, some(_)) | :order(_, some(_))
+  earlier != later or later is :cut(_, some(_)) | :shipment(_, some(_))
 }
 
 fn Receipt.count(edit self, change: Change) {

@@ -84,7 +84,7 @@ test "a run saves the stems of every row, or is refused for naming a record twic
   }
 
   untouched = if rows.any(row => row.day == 0) { 0 } else { earlier }
-  kept = saved.orders.values() + saved.cuts.values()
+  kept = saved.shipments.values() + saved.cuts.values()
   expect kept.sum(stems => Int(stems)) == untouched + rows.sum(row => Int(row.stems))
 }
 
@@ -99,7 +99,7 @@ test "a shipment is replaced or removed alone" {
     "  b:3: replaced 100 with 70",
   ]
 
-  expect saved.orders.map((key, stems) => "{key.ships} {stems}").sorted()
+  expect saved.shipments.map((key, stems) => "{key.ships} {stems}").sorted()
     == ["2027-01-21 70", "2027-01-28 100"]
 }
 
@@ -137,5 +137,5 @@ test "a new shipment over 30 days old is saved, and queried for that alone" {
   _ = enter(edit saved, [Sheet { name: "a", text: orders + "A,Athena,2027-01-20,5" }])
   expect enter(edit saved, [Sheet { name: "b", text: orders + "A,Athena,{ships},7" }])
     == Receipt { added: 1, remarks: ["b:2: {query}"] }
-  expect saved.orders.values() == [5, 7]
+  expect saved.shipments.values() == [5, 7]
 }

@@ -1,7 +1,7 @@
 // Queries a new record that may have a mistyped date, or have been meant to take the place of a
 // saved one. It could be true, so it's kept.
 import ./calendar { Date }
-import ./records { CutKey, Entry, OrderKey, Records, Stems }
+import ./records { CutKey, Entry, Records, ShipmentKey, Stems }
 
 // A new shipment that's older than this may have the wrong year, and old stems could cover it.
 const days_until_old = 30
@@ -23,9 +23,9 @@ fn Cut.new(key: CutKey, stems: Stems) -> Cut {
 // A record that a row of this run names has been seen to, so it's left out.
 pub fn Queries.new(saved: Records, today: Date, is_named: fn(Entry) -> Bool) -> Queries {
   var ship_dates = Map<(Text, Text), List<Date>>()
-  for key, _ in saved.orders {
-    if key.ships < today or is_named(:order(key, none)) { continue }
-    ship_dates.get_or_insert((key.name, key.variety), []).push(key.ships)
+  for key, _ in saved.shipments {
+    if key.ships < today or is_named(:shipment(key, none)) { continue }
+    ship_dates.get_or_insert((key.order, key.variety), []).push(key.ships)
   }
 
   for _, edit dates in ship_dates { dates.sort() }
@@ -42,7 +42,7 @@ pub fn Queries.new(saved: Records, today: Date, is_named: fn(Entry) -> Bool) -> 
 
 pub fn Queries.about(self, added: Entry) -> Text? {
   match added {
-    :order(key, _) => @about_shipment(key)
+    :shipment(key, _) => @about_shipment(key)
     :cut(key, some(stems)) => @about_cut(Cut(key, stems))
     else => none
   }
@@ -54,12 +54,12 @@ fn Queries.about_cut(self, cut: Cut) -> Text? {
   "the same cut is saved under {name}; if this corrects it, enter 0 stems for that one"
 }
 
-fn Queries.about_shipment(self, key: OrderKey) -> Text? {
+fn Queries.about_shipment(self, key: ShipmentKey) -> Text? {
   if @today.day_number() - key.ships.day_number() > days_until_old {
     return "this date is over {days_until_old} days ago; if it's a slip, enter 0 stems for it"
   }
 
-  other = try nearest(try @ship_dates.get((key.name, key.variety)), key.ships)
+  other = try nearest(try @ship_dates.get((key.order, key.variety)), key.ships)
   "also ships on {other}; if it has moved, enter 0 stems for that date"
 }
 

@@ -17,20 +17,21 @@ pub data ReadingKey { date: Date, greenhouse: Text }
 pub data CutKey { date: Date, greenhouse: Text, variety: Text, batch: Date? }
 pub data CountKey { date: Date, greenhouse: Text, variety: Text, batch: Date }
 
-// One shipment. An order has a record for each of its varieties and shipping dates.
-pub data OrderKey { name: Text, variety: Text, ships: Date }
+// A Shipment as it's written down, with a date in place of a day's number. Saved farms have both.
+pub data ShipmentKey { order: Text, variety: Text, ships: Date }
+pub ShipmentKey is Json { order as "name" }
 
 pub data Records {
   varieties: Map<Text, DegreeDays> = Map(),  // A first guess at the warmth from cut to harvest.
   readings: Map<ReadingKey, Reading> = Map(),
   cuts: Map<CutKey, Stems> = Map(),
   bud_counts: Map<CountKey, Stems> = Map(),
-  orders: Map<OrderKey, Stems> = Map(),
+  shipments: Map<ShipmentKey, Stems> = Map(),
   holidays: Map<Text, Date> = Map(),       // The day on which the harvest should peak.
   losses: Map<Text, LossPercent> = Map(),  // A first guess, by variety.
 }
 
-pub Records is Json
+pub Records is Json { shipments as "orders" }
 
 // A key and its new value. With no value, it removes the record.
 pub type Entry =
@@ -38,7 +39,7 @@ pub type Entry =
   | reading(ReadingKey, Reading?)
   | cut(CutKey, Stems?)
   | bud_count(CountKey, Stems?)
-  | order(OrderKey, Stems?)
+  | shipment(ShipmentKey, Stems?)
   | holiday(Text, Date?)
   | loss(Text, LossPercent?)
 
@@ -49,7 +50,7 @@ pub fn Entry.removal(self) -> Entry {
     :reading(key, _) => :reading(key, none)
     :cut(key, _) => :cut(key, none)
     :bud_count(key, _) => :bud_count(key, none)
-    :order(key, _) => :order(key, none)
+    :shipment(key, _) => :shipment(key, none)
     :holiday(name, _) => :holiday(name, none)
     :loss(variety, _) => :loss(variety, none)
   }
@@ -63,7 +64,7 @@ spec fn holds(records: Records, entry: Entry) -> Bool {
     :reading(key, reading) => records.readings.get(key) == reading
     :cut(key, stems) => records.cuts.get(key) == stems
     :bud_count(key, buds) => records.bud_counts.get(key) == buds
-    :order(key, stems) => records.orders.get(key) == stems
+    :shipment(key, stems) => records.shipments.get(key) == stems
     :holiday(name, peak) => records.holidays.get(name) == peak
     :loss(variety, percent) => records.losses.get(variety) == percent
   }
@@ -77,10 +78,10 @@ pub fn Records.enter(edit self, entry: Entry) -> Change {
   }
 
   // Entering a shipment never replaces or removes one for another day, order or variety.
-  claim if entry is :order(key, _) {
-    every other, stems in (old self).orders {
-      if other.ships != key.ships or other.name != key.name or other.variety != key.variety {
-        @orders.get(other) == stems
+  claim if entry is :shipment(key, _) {
+    every other, stems in (old self).shipments {
+      if other.ships != key.ships or other.order != key.order or other.variety != key.variety {
+        @shipments.get(other) == stems
       }
     }
   }
@@ -94,7 +95,7 @@ pub fn Records.enter(edit self, entry: Entry) -> Change {
     :reading(key, reading) => set(edit @readings, key, reading)
     :cut(key, stems) => set(edit @cuts, key, stems)
     :bud_count(key, buds) => set(edit @bud_counts, key, buds)
-    :order(key, stems) => set(edit @orders, key, stems)
+    :shipment(key, stems) => set(edit @shipments, key, stems)
     :holiday(name, peak) => set(edit @holidays, name, peak)
     :loss(variety, percent) => set(edit @losses, variety, percent)
   }
@@ -127,5 +128,5 @@ fn set<K: Key + Copy + Owned, V: Equal + Copy + Owned + Shown>(
 // Every name that the records introduce.
 pub fn Records.names(self) -> Set<Text> {
   greenhouses = @readings.map((key, _) => key.greenhouse)
-  Set.of(@varieties.keys() + @holidays.keys() + greenhouses + @orders.map((key, _) => key.name))
+  Set.of(@varieties.keys() + @holidays.keys() + greenhouses + @shipments.map((key, _) => key.order))
 }

@@ -3,7 +3,9 @@ import csv
 import time
 import unicode
 import ./calendar { Date }
-import ./records { CountKey, CutKey, DegreeDays, Entry, LossPercent, OrderKey, ReadingKey, Stems }
+import ./records {
+  CountKey, CutKey, DegreeDays, Entry, LossPercent, ReadingKey, ShipmentKey, Stems,
+}
 import ./warmth { Celsius, Degrees, Reading }
 
 table Kind     | columns: Str {
@@ -116,13 +118,13 @@ fn Row.entry(self, kind: Kind, edit spellings: Spellings) -> Entry {
       :bud_count(key, @count("buds"))
     }
     :orders => {
-      key = OrderKey {
-        name: spellings.usual(@name("order")),
+      key = ShipmentKey {
+        order: spellings.usual(@name("order")),
         variety: spellings.usual(@name("variety")),
         ships: @date("ships"),
       }
 
-      :order(key, @promised_stems())
+      :shipment(key, @promised_stems())
     }
     :holidays => :holiday(spellings.usual(@name("holiday")), @optional_date("peak"))
     :losses => :loss(spellings.usual(@name("variety")), @loss_percent("loss"))

@@ -2,9 +2,10 @@
 import io
 import json { Json }
 import ./calendar { Date }
-import ./records { CountKey, CutKey, DegreeDays, OrderKey, ReadingKey, Records, Stems }
+import ./records { CountKey, CutKey, DegreeDays, ReadingKey, Records, ShipmentKey, Stems }
+import ./shipment { Shipment }
 import ./warmth { Reading }
-import ./warnings { Shipment, Warned }
+import ./warnings { Warned }
 
 pub data Saved { records: Records, warned: Warned = Map() }
 
@@ -16,12 +17,12 @@ pub Saved is Json {
   fn upgrade(take old: SavedV2) -> Saved {
     RecordsV1 { varieties, readings, cuts, bud_counts, orders: promises, holidays } =
       take old.records
-    orders = Map.of_pairs(promises.map((key, promise) => {
-      (OrderKey { name: key.name, variety: key.variety, ships: promise.ships }, promise.stems)
+    shipments = Map.of_pairs(promises.map((key, promise) => {
+      (ShipmentKey { order: key.name, variety: key.variety, ships: promise.ships }, promise.stems)
     }))
 
     Saved {
-      records: Records { varieties, readings, cuts, bud_counts, orders, holidays },
+      records: Records { varieties, readings, cuts, bud_counts, shipments, holidays },
       warned: old.warned,
     }
   }
@@ -36,7 +37,8 @@ pub SavedV2 is Json {
   fn upgrade(take old: SavedV1) -> SavedV2 {
     shortfalls = old.warned.filter_map((key, short) => {
       promise = try old.records.orders.get(key)
-      (Shipment { name: key.name, variety: key.variety, ships: promise.ships.day_number() }, short)
+      ships = promise.ships.day_number()
+      (Shipment { order: key.name, variety: key.variety, ships }, short)
     })
 
     SavedV2 { records: old.records, warned: Map.of_pairs(shortfalls) }

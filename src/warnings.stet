@@ -2,13 +2,11 @@
 import ./allocation { Cover }
 import ./calendar { Day }
 import ./scope { Scope }
+import ./shipment { Shipment }
 
 // A short order stays listed this long after its date. If it did ship, its harvests haven't been
 // entered, and later orders are counting on stems that are gone.
 const days_listed_after_shipping = 7
-
-// Each of an order's shipping days is warned about on its own.
-pub data Shipment { name: Text, variety: Text, ships: Day }
 
 // How short each threatened shipment was at the last update that showed it, or at its best since.
 pub type Warned = Map<Shipment, Size>
@@ -18,11 +16,11 @@ pub type Status = new | worse | known
 pub data Warning { cover: Cover, status: Status }
 
 fn key_of(cover: Cover) -> Shipment {
-  Shipment { name: cover.order.name, variety: cover.order.variety, ships: cover.order.ships }
+  Shipment { order: cover.order.name, variety: cover.order.variety, ships: cover.order.ships }
 }
 
 pub spec fn is_for(key: Shipment, cover: Cover) -> Bool {
-  key.name == cover.order.name
+  key.order == cover.order.name
     and key.variety == cover.order.variety
     and key.ships == cover.order.ships
 }
@@ -33,7 +31,7 @@ pub spec fn has_each_order_once(covers: [Cover]) -> Bool {
 
 spec fn short_before(warned: Warned, cover: Cover) -> Size? {
   order = cover.order
-  warned.get(Shipment { name: order.name, variety: order.variety, ships: order.ships })
+  warned.get(Shipment { order: order.name, variety: order.variety, ships: order.ships })
 }
 
 spec fn is_due(cover: Cover, warned: Warned, today: Day) -> Bool {
