@@ -1,29 +1,31 @@
-fn order(name: Str, ships: Day, stems: Size) -> Order {
-  Order { name, variety: "Athena", ships, stems }
+fn promise(order: Str, ships: Day, stems: Size) -> Promise {
+  Promise { shipment: Shipment { order, variety: "Athena", ships }, stems }
 }
 
-fn shortfalls(supply: [(Day, Size)], orders: [Order]) -> Text {
-  allocate(Map.of_pairs(supply), orders).map(cover => "{cover.order.name} {cover.short}").join(", ")
+fn shortfalls(supply: [(Day, Size)], promises: [Promise]) -> Text {
+  allocate(Map.of_pairs(supply), promises)
+    .map(cover => "{cover.shipment.order} {cover.short}")
+    .join(", ")
 }
 
-test "stems go to the order that ships first, and on a tie to the first name" {
-  expect shortfalls([(10, 100)], [order("a", 11, 70), order("b", 10, 70)]) == "b 0, a 40"
-  expect shortfalls([(10, 100)], [order("b", 10, 70), order("a", 10, 70)]) == "a 0, b 40"
+test "stems go to the shipment that ships first, and on a tie to the first name" {
+  expect shortfalls([(10, 100)], [promise("a", 11, 70), promise("b", 10, 70)]) == "b 0, a 40"
+  expect shortfalls([(10, 100)], [promise("b", 10, 70), promise("a", 10, 70)]) == "a 0, b 40"
 }
 
 test "on a tie, names go as if they were in lower case" {
   name = each("de Ruiter", "De Ruiter")
-  expect shortfalls([(10, 200)], [order("Oslo", 10, 150), order(name, 10, 150)])
+  expect shortfalls([(10, 200)], [promise("Oslo", 10, 150), promise(name, 10, 150)])
     == "{name} 0, Oslo 100"
 }
 
 test "stems that are too old or not yet ready don't count" {
-  expect shortfalls([(6, 50), (7, 1), (10, 2), (11, 50)], [order("a", 10, 10)]) == "a 7"
-  expect shortfalls([], [order("a", 300_000, 10)]) == "a 10"
+  expect shortfalls([(6, 50), (7, 1), (10, 2), (11, 50)], [promise("a", 10, 10)]) == "a 7"
+  expect shortfalls([], [promise("a", 300_000, 10)]) == "a 10"
 }
 
-test "the oldest stems ship first, so that a later order isn't left short" {
-  expect shortfalls([(7, 5), (10, 5)], [order("a", 10, 5), order("b", 13, 5)]) == "a 0, b 0"
+test "the oldest stems ship first, so that a later shipment isn't left short" {
+  expect shortfalls([(7, 5), (10, 5)], [promise("a", 10, 5), promise("b", 13, 5)]) == "a 0, b 0"
 }
 
 type Small = Int where 0 <= it <= 8
@@ -32,7 +34,7 @@ test "matches handing out single stems day by day" (
   cut_days: List<Small>,
   drawn: List<(Small, Small)>,
 ) {
-  orders = drawn.map(((ships, stems)) => order("a", ships, stems))
+  promises = drawn.map(((ships, stems)) => promise("a", ships, stems))
   var cold_store = List<Int>(), expected = List<Int>()
   for today in 0..=8 {
     cold_store.retain(cut => today - cut < 4)
@@ -40,7 +42,7 @@ test "matches handing out single stems day by day" (
       if cut == today { cold_store.push(cut) }
     }
 
-    for due in orders.filter(each => each.ships == today) {
+    for due in promises.filter(each => each.shipment.ships == today) {
       var missing = 0
       for _ in 0..due.stems {
         if cold_store.is_empty() { missing += 1 } else { _ = cold_store.remove(0) }
@@ -52,5 +54,5 @@ test "matches handing out single stems day by day" (
 
   var supply = Map<Day, Size>()
   for cut in cut_days { supply.get_or_insert(cut, 0) += 1 }
-  expect allocate(supply, orders).map(cover => Int(cover.short)) == expected
+  expect allocate(supply, promises).map(cover => Int(cover.short)) == expected
 }

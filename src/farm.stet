@@ -2,12 +2,13 @@
 // and corrected records give the same batches as if they had been right from the start.
 part farm_rules, farm_replay
 
-import ./allocation { Order, stems_of_day }
+import ./allocation { stems_of_day }
 import ./batch { Batch, BatchId, is_due_to_close }
 import ./calendar { Date, Day, date_text }
 import ./forecast { Prospect }
 import ./learning { Lesson, Loss, LossLesson, Need, had_under_half }
 import ./records { CountKey, CutKey, Records, Stems }
+import ./shipment { Promise, Shipment }
 import ./warmth { Climate, Credit, Reading, degree_day, horizon }
 
 pub type Farm {
@@ -15,7 +16,7 @@ pub type Farm {
   pub readonly batches: List<Batch>,     // In order of greenhouse, variety and start.
   pub readonly needs: Map<Text, Need>,   // By variety.
   pub readonly losses: Map<Text, Loss>,  // By variety.
-  pub readonly orders: List<Order>,
+  pub readonly promises: List<Promise>,
   pub readonly holidays: List<Holiday>,  // Those still to come, in date order.
   climates: Map<Text, Climate>,
 }
@@ -26,8 +27,8 @@ pub type Farm {
       and @needs.has(batch.id.variety)
       and @losses.has(batch.id.variety)
   }
-  claim every order in @orders { @needs.has(order.variety) }
-  claim @orders.all_distinct(order => (order.name, order.variety, order.ships))
+  claim every promise in @promises { @needs.has(promise.shipment.variety) }
+  claim @promises.all_distinct(promise => promise.shipment)
 
 pub data Holiday { name: Text, peak: Day }
 
@@ -36,7 +37,7 @@ pub data Conflict { message: Text }
 
 pub fn Farm.new(records: Records, today: Date) -> Farm {
   claim if succeeds {
-    result.today == today.day_number() and has_just_the_orders(result.orders, records)
+    result.today == today.day_number() and has_just_the_shipments(result.promises, records)
   }
 
   claim if succeeds { has_just_the_readings(result.climates, records) }
@@ -89,7 +90,7 @@ pub fn Farm.new(records: Records, today: Date) -> Farm {
     batches,
     needs,
     losses,
-    orders: orders_of(records),
+    promises: promises_of(records),
     holidays: coming_holidays(records, today),
     climates,
   }
@@ -268,14 +269,11 @@ fn learn_losses(
   })
 }
 
-fn orders_of(records: Records) -> List<Order> {
-  claim if succeeds { has_just_the_orders(result, records) }
+fn promises_of(records: Records) -> List<Promise> {
+  claim if succeeds { has_just_the_shipments(result, records) }
+  claim if succeeds { result.all_distinct(promise => promise.shipment) }
   claim if succeeds {
-    result.all_distinct(order => (order.name, order.variety, order.ships))
-  }
-
-  claim if succeeds {
-    every order in result { records.varieties.has(order.variety) }
+    every promise in result { records.varieties.has(promise.shipment.variety) }
   }
 
   records.shipments.map((key, stems) => {
@@ -283,7 +281,8 @@ fn orders_of(records: Records) -> List<Order> {
       fail Conflict { message: "order {key.order}: {key.variety} isn't among the varieties" }
     }
 
-    Order { name: key.order, variety: key.variety, ships: key.ships.day_number(), stems }
+    shipment = Shipment { order: key.order, variety: key.variety, ships: key.ships.day_number() }
+    Promise { shipment, stems }
   })
 }
 

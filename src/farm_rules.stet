@@ -144,11 +144,11 @@ spec fn needs_half_of_each_guess(needs: Map<Text, Need>, records: Records) -> Bo
   }
 }
 
-spec fn has_just_the_orders(orders: [Order], records: Records) -> Bool {
-  orders.size == records.shipments.size and every at, saved in records.shipments.entry_list() {
-    orders[at].name == saved.key.order
-      and orders[at].variety == saved.key.variety
-      and orders[at].ships == saved.key.ships.day_number()
-      and orders[at].stems == saved.value
+spec fn has_just_the_shipments(promises: [Promise], records: Records) -> Bool {
+  promises.size == records.shipments.size and every at, saved in records.shipments.entry_list() {
+    promises[at].shipment.order == saved.key.order
+      and promises[at].shipment.variety == saved.key.variety
+      and promises[at].shipment.ships == saved.key.ships.day_number()
+      and promises[at].stems == saved.value
   }
 }

@@ -107,7 +107,7 @@ fn update(folder: Path, given: [Sheet], today: Date, view: OutlookOptions) {
   // Nothing is hidden unless a variety was asked for.
   claim before report.text(_, _, _, _, shown) { (shown is :whole_farm) == (view.variety is none) }
 
-  // Nothing is printed or saved of a new farm that has no variety, and so can have no orders.
+  // Nothing is printed or saved of a new farm that has no variety, and so can have no shipments.
   claim before Farm.new(entered, _) {
     store.load returned some(_) or not entered.varieties.is_empty()
   }

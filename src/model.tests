@@ -6,7 +6,7 @@ import ./ledger { Id, Ledger, date_of }
 const first_day = -400
 const last_day = 600
 
-// How short each order was, by its day, name and variety.
+// How short each shipment was, by its day, name and variety.
 pub type Shortfalls = Map<(Int, Text, Text), Int>
 
 pub type Model {
@@ -155,19 +155,21 @@ fn Model.stems(self, variety: Str) -> List<Int> {
   stems.sorted()
 }
 
-// Each order's day, name, variety and stems, in the order that they're served.
-fn Model.orders(self) -> List<(Int, Text, Text, Int)> {
-  var orders = List<(Int, Text, Text, Int)>()
+// Each shipment's day, name, variety and stems, in the order that they're served.
+fn Model.shipments(self) -> List<(Int, Text, Text, Int)> {
+  var shipments = List<(Int, Text, Text, Int)>()
   for subject, value in @book.records {
-    if subject is :shipment(name, variety, day) { orders.push((day, name, variety, value.amount)) }
+    if subject is :shipment(name, variety, day) {
+      shipments.push((day, name, variety, value.amount))
+    }
   }
 
-  orders.sorted_by(((day, name, variety, _)) => (day, name.lower_ascii(), variety[..]))
+  shipments.sorted_by(((day, name, variety, _)) => (day, name.lower_ascii(), variety[..]))
 }
 
 fn Model.shortfalls(self) -> Shortfalls {
   var left = Map.of(@needs.keys(), variety => (variety, @stems(variety))), short: Shortfalls = Map()
-  for (ships, name, variety, stems) in @orders() {
+  for (ships, name, variety, stems) in @shipments() {
     for _ in 0..stems {
       if left[variety].find_where(day => day <= ships <= day + 3) is some(oldest) {
         _ = left[variety].remove(oldest)
@@ -224,7 +226,7 @@ fn Model.weeks(self) -> List<Text> {
 fn Model.threats(self, warned: Shortfalls) -> List<Text> {
   shortfalls = @shortfalls()
   var rows = List<Text>()
-  for (ships, name, variety, stems) in @orders() {
+  for (ships, name, variety, stems) in @shipments() {
     if @hides(variety) { continue }
     short = shortfalls.get((ships, name, variety)) else continue
     was = warned.get((ships, name, variety)) else 0

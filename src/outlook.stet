@@ -1,10 +1,11 @@
 // What the farm can look forward to, as numbers. The report module puts it into words.
-import ./allocation { Cover, Order, adds_up, counted, is_fresh, stems_of_day }
+import ./allocation { Cover, adds_up, counted, is_fresh, promise_of, stems_of_day }
 import ./batch { Batch, Lot, likely_stems }
 import ./calendar { Day }
 import ./farm { Farm }
 import ./forecast { Prospect }
 import ./scope { Scope }
+import ./shipment { Promise }
 import ./warmth { is_in_gap }
 import ./warnings
 
@@ -13,12 +14,12 @@ pub type Supply = Map<Day, Size>
 
 pub data Outlook {
   supplies: Map<Text, Supply>,  // By variety.
-  covers: List<Cover>,          // In shipping order.
+  covers: List<Cover>,          // In the order that they're served.
 }
 
-// The stems of one variety and day that are counted toward any order.
-spec fn promised(covers: [Cover], variety: Str, day: Day) -> Int {
-  covers.sum(cover => if cover.order.variety == variety {
+// The stems of one variety and day that are counted toward any shipment.
+spec fn allotted(covers: [Cover], variety: Str, day: Day) -> Int {
+  covers.sum(cover => if cover.shipment.variety == variety {
     stems_of_day(cover.lots, day)
   } else {
     0
@@ -29,21 +30,22 @@ spec fn stock(supplies: Map<Text, Supply>, variety: Str, day: Day) -> Int {
   if supplies.get(variety) is some(supply) { supply.get(day) else 0 } else { 0 }
 }
 
-// No stem goes to two orders, or to an order for another variety.
+// No stem goes to two shipments, or to one of another variety.
 spec fn counts_no_stem_twice(covers: [Cover], supplies: Map<Text, Supply>) -> Bool {
   every variety: Text {
     every day: Day {
-      promised(covers, variety, day) <= stock(supplies, variety, day)
+      allotted(covers, variety, day) <= stock(supplies, variety, day)
     }
   }
 }
 
-// An order is short only if every fresh stem of its variety is spoken for.
+// A shipment is short only if every fresh stem of its variety is spoken for.
 spec fn leaves_no_stem_idle(covers: [Cover], supplies: Map<Text, Supply>) -> Bool {
   every cover in covers {
     every day: Day {
-      if cover.short > 0 and is_fresh(day, cover.order) {
-        promised(covers, cover.order.variety, day) == stock(supplies, cover.order.variety, day)
+      if cover.short > 0 and is_fresh(day, cover.shipment) {
+        allotted(covers, cover.shipment.variety, day)
+          == stock(supplies, cover.shipment.variety, day)
       }
     }
   }
@@ -80,9 +82,9 @@ spec fn expects_no_more_than_is_likely(
 }
 
 pub fn Outlook.new(state: Farm) -> Outlook {
-  // Each order is served once, and is short by just what its fresh stems don't cover.
-  claim is_permutation(result.covers.map(cover => cover.order), state.orders)
-  claim warnings.has_each_order_once(result.covers)
+  // Each shipment is served once, and is short by just what its fresh stems don't cover.
+  claim is_permutation(result.covers.map(cover => promise_of(cover)), state.promises)
+  claim warnings.has_each_shipment_once(result.covers)
   claim every cover in result.covers { adds_up(cover) }
   claim counts_no_stem_twice(result.covers, result.supplies)
   claim leaves_no_stem_idle(result.covers, result.supplies)
@@ -107,34 +109,35 @@ pub fn Outlook.new(state: Farm) -> Outlook {
 
   supplies = Map.of(state.needs.keys().sorted(), variety => (variety, supply_of(state, variety)))
 
-  // Past orders take their share too, or stems that have shipped would be offered again.
-  var covers = serve_each_variety(supplies, state.orders)
-  covers.sort_by(cover => cover.order.turn())
+  // Past shipments take their share too, or stems that have shipped would be offered again.
+  var covers = serve_each_variety(supplies, state.promises)
+  covers.sort_by(cover => cover.shipment.turn())
   Outlook { supplies, covers }
 }
 
-fn serve_each_variety(supplies: Map<Text, Supply>, orders: [Order]) -> List<Cover> {
-  proved require every order in orders { supplies.has(order.variety) }
-  claim is_permutation(result.map(cover => cover.order), orders)
+fn serve_each_variety(supplies: Map<Text, Supply>, promises: [Promise]) -> List<Cover> {
+  proved require every promise in promises { supplies.has(promise.shipment.variety) }
+  claim is_permutation(result.map(cover => promise_of(cover)), promises)
   claim every cover in result { adds_up(cover) }
   claim counts_no_stem_twice(result, supplies)
   claim leaves_no_stem_idle(result, supplies)
 
   var covers = List<Cover>()
   for variety, supply in supplies {
-    invariant every order: Order {
-      covers.map(cover => cover.order).count_of(order)
-        == if _rest.has(order.variety) { 0 } else { orders.count_of(order) }
+    invariant every promise: Promise {
+      covers.map(cover => promise_of(cover)).count_of(promise)
+        == if _rest.has(promise.shipment.variety) { 0 } else { promises.count_of(promise) }
     }
 
-    invariant every cover in covers { adds_up(cover) and not _rest.has(cover.order.variety) }
+    invariant every cover in covers { adds_up(cover) and not _rest.has(cover.shipment.variety) }
 
-    served = allocation.allocate(supply, orders.filter(order => order.variety == variety))
-    prove every cover in served { cover.order.variety == variety }
-    prove every day: Day { promised(covers, variety, day) == 0 }
+    own = promises.filter(promise => promise.shipment.variety == variety)
+    served = allocation.allocate(supply, own)
+    prove every cover in served { cover.shipment.variety == variety }
+    prove every day: Day { allotted(covers, variety, day) == 0 }
     prove every other: Text {
       every day: Day {
-        promised(served, other, day) == if other == variety { counted(served, day) } else { 0 }
+        allotted(served, other, day) == if other == variety { counted(served, day) } else { 0 }
       }
     }
 
@@ -176,7 +179,7 @@ fn supply_of(state: Farm, variety: Str) -> Supply {
   supply
 }
 
-// A batch that's overdue or too cold covers no order.
+// A batch that's overdue or too cold covers no shipment.
 fn expected(state: Farm, batch: Batch) -> List<Lot> {
   claim result.sum(lot => lot.stems) <= likely_on(state, batch) <= batch.growing
   claim every lot in result { lot.day >= state.today }

@@ -1,5 +1,6 @@
 // Puts the outlook into words and tables.
 import unicode
+import ./allocation { Cover }
 import ./batch { Batch }
 import ./calendar { Day, date_text, short_text, span_text }
 import ./cutback { Advice }
@@ -70,17 +71,16 @@ fn threatened_orders(listed: [Warning], today: Day) -> Text {
   if listed.is_empty() { return "Threatened orders: none\n" }
   var rows: List<List<Text>> = [["", "Ships", "Order", "Variety", "Promised", "Covered", "Short"]]
   for warning in listed {
-    order = warning.cover.order
-    short = warning.cover.short
+    Cover { shipment, promised, short, .. } = warning.cover
     rows.push([
       status_text(warning.status),
-      date_text(order.ships),
-      order.name,
-      order.variety,
-      order.stems.with_commas(),
-      (order.stems - short).with_commas(),
+      date_text(shipment.ships),
+      shipment.order,
+      shipment.variety,
+      promised.with_commas(),
+      (promised - short).with_commas(),
       short.with_commas(),
-      if order.ships < today { "missed, or harvests not entered" } else { "" },
+      if shipment.ships < today { "missed, or harvests not entered" } else { "" },
     ])
   }
 

@@ -134,7 +134,7 @@ test "a note on several lines is refused just when it has a row's separators" {
   })
 }
 
-test "a row removes its record only by 0 stems or, unless it's an order, by blank values" {
+test "a row removes its record only by 0 stems or, unless it's a shipment, by blank values" {
   Sample { header, row, value_count, .. } = samples[each(0..samples.size)]
   columns = header.split(',').list()
   good = row.split(',').list()

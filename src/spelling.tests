@@ -8,6 +8,7 @@ import ./intake { Sheet }
 import ./outlook { Outlook }
 import ./records { Records }
 import ./sample_sheets
+import ./shipment { Shipment }
 
 // In the order that they're served. In capitals, ß is SS.
 const customers: List<Text> = ["a_b", "ab", "de ruiter", "straße", "strauss", "zug", "åre", "ørje"]
@@ -41,10 +42,10 @@ fn shortfalls(farm_seed: u32, case_seed: u32) -> List<(Int, Text, Text, Int)> {
   given = [guesses, readings, cuts, orders].map(text => Sheet { name: "a", text })
   _ = intake.enter_sheets(edit saved, given, today)
   Outlook.new(Farm.new(saved, today)).covers.map(cover => {
-    order = cover.order
-    name = customers.first_where(name => name == order.name or unicode.upper(name) == order.name)
+    Shipment { order, variety, ships } = cover.shipment
+    name = customers.first_where(name => name == order or unicode.upper(name) == order)
       else panic("a name keeps its spelling")
-    (Int(order.ships), name, unicode.lower(order.variety), Int(cover.short))
+    (Int(ships), name, unicode.lower(variety), Int(cover.short))
   })
 }
 

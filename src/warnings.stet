@@ -1,11 +1,11 @@
-// Decides which orders to warn about, and which warnings are news.
+// Decides which shipments to warn about, and which warnings are news.
 import ./allocation { Cover }
 import ./calendar { Day }
 import ./scope { Scope }
 import ./shipment { Shipment }
 
-// A short order stays listed this long after its date. If it did ship, its harvests haven't been
-// entered, and later orders are counting on stems that are gone.
+// A short shipment stays listed this long after its date. If it did ship, its harvests haven't been
+// entered, and later shipments are counting on stems that are gone.
 const days_listed_after_shipping = 7
 
 // How short each threatened shipment was at the last update that showed it, or at its best since.
@@ -15,100 +15,85 @@ pub type Status = new | worse | known
 
 pub data Warning { cover: Cover, status: Status }
 
-fn key_of(cover: Cover) -> Shipment {
-  Shipment { order: cover.order.name, variety: cover.order.variety, ships: cover.order.ships }
-}
-
-pub spec fn is_for(key: Shipment, cover: Cover) -> Bool {
-  key.order == cover.order.name
-    and key.variety == cover.order.variety
-    and key.ships == cover.order.ships
-}
-
-pub spec fn has_each_order_once(covers: [Cover]) -> Bool {
-  covers.all_distinct(cover => (cover.order.name, cover.order.variety, cover.order.ships))
-}
-
-spec fn short_before(warned: Warned, cover: Cover) -> Size? {
-  order = cover.order
-  warned.get(Shipment { order: order.name, variety: order.variety, ships: order.ships })
+pub spec fn has_each_shipment_once(covers: [Cover]) -> Bool {
+  covers.all_distinct(cover => cover.shipment)
 }
 
 spec fn is_due(cover: Cover, warned: Warned, today: Day) -> Bool {
   cover.short > 0
-    and (today <= cover.order.ships + 7 or cover.short > (short_before(warned, cover) else 0))
+    and (today <= cover.shipment.ships + 7 or cover.short > (warned.get(cover.shipment) else 0))
 }
 
 pub fn to_give(covers: [Cover], warned: Warned, today: Day, scope: Scope) -> List<Warning> {
-  // Every short order in scope is listed, unless its date has passed and it was reported before.
+  // Every short shipment in scope is listed, unless its date has passed and it was reported before.
   claim every cover in covers {
-    if scope.shows(cover.order.variety)
+    if scope.shows(cover.shipment.variety)
         and cover.short > 0
-        and (cover.order.ships >= today or not warned.has(key_of(cover))) {
+        and (cover.shipment.ships >= today or not warned.has(cover.shipment)) {
       any warning in result { warning.cover == cover }
     }
   }
 
-  // Only short orders are listed, and the new ones are those that weren't short last time.
+  // Only short shipments are listed, and the new ones are those that weren't short last time.
   claim every warning in result {
-    warning.cover.short > 0 and (warning.status is :new) == not warned.has(key_of(warning.cover))
+    warning.cover.short > 0 and (warning.status is :new) == not warned.has(warning.cover.shipment)
   }
 
-  // An order is worse just when it's short by more than it was.
+  // A shipment is worse just when it's short by more than it was.
   claim every warning in result {
     (warning.status is :worse)
-      == (short_before(warned, warning.cover) is some(was) and warning.cover.short > was)
+      == (warned.get(warning.cover.shipment) is some(was) and warning.cover.short > was)
   }
 
   // Each is listed once, until a week after its date, and after that only if it's news.
   claim result.map(warning => warning.cover)
-    == covers.filter(cover => scope.shows(cover.order.variety) and is_due(cover, warned, today))
+    == covers.filter(cover => scope.shows(cover.shipment.variety) and is_due(cover, warned, today))
 
   var listed = List<Warning>()
   for cover in covers {
-    if cover.short == 0 or not scope.shows(cover.order.variety) { continue }
-    status: Status = match warned.get(key_of(cover)) {
+    if cover.short == 0 or not scope.shows(cover.shipment.variety) { continue }
+    status: Status = match warned.get(cover.shipment) {
       none => :new
       some(was) => if cover.short > was { :worse } else { :known }
     }
 
-    if status is :known and today - cover.order.ships > days_listed_after_shipping { continue }
+    if status is :known and today - cover.shipment.ships > days_listed_after_shipping { continue }
     listed.push(Warning { cover, status })
   }
 
   listed
 }
 
-// How much of an order's shortfall the grower has been told of, once this scope has been shown.
+// How much of a shipment's shortfall the grower has been told of, once this scope has been shown.
 spec fn short_told(cover: Cover, warned: Warned, scope: Scope) -> Int {
-  if scope.shows(cover.order.variety) { return cover.short }
-  min(cover.short, short_before(warned, cover) else 0)
+  if scope.shows(cover.shipment.variety) { return cover.short }
+  min(cover.short, warned.get(cover.shipment) else 0)
 }
 
-// An order that has recovered is forgotten, so it's news if it falls short again. Ground that a
-// hidden order has lost isn't remembered, so it's still news when its variety is shown.
+// A shipment that has recovered is forgotten, so it's news if it falls short again. Ground that a
+// hidden shipment has lost isn't remembered, so it's still news when its variety is shown.
 pub fn to_remember(covers: [Cover], warned: Warned, scope: Scope) -> Warned {
-  proved require has_each_order_once(covers)
+  proved require has_each_shipment_once(covers)
 
-  // It keeps the orders that are known to be short, by how much each is, and nothing else.
+  // It keeps the shipments that are known to be short, by how much each is, and nothing else.
   claim every cover in covers {
-    if short_told(cover, warned, scope) > 0 { short_before(result, cover) is not none }
+    if short_told(cover, warned, scope) > 0 { result.get(cover.shipment) is not none }
   }
 
-  claim every key, short in result {
+  claim every shipment, short in result {
     short > 0 and any cover in covers {
-      is_for(key, cover) and short_told(cover, warned, scope) == short
+      shipment == cover.shipment and short_told(cover, warned, scope) == short
     }
   }
 
   var told: Warned = Map()
   for cover in covers {
     if cover.short == 0 { continue }
-    key = key_of(cover)
-    if scope.shows(key.variety) {
-      told[key] = cover.short
-    } else if warned.get(key) is some(was) and was > 0 {
-      told[key] = min(was, cover.short)
+    shipment = cover.shipment
+    if scope.shows(shipment.variety) {
+      told[shipment] = cover.short
+    } else if warned.get(shipment) is some(was) and was > 0 {
+      told[shipment] = min(was, cover.short)
     }
   }
 
@@ -126,10 +111,9 @@ pub proof fn lost_ground_is_news(
   first: Scope,
   second: Scope,
 ) {
-  require has_each_order_once(earlier), earlier.has(was), later.has(now)
-  require was.order.name == now.order.name and was.order.variety == now.order.variety
-  require was.order.ships == now.order.ships
-  require first.shows(now.order.variety), second.shows(now.order.variety)
+  require has_each_shipment_once(earlier), earlier.has(was), later.has(now)
+  require was.shipment == now.shipment
+  require first.shows(now.shipment.variety), second.shows(now.shipment.variety)
   claim if to_remember(earlier, older, first) returns warned {
     if to_give(later, warned, today, second) returns listed {
       (now.short > was.short)
@@ -148,14 +132,9 @@ pub proof fn an_unseen_shipment_is_news(
   first: Scope,
   second: Scope,
 ) {
-  require has_each_order_once(earlier), later.has(now), now.short > 0
-  require second.shows(now.order.variety)
-  require every was in earlier {
-    was.order.name != now.order.name
-      or was.order.variety != now.order.variety
-      or was.order.ships != now.order.ships
-  }
-
+  require has_each_shipment_once(earlier), later.has(now), now.short > 0
+  require second.shows(now.shipment.variety)
+  require every was in earlier { was.shipment != now.shipment }
   claim if to_remember(earlier, older, first) returns warned {
     if to_give(later, warned, today, second) returns listed {
       any warning in listed { warning.cover == now and warning.status is :new }
@@ -175,13 +154,12 @@ pub proof fn hidden_news_is_kept(
   first: Scope,
   second: Scope,
 ) {
-  require has_each_order_once(earlier), earlier.has(was), later.has(now)
-  require was.order.name == now.order.name and was.order.variety == now.order.variety
-  require was.order.ships == now.order.ships
-  require not first.shows(now.order.variety), second.shows(now.order.variety)
+  require has_each_shipment_once(earlier), earlier.has(was), later.has(now)
+  require was.shipment == now.shipment
+  require not first.shows(now.shipment.variety), second.shows(now.shipment.variety)
   claim if to_remember(earlier, older, first) returns warned {
     if to_give(later, warned, today, second) returns listed {
-      (now.short > (short_before(older, now) else 0) or now.short > was.short)
+      (now.short > (older.get(now.shipment) else 0) or now.short > was.short)
         == any warning in listed { warning.cover == now and warning.status is not :known }
     }
   }
