@@ -1,6 +1,6 @@
 // The farm as it stands today. It's replayed from the records in date order on every run, so late
 // and corrected records give the same batches as if they had been right from the start.
-part farm_rules, farm_replay
+part farm_rules, farm_replay, farm_learning
 
 import ./allocation { stems_of_day }
 import ./batch { Batch, BatchId, is_due_to_close }
@@ -9,13 +9,14 @@ import ./forecast { Prospect }
 import ./learning { Lesson, Loss, LossLesson, Need, had_under_half }
 import ./records { CountKey, CutKey, Records, Stems }
 import ./shipment { Promise, Shipment }
-import ./warmth { Climate, Credit, Reading, degree_day, horizon }
+import ./warmth { Climate, Credit, Reading, horizon }
 
 pub type Farm {
   pub readonly today: Day,
-  pub readonly batches: List<Batch>,     // In order of greenhouse, variety and start.
-  pub readonly needs: Map<Text, Need>,   // By variety.
-  pub readonly losses: Map<Text, Loss>,  // By variety.
+  pub readonly batches: List<Batch>,      // In order of greenhouse, variety and start.
+  pub readonly needs: Map<Text, Need>,    // By variety.
+  pub readonly losses: Map<Text, Loss>,   // By variety.
+  pub readonly too_early: List<BatchId>,  // The batches that were harvested too early to teach.
   pub readonly promises: List<Promise>,
   pub readonly holidays: List<Holiday>,  // Those still to come, in date order.
   climates: Map<Text, Climate>,
@@ -58,10 +59,10 @@ pub fn Farm.new(records: Records, today: Date) -> Farm {
 
   // A variety needs what it would if its batches that had under half of the guess weren't there.
   claim if succeeds {
-    every variety, guess in records.varieties {
+    every variety, degree_days in records.varieties {
       result.needs.get(variety) == learning.refine(
-        guess * 100,
-        sound_lessons(result.batches, result.climates, variety, guess),
+        in_hundredths(degree_days),
+        sound_lessons(result.batches, result.climates, variety, degree_days),
       )
     }
   }
@@ -71,10 +72,10 @@ pub fn Farm.new(records: Records, today: Date) -> Farm {
 
   // A variety's loss comes from its own guess and batches, apart from those harvested too early.
   claim if succeeds {
-    every variety, guess in records.varieties {
+    every variety, degree_days in records.varieties {
       result.losses.get(variety) == learning.refine_loss(
         records.losses.get(variety) else 0,
-        sound_loss_lessons(result.batches, result.climates, variety, guess),
+        sound_loss_lessons(result.batches, result.climates, variety, degree_days),
       )
     }
   }
@@ -83,13 +84,14 @@ pub fn Farm.new(records: Records, today: Date) -> Farm {
   var batches = batches_of(records, climates, today)
   close_due_batches(edit batches, today.day_number())
   prove every batch in batches { is_known(batch.id, records, climates) }
-  needs = learn_needs(records, batches, climates)
-  losses = learn_losses(records, batches, climates)
+  check_losses_name_known_varieties(records)
+  (lessons, too_early) = gather_lessons(records, batches, climates)
   Farm {
     today: today.day_number(),
     batches,
-    needs,
-    losses,
+    needs: learn_needs(records, lessons),
+    losses: learn_losses(records, lessons),
+    too_early,
     promises: promises_of(records),
     holidays: coming_holidays(records, today),
     climates,
@@ -190,83 +192,12 @@ fn readings_by_greenhouse(records: Records, today: Date) -> Map<Text, Map<Day, R
   by_greenhouse
 }
 
-fn learn_needs(
-  records: Records,
-  batches: [Batch],
-  climates: Map<Text, Climate>,
-) -> Map<Text, Need> {
-  claim every variety, _ in records.varieties { result.has(variety) }
-  claim needs_half_of_each_guess(result, records)
-  claim every variety, guess in records.varieties {
-    result.get(variety)
-      == learning.refine(guess * 100, sound_lessons(batches, climates, variety, guess))
-  }
-
-  var lessons = Map.of(records.varieties.keys(), variety => (variety, List<Lesson>()))
-  for at, batch in batches {
-    invariant every variety, guess in records.varieties {
-      lessons.get(variety) is some(own) and every lesson in own { lesson.warmth >= guess * 50 }
-    }
-
-    invariant every variety, guess in records.varieties {
-      lessons.get(variety) is some(own)
-        and identical(own, sound_lessons(batches[..at], climates, variety, guess))
-    }
-
-    climate = climates[batch.id.greenhouse]
-    guess = records.varieties[batch.id.variety] * degree_day
-    if learning.is_too_early(batch, climate, guess) { continue }
-    lesson = learning.lesson_from(batch, climate) else continue
-    lessons[batch.id.variety].push(lesson)
-  }
-
-  Map.of_pairs(records.varieties.map((variety, guess) => {
-    need = learning.refine(guess * degree_day, lessons[variety])
-    prove need.warmth >= guess * 50
-    (variety, need)
-  }))
-}
-
-fn learn_losses(
-  records: Records,
-  batches: [Batch],
-  climates: Map<Text, Climate>,
-) -> Map<Text, Loss> {
-  claim if succeeds {
-    every variety, _ in records.varieties { result.has(variety) }
-  }
-
-  claim if succeeds {
-    every variety, guess in records.varieties {
-      result.get(variety) == learning.refine_loss(
-        records.losses.get(variety) else 0,
-        sound_loss_lessons(batches, climates, variety, guess),
-      )
-    }
-  }
-
+fn check_losses_name_known_varieties(records: Records) {
   for variety, _ in records.losses {
     if not records.varieties.has(variety) {
       fail Conflict { message: "the loss of {variety}: {variety} isn't among the varieties" }
     }
   }
-
-  var lessons = Map.of(records.varieties.keys(), variety => (variety, List<LossLesson>()))
-  for at, batch in batches {
-    invariant every variety, guess in records.varieties {
-      lessons.get(variety) is some(own)
-        and identical(own, sound_loss_lessons(batches[..at], climates, variety, guess))
-    }
-
-    warmth_guess = records.varieties[batch.id.variety] * degree_day
-    if learning.is_too_early(batch, climates[batch.id.greenhouse], warmth_guess) { continue }
-    lesson = learning.loss_lesson_from(batch) else continue
-    lessons[batch.id.variety].push(lesson)
-  }
-
-  Map.of(records.varieties.keys(), variety => {
-    (variety, learning.refine_loss(records.losses.get(variety) else 0, lessons[variety]))
-  })
 }
 
 fn promises_of(records: Records) -> List<Promise> {

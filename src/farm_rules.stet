@@ -102,17 +102,20 @@ spec fn closes_when_due(batch: Batch, today: Day) -> Bool {
   }
 }
 
+// A guess is saved in whole degree-days, and all other warmth is in hundredths of one.
+spec fn in_hundredths(degree_days: Int) -> Int { degree_days * 100 }
+
 // The lessons of a variety's batches, apart from those that had under half of its guess.
 spec fn sound_lessons(
   batches: [Batch],
   climates: Map<Text, Climate>,
   variety: Str,
-  guess: Int,
+  degree_days: Int,
 ) -> [Lesson] {
   batches.filter_map(batch => {
     if batch.id.variety == variety
         and climates.get(batch.id.greenhouse) is some(climate)
-        and not had_under_half(batch, climate, guess * 100) {
+        and not had_under_half(batch, climate, in_hundredths(degree_days)) {
       learning.lesson_from(batch, climate)
     } else {
       none
@@ -125,12 +128,12 @@ spec fn sound_loss_lessons(
   batches: [Batch],
   climates: Map<Text, Climate>,
   variety: Str,
-  guess: Int,
+  degree_days: Int,
 ) -> [LossLesson] {
   batches.filter_map(batch => {
     if batch.id.variety == variety
         and climates.get(batch.id.greenhouse) is some(climate)
-        and not had_under_half(batch, climate, guess * 100) {
+        and not had_under_half(batch, climate, in_hundredths(degree_days)) {
       learning.loss_lesson_from(batch)
     } else {
       none
@@ -139,8 +142,8 @@ spec fn sound_loss_lessons(
 }
 
 spec fn needs_half_of_each_guess(needs: Map<Text, Need>, records: Records) -> Bool {
-  every variety, guess in records.varieties {
-    needs.get(variety) is some(need) and 2 * need.warmth >= guess * 100
+  every variety, degree_days in records.varieties {
+    needs.get(variety) is some(need) and 2 * need.warmth >= in_hundredths(degree_days)
   }
 }
 

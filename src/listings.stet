@@ -3,7 +3,6 @@ import unicode
 import ./calendar { date_text, span_text }
 import ./farm { Farm }
 import ./forecast { Prospect }
-import ./learning
 import ./report
 import ./scope { Scope }
 import ./warmth { Degrees, Warmth }
@@ -92,13 +91,7 @@ fn losses(state: Farm) -> Text {
 }
 
 fn early_batches(state: Farm) -> Text {
-  var rows = List<List<Text>>()
-  for batch in state.batches {
-    id = batch.id
-    if learning.is_too_early(batch, state.climate(id.greenhouse), state.needs[id.variety].guess) {
-      rows.push([id.greenhouse, id.variety, date_text(id.started)])
-    }
-  }
-
+  rows: List<List<Text>> =
+    state.too_early.map(id => [id.greenhouse, id.variety, date_text(id.started)])
   report.section("Harvested too early to learn from; check the batch or the guess", rows)
 }

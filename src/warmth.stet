@@ -14,7 +14,7 @@ pub type Celsius = Degrees where -50 <= it <= 70
 pub type Warmth = Int
 pub type DayWarmth = Int where 0 <= it <= 6500
 
-pub const degree_day = 100
+pub fn from_degree_days(degree_days: Int) -> Warmth { degree_days * 100 }
 
 // Rose shoots don't develop below this temperature.
 const base: Degrees = 5
