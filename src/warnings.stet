@@ -25,14 +25,10 @@ spec fn is_due(cover: Cover, warned: Warned, today: Day) -> Bool {
 }
 
 pub fn to_give(covers: [Cover], warned: Warned, today: Day, scope: Scope) -> List<Warning> {
-  // Every short shipment in scope is listed, unless its date has passed and it was reported before.
-  claim every cover in covers {
-    if scope.shows(cover.shipment.variety)
-        and cover.short > 0
-        and (cover.shipment.ships >= today or not warned.has(cover.shipment)) {
-      any warning in result { warning.cover == cover }
-    }
-  }
+  // Each short shipment that's shown is listed once, until a week after its date, and after that
+  // only if it's news. Nothing else is listed.
+  claim result.map(warning => warning.cover)
+    == covers.filter(cover => scope.shows(cover.shipment.variety) and is_due(cover, warned, today))
 
   // Only short shipments are listed, and the new ones are those that weren't short last time.
   claim every warning in result {
@@ -44,10 +40,6 @@ pub fn to_give(covers: [Cover], warned: Warned, today: Day, scope: Scope) -> Lis
     (warning.status is :worse)
       == (warned.get(warning.cover.shipment) is some(was) and warning.cover.short > was)
   }
-
-  // Each is listed once, until a week after its date, and after that only if it's news.
-  claim result.map(warning => warning.cover)
-    == covers.filter(cover => scope.shows(cover.shipment.variety) and is_due(cover, warned, today))
 
   var listed = List<Warning>()
   for cover in covers {
@@ -77,7 +69,7 @@ pub fn to_remember(covers: [Cover], warned: Warned, scope: Scope) -> Warned {
 
   // It keeps the shipments that are known to be short, by how much each is, and nothing else.
   claim every cover in covers {
-    if short_told(cover, warned, scope) > 0 { result.get(cover.shipment) is not none }
+    if short_told(cover, warned, scope) > 0 { result.has(cover.shipment) }
   }
 
   claim every shipment, short in result {
@@ -100,67 +92,45 @@ pub fn to_remember(covers: [Cover], warned: Warned, scope: Scope) -> Warned {
   told
 }
 
-// From one update that shows a shipment to the next, it's news just when it has lost ground.
-pub proof fn lost_ground_is_news(
-  earlier: [Cover],
-  later: [Cover],
-  was: Cover,
-  now: Cover,
-  today: Day,
-  older: Warned,
-  first: Scope,
-  second: Scope,
-) {
-  require has_each_shipment_once(earlier), earlier.has(was), later.has(now)
-  require was.shipment == now.shipment
-  require first.shows(now.shipment.variety), second.shows(now.shipment.variety)
-  claim if to_remember(earlier, older, first) returns warned {
-    if to_give(later, warned, today, second) returns listed {
-      (now.short > was.short)
-        == any warning in listed { warning.cover == now and warning.status is not :known }
-    }
-  }
+// What an update found and showed. Only the proof below uses this.
+pub data Update { covers: List<Cover>, scope: Scope }
+
+spec fn is_news(cover: Cover, listed: [Warning]) -> Bool {
+  any warning in listed { warning.cover == cover and warning.status is not :known }
 }
 
-// A short shipment that the last update didn't have on that day is always listed as new.
-pub proof fn an_unseen_shipment_is_news(
-  earlier: [Cover],
-  later: [Cover],
+// What the second of two updates says of a shipment that it shows. `older` is what was remembered
+// before the first.
+pub proof fn news_is_never_lost(
+  older: Warned,
+  first: Update,
+  second: Update,
   now: Cover,
   today: Day,
-  older: Warned,
-  first: Scope,
-  second: Scope,
 ) {
-  require has_each_shipment_once(earlier), later.has(now), now.short > 0
-  require second.shows(now.shipment.variety)
-  require every was in earlier { was.shipment != now.shipment }
-  claim if to_remember(earlier, older, first) returns warned {
-    if to_give(later, warned, today, second) returns listed {
-      any warning in listed { warning.cover == now and warning.status is :new }
+  require has_each_shipment_once(first.covers)
+  require second.covers.has(now), second.scope.shows(now.shipment.variety)
+
+  spec warned = to_remember(first.covers, older, first.scope)
+  spec listed = to_give(second.covers, warned, today, second.scope)
+
+  // If the first update didn't have the shipment, any shortfall is new.
+  claim if now.short > 0 and every was in first.covers { was.shipment != now.shipment } {
+    any warning in listed { warning.cover == now and warning.status is :new }
+  }
+
+  // If it showed the shipment, that's news just when it has lost ground since.
+  claim every was in first.covers {
+    if was.shipment == now.shipment and first.scope.shows(now.shipment.variety) {
+      is_news(now, listed) == (now.short > was.short)
     }
   }
-}
 
-// An update never uses up news that it hides. A shipment that's shorter than was remembered before
-// that update, or than it was at that update, is news when it's next shown.
-pub proof fn hidden_news_is_kept(
-  earlier: [Cover],
-  later: [Cover],
-  was: Cover,
-  now: Cover,
-  today: Day,
-  older: Warned,
-  first: Scope,
-  second: Scope,
-) {
-  require has_each_shipment_once(earlier), earlier.has(was), later.has(now)
-  require was.shipment == now.shipment
-  require not first.shows(now.shipment.variety), second.shows(now.shipment.variety)
-  claim if to_remember(earlier, older, first) returns warned {
-    if to_give(later, warned, today, second) returns listed {
-      (now.short > (older.get(now.shipment) else 0) or now.short > was.short)
-        == any warning in listed { warning.cover == now and warning.status is not :known }
+  // If it hid the shipment, it used up no news, so ground that was lost before it counts too.
+  claim every was in first.covers {
+    if was.shipment == now.shipment and not first.scope.shows(now.shipment.variety) {
+      is_news(now, listed)
+        == (now.short > was.short or now.short > (older.get(now.shipment) else 0))
     }
   }
 }
