@@ -44,7 +44,23 @@ pub fn Batch.is_finished(self) -> Bool { @growing == 0 }
 
 pub fn Batch.is_closed(self) -> Bool { @lost_at_closing > 0 }
 
-pub fn Batch.last_harvest(self) -> Day? { @harvests.map(lot => lot.day).max() }
+pub fn Batch.last_harvest(self) -> Day? { @harvests.max_by(lot => lot.day)?.day }
+
+// A visit is a harvest or a bud count.
+pub spec fn has_no_visit_from(batch: Batch, first: Int) -> Bool {
+  (every lot in batch.harvests { lot.day < first })
+    and (if batch.last_counted is some(day) { day < first })
+}
+
+// The day of the latest harvest or count.
+pub fn Batch.last_visit(self) -> Day? {
+  claim every first: Int {
+    has_no_visit_from(self, first) == (if result is some(day) { day < first })
+  }
+
+  harvested = @last_harvest() else return @last_counted
+  max(harvested, @last_counted else harvested)
+}
 
 pub spec fn likely_stems(batch: Batch, loss: Int) -> Int {
   if batch.last_counted is not none { return batch.growing }
@@ -115,8 +131,7 @@ pub fn Batch.close_if_due(edit self, today: Day) {
   claim @id == old @id and @harvests == old @harvests and @last_counted == old @last_counted
 
   if @is_finished() or @growing > @harvested { return }
-  last_harvest = @last_harvest() else panic("stems were harvested")
-  last_visit = max(last_harvest, @last_counted else last_harvest)
+  last_visit = @last_visit() else panic("stems were harvested")
   if today - last_visit < days_until_closing { return }
   @lost_at_closing = @growing
   @lost += @growing

@@ -26,6 +26,14 @@ test "a batch can't give more shoots than it started with" {
   expect batch.tally() == (40, 60, 0)
 }
 
+test "a batch's last visit is its latest harvest or count" {
+  var batch = new_batch(0, 100)
+  expect batch.last_visit() is none
+  expect batch.count_buds(30, 90) and batch.last_visit() == 30
+  expect batch.harvest(50, 10) and batch.last_visit() == 50
+  expect batch.count_buds(55, 70) and batch.last_visit() == 55
+}
+
 test "a batch closes 14 days after its last harvest or count, whichever is later" {
   (counted, last_visit) = each((40, 50), (55, 55))
   var batch = new_batch(0, 100)

@@ -1,5 +1,5 @@
 // Estimates when a batch's growing shoots will be ready.
-import ./batch { Batch, Lot }
+import ./batch { Batch, Lot, has_no_visit_from }
 import ./calendar { Day }
 import ./warmth { Climate, Warmth, ripens }
 
@@ -19,12 +19,9 @@ pub type Prospect =
   | overdue   // Its time has passed, so the shoots may be gone. Nothing is expected of it.
   | too_cold  // It won't have its warmth within a year.
 
-// Today is over for a batch that has been harvested or counted today.
+// A day is over for a batch that has been harvested or counted on it.
 spec fn is_to_come(batch: Batch, today: Day, day: Day) -> Bool {
-  day > today
-    or (day == today
-      and batch.last_counted != today
-      and every lot in batch.harvests { lot.day != today })
+  day >= today and has_no_visit_from(batch, day)
 }
 
 // A batch is ready from the day that it has 90% of its warmth, through the day that it has 110%, or
@@ -75,8 +72,8 @@ pub fn prospect(batch: Batch, climate: Climate, need: Warmth, today: Day) -> Pro
     warmth.warmth_never_falls(climate, batch.id.started, closes, day - 1)
   }
 
-  is_done_today = batch.last_counted == today or batch.harvests.any(lot => lot.day == today)
-  first = max(opens, if is_done_today { today + 1 } else { today })
+  last_visit = batch.last_visit() else batch.id.started
+  first = max(opens, max(today, last_visit + 1))
   last = if batch.last_counted is some(counted) {
     max(closes, counted + days_after_count)
   } else {
@@ -100,8 +97,7 @@ pub fn is_unvisited(batch: Batch, climate: Climate, need: Warmth, today: Day) ->
 
   since = today - days_between_visits
   if since <= batch.id.started { return false }
-  if batch.last_counted is some(day) and day > since { return false }
-  if batch.harvests.any(lot => lot.day > since) { return false }
+  if batch.last_visit() is some(day) and day > since { return false }
   climate.gathered(batch.id.started, since) >= need - need * spread_percent / 100
 }
 
