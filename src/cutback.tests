@@ -23,6 +23,6 @@ type Mean = Int where 10 <= it <= 30
 test "a batch that's cut as advised is ready across the peak" (means: List<Mean>) {
   climate = climate_of([(0, 18)] + List.filled_by(means.size, i => (i * 3 + 1, Int(means[i]))))
   :cut_on(cut) = advise(climate, 50_000, 100, 0) else panic("100 days are enough at 10 °C")
-  expect forecast.prospect(new_batch(cut, 10), climate, 50_000, cut) is :ready(window)
+  expect forecast.prospect(new_batch(cut, 10), climate, 50_000, cut) is :ready(window, _)
     and window.first <= 100 <= window.last
 }

@@ -113,13 +113,6 @@ pub fn Farm.prospect(self, batch: Batch) -> Prospect {
   forecast.prospect(batch, @climate(batch.id.greenhouse), @needs[batch.id.variety].warmth, @today)
 }
 
-// Whether a batch is still expected, though it has been ready for days with no harvest or count.
-pub fn Farm.is_unvisited(self, batch: Batch) -> Bool {
-  climate = @climate(batch.id.greenhouse)
-  forecast.is_unvisited(batch, climate, @needs[batch.id.variety].warmth, @today)
-    and @prospect(batch) is :ready(_)
-}
-
 pub fn Farm.likely(self, batch: Batch) -> Size { batch.likely(@losses[batch.id.variety].percent) }
 
 // The greenhouses and varieties that have been cut in the past year.

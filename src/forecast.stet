@@ -14,10 +14,14 @@ const days_between_visits = 3
 
 pub data Window { first: Day, last: Day } where first <= last
 
+// A ready batch is unvisited if it has gone some days with no harvest or count. Its stems may have
+// been cut and not entered, and so be older than they seem.
 pub type Prospect =
-  | ready(Window)
+  | ready(days: Window, is_unvisited: Bool)
   | overdue   // Its time has passed, so the shoots may be gone. Nothing is expected of it.
   | too_cold  // It won't have its warmth within a year.
+
+pub fn Prospect.is_unvisited(self) -> Bool { self is :ready(_, is_unvisited) and is_unvisited }
 
 // A day is over for a batch that has been harvested or counted on it.
 spec fn is_to_come(batch: Batch, today: Day, day: Day) -> Bool {
@@ -36,10 +40,10 @@ spec fn is_ready_on(batch: Batch, climate: Climate, need: Warmth, day: Day) -> B
 }
 
 pub fn prospect(batch: Batch, climate: Climate, need: Warmth, today: Day) -> Prospect {
-  claim if result is :ready(window) { window.first >= today }
+  claim if result is :ready(window, _) { window.first >= today }
 
   // No stem is expected before it has nine tenths of its warmth.
-  claim if result is :ready(window) and need >= 0 {
+  claim if result is :ready(window, _) and need >= 0 {
     any day in batch.id.started + 1..window.first + 1 {
       climate.gathered(batch.id.started, day) * 10 >= need * 9
     }
@@ -52,9 +56,18 @@ pub fn prospect(batch: Batch, climate: Climate, need: Warmth, today: Day) -> Pro
   // The window has all of the ready days that are to come, so a batch is overdue only if none is.
   claim if need >= 0 and result is not :too_cold {
     every day: Day {
-      (result is :ready(window) and window.first <= day <= window.last)
+      (result is :ready(window, _) and window.first <= day <= window.last)
         == (is_to_come(batch, today, day) and is_ready_on(batch, climate, need, day))
     }
+  }
+
+  // It's unvisited just when it had 90% of its warmth 3 or more days ago, and has no harvest or
+  // count dated today or in the 2 days before.
+  claim if need >= 0 and result is :ready(_, is_unvisited) {
+    is_unvisited
+      == (has_no_visit_from(batch, today - 2) and any day in batch.id.started + 1..today - 2 {
+        climate.gathered(batch.id.started, day) * 10 >= need * 9
+      })
   }
 
   margin = need * spread_percent / 100
@@ -80,25 +93,9 @@ pub fn prospect(batch: Batch, climate: Climate, need: Warmth, today: Day) -> Pro
     closes
   }
 
-  if first <= last { :ready(Window { first, last }) } else { :overdue }
-}
-
-// Whether a batch has been ready for some days with no harvest or count. Its stems may have been
-// cut and not entered, and so be older than they seem.
-pub fn is_unvisited(batch: Batch, climate: Climate, need: Warmth, today: Day) -> Bool {
-  claim if need > 0 {
-    result
-      == ((any day in batch.id.started + 1..today - 2 {
-        climate.gathered(batch.id.started, day) * 10 >= need * 9
-      })
-        and (every lot in batch.harvests { lot.day < today - 2 })
-        and (if batch.last_counted is some(day) { day < today - 2 }))
-  }
-
-  since = today - days_between_visits
-  if since <= batch.id.started { return false }
-  if batch.last_visit() is some(day) and day > since { return false }
-  climate.gathered(batch.id.started, since) >= need - need * spread_percent / 100
+  if first > last { return :overdue }
+  is_unvisited = today - max(opens, last_visit) >= days_between_visits
+  :ready(Window { first, last }, is_unvisited)
 }
 
 // Shares a batch's likely stems evenly among the window's days.

@@ -1,12 +1,15 @@
 import ./helpers { climate_of, new_batch, steady_climate }
 
 fn on(today: Day, batch: Batch) -> Prospect { prospect(batch, steady_climate(), 50_000, today) }
-fn ready(first: Day, last: Day) -> Prospect { :ready(Window { first, last }) }
+
+fn ready(first: Day, last: Day, is_unvisited: Bool = false) -> Prospect {
+  :ready(Window { first, last }, is_unvisited)
+}
 
 test "a batch is ready from 90% to 110% of its warmth, and then overdue" {
   batch = new_batch(0, 100)
   expect on(0, batch) == ready(45, 55)
-  expect on(55, batch) == ready(55, 55)
+  expect on(55, batch) == ready(55, 55, is_unvisited: true)
   expect on(56, batch) == :overdue
 }
 
@@ -31,11 +34,11 @@ test "a bud count brings an overdue batch back for three days" {
 
 test "a batch is unvisited from 3 days after it's ready, and after its last harvest or count" {
   var batch = new_batch(0, 100)
-  expect not is_unvisited(batch, steady_climate(), 50_000, each(0, 47))
-  expect is_unvisited(batch, steady_climate(), 50_000, 48)
+  expect not on(each(0, 47), batch).is_unvisited()
+  expect on(48, batch).is_unvisited()
   expect if each(true, false) { batch.harvest(48, 10) } else { batch.count_buds(48, 90) }
-  expect not is_unvisited(batch, steady_climate(), 50_000, each(48, 49, 50))
-  expect is_unvisited(batch, steady_climate(), 50_000, 51)
+  expect not on(each(48, 49, 50), batch).is_unvisited()
+  expect on(51, batch).is_unvisited()
 }
 
 test "odd stems are expected late" {

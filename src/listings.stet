@@ -55,7 +55,7 @@ pub fn batches(state: Farm, with_finished: Bool, scope: Scope) -> Text {
 
 fn prospect_text(prospect: Prospect) -> Text {
   match prospect {
-    :ready(window) => span_text(window.first, window.last)
+    :ready(window, _) => span_text(window.first, window.last)
     :overdue => "overdue"
     :too_cold => "too cold"
   }

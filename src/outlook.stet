@@ -183,13 +183,13 @@ fn supply_of(state: Farm, variety: Str) -> Supply {
 fn expected(state: Farm, batch: Batch) -> List<Lot> {
   claim result.sum(lot => lot.stems) <= likely_on(state, batch) <= batch.growing
   claim every lot in result { lot.day >= state.today }
-  claim if state.prospect(batch) is :ready(window) {
+  claim if state.prospect(batch) is :ready(window, _) {
     result == forecast.expected_lots(likely_on(state, batch), window)
   } else {
     result.is_empty()
   }
 
-  :ready(window) = state.prospect(batch) else return []
+  :ready(window, _) = state.prospect(batch) else return []
   forecast.expected_lots(state.likely(batch), window)
 }
 

@@ -1,16 +1,18 @@
 // Puts the outlook into words and tables.
 import unicode
 import ./allocation { Cover }
-import ./batch { Batch }
+import ./batch { BatchId }
 import ./calendar { Day, date_text, short_text, span_text }
 import ./cutback { Advice }
 import ./farm { Farm, Holiday }
+import ./forecast { Prospect }
 import ./outlook { Outlook }
 import ./scope { Scope }
 import ./warnings { Status, Warned, Warning }
 
 pub fn text(state: Farm, ahead: Outlook, warned: Warned, weeks: Int, scope: Scope) -> Text {
   ending: Text = if scope is :only(variety) { ", {variety} only" } else { "" }
+  awaited = awaited_batches(state, scope)
   sections: List<Text> = [
     "Rose harvest outlook for {date_text(state.today)}{ending}\n",
     expected_stems(ahead, state.today, weeks, scope),
@@ -18,15 +20,15 @@ pub fn text(state: Farm, ahead: Outlook, warned: Warned, weeks: Int, scope: Scop
     state.holidays.map(holiday => cutbacks(state, holiday, scope)).join("\n"),
     section(
       "Still expected, but no harvest or count for 3 days",
-      likely_shoots(state, scope, batch => state.is_unvisited(batch)),
+      likely_shoots(awaited, prospect => prospect.is_unvisited()),
     ),
     section(
       "Overdue, and left out until their buds are counted",
-      likely_shoots(state, scope, batch => state.prospect(batch) is :overdue),
+      likely_shoots(awaited, prospect => prospect is :overdue),
     ),
     section(
       "Too cold to ripen within a year, and left out",
-      likely_shoots(state, scope, batch => state.prospect(batch) is :too_cold),
+      likely_shoots(awaited, prospect => prospect is :too_cold),
     ),
     estimated_days(state, scope),
   ]
@@ -113,14 +115,24 @@ fn advice_cells(advice: Advice, today: Day) -> List<Text> {
   }
 }
 
-// A row for each greenhouse and variety, which counts the listed batches that have likely stems.
-fn likely_shoots(state: Farm, scope: Scope, is_listed: fn(Batch) -> Bool) -> List<List<Text>> {
-  var shoots = Map<(Text, Text), List<Int>>()
-  for batch in state.batches {
-    if not scope.shows(batch.id.variety) { continue }
+// A batch that's shown and has likely stems.
+type Awaited { id: BatchId, likely: Size, prospect: Prospect }
+
+fn awaited_batches(state: Farm, scope: Scope) -> List<Awaited> {
+  state.batches.filter_map(batch => {
+    if not scope.shows(batch.id.variety) { return none }
     likely = state.likely(batch)
-    if likely == 0 or not is_listed(batch) { continue }
-    shoots.get_or_insert((batch.id.greenhouse, batch.id.variety), []).push(likely)
+    if likely == 0 { return none }
+    Awaited { id: batch.id, likely, prospect: state.prospect(batch) }
+  })
+}
+
+// A row for each greenhouse and variety, which counts the batches that are listed.
+fn likely_shoots(awaited: [Awaited], is_listed: fn(Prospect) -> Bool) -> List<List<Text>> {
+  var shoots = Map<(Text, Text), List<Int>>()
+  for batch in awaited {
+    if not is_listed(batch.prospect) { continue }
+    shoots.get_or_insert((batch.id.greenhouse, batch.id.variety), []).push(batch.likely)
   }
 
   var rows = List<List<Text>>()
