@@ -1,5 +1,5 @@
-// The outlook, worked out slowly from a ledger by the rules in NOTES.md. It counts warmth a day at
-// a time and hands out stems one by one, and it imports none of the program's modules.
+// The outlook, worked out slowly from a ledger by the rules in README.md and NOTES.md. It counts
+// warmth a day at a time and hands out stems one by one, and imports none of the program's modules.
 import ./ledger { Id, Ledger, date_of }
 
 // Every day that a search of a year, from any day of a drawn season, can reach.
